@@ -1,0 +1,76 @@
+// Which seats a student may compete for, and with which of their ranks.
+import ./states { State }
+
+// Rank 1 is the best. No exam has anywhere near a crore of candidates.
+pub const max_rank = 9_999_999
+
+pub type Rank = Int where 1 <= it <= max_rank
+
+pub table Exam | label: Str {
+  main         | "Main"
+  advanced     | "Advanced"
+  architecture | "Architecture"
+}
+
+pub table Category | label: Str {
+  open             | "Open"
+  ews              | "EWS"
+  obc              | "OBC-NCL"
+  sc               | "SC"
+  st               | "ST"
+}
+
+// Each exam publishes a common list, a list for each reserved category, and each of those again for
+// persons with disabilities (PwD). A rank on one list says nothing about a rank on another.
+pub data RankList { exam: Exam, category: Category = :open, is_pwd: Bool = false }
+
+// A college either admits from all of India, or splits its seats between its own state and the
+// rest.
+pub type Quota = all_india | home(State) | outside(State)
+
+// A kind of seat. It's filled from `list`, so its closing ranks are ranks on that list.
+pub data Seat { list: RankList, quota: Quota = :all_india, is_female_only: Bool = false }
+
+// Ranks are kept by list, so changing a student's category can't carry a rank over to another list.
+pub data Student {
+  home_state: State,
+  category: Category = :open,
+  is_female: Bool = false,
+  is_pwd: Bool = false,
+  ranks: Map<RankList, Rank> = Map(),
+}
+
+pub fn Student.belongs_on(self, list: RankList) -> Bool {
+  (list.category == :open or list.category == @category) and (@is_pwd or not list.is_pwd)
+}
+
+pub fn Student.qualifies_for(self, seat: Seat) -> Bool {
+  // Nobody is pointed to a seat that's kept for someone else.
+  claim if seat.list.category != :open and seat.list.category != @category { not result }
+  claim if seat.list.is_pwd and not @is_pwd { not result }
+  claim if seat.is_female_only and not @is_female { not result }
+  claim if seat.quota is :home(state) and state != @home_state { not result }
+  claim if seat.quota == :outside(@home_state) { not result }
+
+  is_in_quota = match seat.quota {
+    :all_india => true
+    :home(state) => state == @home_state
+    :outside(state) => state != @home_state
+  }
+
+  is_in_quota and @belongs_on(seat.list) and (@is_female or not seat.is_female_only)
+}
+
+// Belonging to a reserved group only ever adds seats.
+pub proof fn reservation_takes_no_seat_away(student: Student, seat: Seat) {
+  spec unreserved = Student { home_state: student.home_state }
+  claim if unreserved.qualifies_for(seat) { student.qualifies_for(seat) }
+}
+
+// The one rank that may be compared with this seat's cutoffs, if the student has one.
+pub fn Student.rank_for(self, seat: Seat) -> Rank? {
+  claim if result is some(rank) { @qualifies_for(seat) and @ranks.get(seat.list) == rank }
+  claim if result is none { not @qualifies_for(seat) or not @ranks.has(seat.list) }
+
+  if @qualifies_for(seat) { @ranks.get(seat.list) } else { none }
+}
