@@ -1,0 +1,115 @@
+// Past closing ranks, and how a student's ranks would have fared against them in one year.
+import ./seats { Rank, Seat, Student }
+
+pub const first_year = 2022
+pub const last_year = 2026
+pub const years: List<Int> = [2022, 2023, 2024, 2025, 2026]
+pub const round_count = 5
+
+// A rank that's at most this many percent past a closing rank is a near miss.
+pub const near_percent = 5
+
+// The last rank admitted in each round of one year, from the first round on.
+pub type Closings = [Rank; round_count]
+
+// One seat's closing ranks by year. A year with no data has no entry.
+pub data History { seat: Seat, closings: Map<Int, Closings> }
+
+// How one year would have gone at one program.
+pub table Outcome  | label: Str {
+  cleared          | "cleared"
+  near             | "just missed"
+  missed           | "missed"
+  missing          | "no data"
+  near_but_missing | "no data for one seat, and just missed another"
+  no_seat          | "no seat to compare"
+}
+
+pub fn Outcome.is_failure(self) -> Bool { self is :missed | :near }
+
+pub fn Outcome.is_missing(self) -> Bool { self is :missing | :near_but_missing }
+
+pub fn Outcome.is_near(self) -> Bool { self is :near | :near_but_missing }
+
+// Whether the student's rank for this seat was within `percent` of a closing rank that year.
+fn reaches(student: Student, history: History, year: Int, percent: u8) -> Bool {
+  rank = student.rank_for(history.seat) else return false
+  closings = history.closings.get(year) else return false
+  closings.any(closing => rank * 100 <= closing * (100 + Int(percent)))
+}
+
+fn is_gap(student: Student, history: History, year: Int) -> Bool {
+  student.rank_for(history.seat) is not none and not history.closings.has(year)
+}
+
+// One seat that was cleared is enough for a success. A failure needs data for every seat that the
+// student could use, since one with none might have been cleared.
+pub fn outcome(student: Student, histories: [History], year: Int) -> Outcome {
+  spec was_admitted = any history in histories {
+    student.qualifies_for(history.seat)
+      and student.ranks.get(history.seat.list) is some(rank)
+      and history.closings.get(year) is some(closings)
+      and closings.any(closing => rank <= closing)
+  }
+
+  spec came_close = any history in histories {
+    student.qualifies_for(history.seat)
+      and student.ranks.get(history.seat.list) is some(rank)
+      and history.closings.get(year) is some(closings)
+      and closings.any(closing => (rank - closing) * 100 <= closing * 5)
+  }
+
+  spec lacks_data = any history in histories {
+    student.qualifies_for(history.seat)
+      and student.ranks.has(history.seat.list)
+      and not history.closings.has(year)
+  }
+
+  claim (result == :cleared) == was_admitted
+  claim result.is_near() == (came_close and not was_admitted)
+  claim result.is_missing() == (lacks_data and not was_admitted)
+  claim (result == :no_seat) == every history in histories {
+    not student.qualifies_for(history.seat) or not student.ranks.has(history.seat.list)
+  }
+
+  // A year that nobody recorded is neither a success nor a failure.
+  claim if histories.all(history => not history.closings.has(year)) {
+    result is :missing | :no_seat
+  }
+
+  if histories.all(history => student.rank_for(history.seat) is none) { return :no_seat }
+  if histories.any(history => reaches(student, history, year, 0)) { return :cleared }
+
+  is_near = histories.any(history => reaches(student, history, year, near_percent))
+  has_gap = histories.any(history => is_gap(student, history, year))
+  match (is_near, has_gap) {
+    (false, false) => :missed
+    (true, false) => :near
+    (false, true) => :missing
+    (true, true) => :near_but_missing
+  }
+}
+
+// `better` is the same person as `student`, with every rank at least as good, and perhaps more
+// ranks.
+pub spec fn ranks_no_worse(better: Student, student: Student) -> Bool {
+  better == Student { ..student, ranks: better.ranks } and every list, rank in student.ranks {
+    better.ranks.get(list) is some(other) and other <= rank
+  }
+}
+
+pub proof fn better_rank_never_worsens_a_year(
+  better: Student,
+  student: Student,
+  histories: [History],
+  year: Int,
+) {
+  require ranks_no_worse(better, student)
+
+  spec before = outcome(student, histories, year)
+  spec after = outcome(better, histories, year)
+  claim if before == :cleared { after == :cleared }
+  claim if before.is_near() { after.is_near() or after == :cleared }
+  claim if after.is_failure() { before.is_failure() or before == :no_seat }
+  claim if after == :no_seat { before == :no_seat }
+}
