@@ -90,6 +90,25 @@ pub fn outcome(student: Student, histories: [History], year: Int) -> Outcome {
   }
 }
 
+// The first round of that year in which the student would have been admitted, counting from 1.
+pub fn first_round(student: Student, histories: [History], year: Int) -> Int? {
+  claim (result is not none) == (outcome(student, histories, year) == :cleared)
+
+  for at in 0..round_count {
+    if histories.any(history => clears_round(student, history, year, at)) { return at + 1 }
+  }
+
+  none
+}
+
+fn clears_round(student: Student, history: History, year: Int, at: Size) -> Bool {
+  require at < round_count
+
+  rank = student.rank_for(history.seat) else return false
+  closings = history.closings.get(year) else return false
+  rank <= closings[at]
+}
+
 // `better` is the same person as `student`, with every rank at least as good, and perhaps more
 // ranks.
 pub spec fn ranks_no_worse(better: Student, student: Student) -> Bool {

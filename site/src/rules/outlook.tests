@@ -48,3 +48,12 @@ test "entering a category rank doesn't lose a near miss to a gap in that seat's 
   expect judge(outcomes(obc_student(1000), histories)) == :borderline
   expect judge(outcomes(obc_student(1000, obc_rank: 300), histories)) == :borderline
 }
+
+test "the first round is the earliest of any seat's" {
+  var open_seat = history(common, []), obc_seat = history(obc, [])
+  open_seat.closings[2024] = [700, 800, 900, 1000, 1100]
+  obc_seat.closings[2024] = [200, 300, 300, 300, 300]
+  expect cutoffs.first_round(obc_student(1000), [open_seat, obc_seat], 2024) == 4
+  expect cutoffs.first_round(obc_student(1000, obc_rank: 300), [open_seat, obc_seat], 2024) == 2
+  expect cutoffs.first_round(obc_student(1101), [open_seat, obc_seat], 2024) is none
+}
