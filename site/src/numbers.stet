@@ -1,0 +1,32 @@
+// Numbers as they're written in India.
+import ./rules/seats { Rank }
+
+// The last three digits are a group, and the rest go in pairs, as in 12,34,567.
+pub fn grouped(number: Int) -> Text {
+  require number >= 0
+
+  digits = "{number}"
+  var written = ""
+  for at in 0..digits.size {
+    left = digits.size - at
+    if at > 0 and left >= 3 and left % 2 == 1 { written.add(",") }
+    written.add(digits[at..at + 1])
+  }
+
+  written
+}
+
+pub fn rupees(amount: Int) -> Text { "₹{grouped(amount)}" }
+
+// Commas and spaces are ignored. A decimal point isn't, since 98.7 is a percentile and not a rank.
+pub fn read_rank(typed: Str) -> Rank? {
+  Rank.of(try typed.replace(",", "").replace(" ", "").parse_digits(10))
+}
+
+expect [0, 999, 1000, 99_999, 100_000, 1_234_567].map(n => grouped(n))
+  == ["0", "999", "1,000", "99,999", "1,00,000", "12,34,567"]
+
+expect read_rank(" 124,500 ") == 124_500
+expect ["", "0", "-4", "98.7", "12k", "10000000"].all(typed => read_rank(typed) is none)
+
+test "a rank reads back as it's written" (rank: Rank) { expect read_rank(grouped(rank)) == rank }

@@ -1,0 +1,43 @@
+// How much room a student had, or lacked, in a past year. The page's figures and bars come from
+// here.
+import ./cutoffs { Closings, History }
+import ./seats { Rank, Seat, Student }
+
+// A student's rank beside the last rank that a seat admitted that year. Both are on the seat's
+// list.
+pub data Comparison { year: Int, seat: Seat, rank: Rank, closing: Rank }
+
+pub fn last_admitted(closings: Closings) -> Rank {
+  claim closings.has(result) and closings.all(closing => closing <= result)
+
+  closings.max() else panic("there's always a round")
+}
+
+// The comparison for whichever of the student's seats left the most room that year.
+pub fn best(student: Student, histories: [History], year: Int) -> Comparison? {
+  claim if result is some(found) { is_fair(found, student, histories) and found.year == year }
+
+  var most_room: Comparison? = none
+  for history in histories {
+    rank = student.rank_for(history.seat) else continue
+    closing = last_admitted(history.closings.get(year) else continue)
+    if most_room is some(other) and other.closing * rank >= closing * other.rank { continue }
+    most_room = Comparison { year, seat: history.seat, rank, closing }
+  }
+
+  most_room
+}
+
+spec fn is_fair(found: Comparison, student: Student, histories: [History]) -> Bool {
+  student.qualifies_for(found.seat)
+    and student.ranks.get(found.seat.list) == found.rank
+    and any history in histories {
+      history.seat == found.seat
+        and history.closings.get(found.year) is some(closings)
+        and closings.has(found.closing)
+    }
+}
+
+// 0 if the rank was the closing rank, 1 if the seat closed at twice the rank, and -1 at half of it.
+// Unlike the ranks themselves, this means the same on every list.
+pub fn Comparison.room(self) -> F64 { (F64(@closing) / F64(@rank)).log2() }
