@@ -44,6 +44,26 @@ pub fn Student.belongs_on(self, list: RankList) -> Bool {
   (list.category == :open or list.category == @category) and (@is_pwd or not list.is_pwd)
 }
 
+// The lists of one exam that the student could have a rank on, with the common list first.
+pub fn Student.lists_in(self, exam: Exam) -> List<RankList> {
+  var lists = List<RankList>()
+  for is_pwd in [false, true] {
+    for category in Category.all {
+      list = RankList { exam, category, is_pwd }
+      if @belongs_on(list) { lists.push(list) }
+    }
+  }
+
+  lists
+}
+
+// Everyone ahead of a student on a narrower list is ahead of them on the common list too. So a
+// larger rank there is a slip, such as two ranks that were swapped.
+pub fn Student.has_unlikely_rank(self, list: RankList) -> Bool {
+  rank = @ranks.get(list) else return false
+  @ranks.get(RankList { exam: list.exam }) is some(common) and rank > common
+}
+
 pub fn Student.qualifies_for(self, seat: Seat) -> Bool {
   // Nobody is pointed to a seat that's kept for someone else.
   claim if seat.list.category != :open and seat.list.category != @category { not result }

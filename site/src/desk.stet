@@ -1,0 +1,20 @@
+// The page's state: the file that's open, and what follows from it.
+import ./catalog/archive
+import ./catalog/programs { Program }
+import ./listing { Listing }
+import ./rules/seats { Rank, RankList }
+import ./student_file { StudentFile }
+
+live histories = Map.of(programs.all(), program => (program, archive.histories(program)))
+
+pub var file = student_file.example()
+
+pub live student = @file.student
+live home = @file.town
+
+pub live listings =
+  listing.in_order(@histories.map((program, found) => Listing(program, found, @student, @home)))
+
+pub fn change(make_change: pure fn(edit StudentFile)) { make_change(edit @file) }
+
+pub fn set_rank(list: RankList, rank: Rank?) { change(it => it.set_rank(list, rank)) }

@@ -1,0 +1,45 @@
+// The small marks that show an outlook and the years behind it.
+import ../listing { Listing, PastYear }
+import ../numbers
+import ../rules/outlook { Outlook }
+import ../words
+
+pub view OutlookBadge(listing: Listing) {
+  live known = outlook.known_years(listing.record())
+
+  <span class="outlook is-{listing.outlook.name}">{listing.outlook.label}</span>
+  if 0 < @known < outlook.solid_years { <span class="thin">"Thin record"</span> }
+}
+
+// A bar for each year, which rises if the seat closed after the student's rank and falls if before.
+pub view YearBars(listing: Listing) {
+  <span class="bars">
+    for past in listing.past key past.year {
+      <span
+        class="year is-{past.outcome.name}"
+        role="img"
+        aria-label={describe(past)}
+        data-tip={describe(past)}
+      >
+        if past.best is some(best) {
+          <span class="bar" style.height="{bar_percent(best.room())}%"></span>
+        } else if past.outcome.is_missing() {
+          <span class="gap">"?"</span>
+        }
+      </span>
+    }
+  </span>
+}
+
+// A bar has half of the box. It's full at one and a half times the rank, and never too short to
+// see.
+fn bar_percent(room: F64) -> Int {
+  (10.0 + room.abs() / 1.5.log2() * 40.0).to_int_clamped(10, 50)
+}
+
+fn describe(past: PastYear) -> Text {
+  said = "{past.year}: {past.outcome.label}"
+  best = past.best else return said
+  list = words.full_list_name(best.seat.list)
+  "{said}. {list} rank {numbers.grouped(best.rank)}, closed at {numbers.grouped(best.closing)}"
+}

@@ -1,0 +1,73 @@
+// The table of programs.
+import extra/data_table { Query }
+import ../desk
+import ../listing { Listing }
+import ../numbers
+import ../words
+import ./marks { OutlookBadge, YearBars }
+
+const first_page = Query { page_size: 25 }
+
+pub view Results(listings: List<Listing>) {
+  var query = first_page
+
+  live columns = [
+    data_table.column("title", "Program", cell_class: "wrap card-top"),
+    data_table.column("outlook", "Outlook"),
+    data_table.column("years", "2022 to 2026", has_data: false),
+    data_table.column("latest", "Latest closing rank", numeric: true, has_data: false),
+    data_table.column("fee", "Fees a year"),
+    data_table.column("km", "Distance"),
+  ]
+  live table = data_table.table(
+    listings,
+    listing => listing.program.id(),
+    @columns,
+    @query,
+    on.query: @query = value,
+  )
+
+  task return_to_first_page {
+    restart on desk.student
+
+    @query.page = 1
+  }
+
+  <data_table.Table table={@table} label="Programs" class="in-pane results">
+    view cell(listing, field) {
+      match field {
+        "title" => <ProgramName listing={listing}/>
+        "outlook" => <div>
+          <OutlookBadge listing={listing}/><small>{words.tally(listing.record())}</small>
+        </div>
+        "years" => <YearBars listing={listing}/>
+        "latest" => <Latest listing={listing}/>
+        "fee" => "{numbers.rupees(listing.fee)}"
+        else => "{numbers.grouped(listing.km)} km"
+      }
+    }
+  </data_table.Table>
+  <data_table.Footer table={@table}/>
+}
+
+view ProgramName(listing: Listing) {
+  college = listing.program.college
+
+  <div>
+    <strong>{listing.program.subject.label}</strong>
+    <small>"{college.label()}, {college.town.label}"</small>
+  </div>
+}
+
+view Latest(listing: Listing) {
+  if listing.latest() is some(latest) {
+    <div>
+      <span>"{numbers.grouped(latest.closing)} in {latest.year}"</span>
+      <small>
+        "against {words.full_list_name(latest.seat.list)} {numbers.grouped(latest.rank)}"
+      </small>
+    </div>
+  } else {
+    <span class="muted">"Missing"</span>
+  }
+}

@@ -1,0 +1,126 @@
+// The student's details and ranks. Each entry takes effect as it's typed.
+import ../catalog/towns { Town }
+import ../desk
+import ../numbers
+import ../rules/seats { Category, Exam, RankList }
+import ../rules/states { State }
+import ../words
+
+pub view StudentForm() {
+  <aside aria-label="Student">
+    <label>
+      "Name"
+      <input
+        autocomplete="off"
+        placeholder="Student {desk.file.id}"
+        value={desk.file.name}
+        on.input={desk.change(it => it.name = copy value)}
+      />
+    </label>
+    <Home/>
+    <Categories/>
+    for exam in Exam.all {
+      <fieldset class="exam">
+        <legend>"{exam.label} exam"</legend>
+        <div class="pair">
+          for list in desk.student.lists_in(exam) key words.list_name(list) {
+            <RankField list={list}/>
+          }
+        </div>
+      </fieldset>
+    }
+    <small class="muted">"Leave a rank blank if the student isn't on that list."</small>
+  </aside>
+}
+
+view Home() {
+  <div class="pair">
+    <label>
+      "Home state"
+      <select
+        value={desk.student.home_state}
+        on.change={desk.change(it => it.set_home_state(value))}
+      >
+        for state in State.all { <option value={state.name}>{state.label}</option> }
+      </select>
+    </label>
+    <label>
+      "Lives near"
+      <select value={desk.file.town} on.change={desk.change(it => it.town = value)}>
+        for town in Town.all.sorted_by(town => town.label) {
+          <option value={town.name}>{town.label}</option>
+        }
+      </select>
+    </label>
+  </div>
+}
+
+view Categories() {
+  <fieldset>
+    <legend>"Seat categories"</legend>
+    <div class="segmented">
+      for category in Category.all {
+        <button
+          aria-pressed={desk.student.category == category}
+          on.click={desk.change(it => it.student.category = category)}
+        >
+          {category.label}
+        </button>
+      }
+    </div>
+    <div class="pair">
+      <label>
+        <input
+          type="checkbox"
+          checked={desk.student.is_female}
+          on.change={desk.change(it => it.student.is_female = checked)}
+        />
+        "Female"
+      </label>
+      <label>
+        <input
+          type="checkbox"
+          checked={desk.student.is_pwd}
+          on.change={desk.change(it => it.student.is_pwd = checked)}
+        />
+        "Disability (PwD)"
+      </label>
+    </div>
+  </fieldset>
+}
+
+view RankField(list: RankList) {
+  // What's been typed is left as it is until the field is left, and after that if it isn't a rank.
+  var typed: Text? = none
+
+  live saved = desk.student.ranks.get(list).map(rank => numbers.grouped(rank)) else ""
+  live is_unreadable =
+    @typed is some(text) and not text.is_blank() and numbers.read_rank(text) is none
+  live is_unlikely = desk.student.has_unlikely_rank(list)
+
+  // An entry that can't be read clears the rank, so that no result rests on half of it.
+  fn enter(text: Str) {
+    @typed = text
+    desk.set_rank(list, numbers.read_rank(text))
+  }
+
+  <label class="rank">
+    <span>"{words.list_name(list)} rank"</span>
+    <input
+      aria-label="{words.full_list_name(list)} rank"
+      aria-invalid={@is_unreadable}
+      inputmode="numeric"
+      autocomplete="off"
+      value={@typed else @saved}
+      on.input={enter(value)}
+      on.blur={if not @is_unreadable { @typed = none }}
+    />
+    if @is_unreadable {
+      <small class="danger" role="alert">"Enter a whole rank, such as 12,450."</small>
+    } else if @is_unlikely {
+      <small class="warning" role="alert">
+        "This is past the common rank. Are the two swapped?"
+      </small>
+    }
+  </label>
+}

@@ -1,0 +1,67 @@
+import test_tabs { css, open_tab, role }
+
+with test_tabs
+
+test "the fields are the lists that the student can be on" {
+  tab = open_tab("/")
+  labels = css("fieldset:nth-of-type(2) .rank span")
+  expect tab.texts(labels) == ["common rank", "OBC-NCL rank"]
+  tab.click("Disability (PwD)")
+  expect tab.texts(labels) == ["common rank", "OBC-NCL rank", "PwD rank", "OBC-NCL PwD rank"]
+  tab.click("Open")
+  expect tab.texts(labels) == ["common rank", "PwD rank"]
+}
+
+test "a category rank isn't carried over to another category, and isn't lost" {
+  tab = open_tab("/")
+  tab.click("SC")
+  expect tab.value("Main SC rank") == ""
+  expect not tab.has_text(css("table"), "OBC-NCL")
+  tab.click("OBC-NCL")
+  expect tab.value("Main OBC-NCL rank") == "9,860"
+  expect tab.has_text(css("table"), "OBC-NCL")
+}
+
+test "a rank gets its commas when the field is left" {
+  tab = open_tab("/")
+  tab.type("Main common rank", "124500")
+  expect tab.value("Main common rank") == "124500"
+  tab.focus("Name")
+  expect tab.value("Main common rank") == "1,24,500"
+}
+
+test "an entry that isn't a rank is pointed out, and the old rank isn't used" {
+  tab = open_tab("/")
+  tab.type("Main OBC-NCL rank", "98.7")
+  tab.focus("Name")
+  expect tab.value("Main OBC-NCL rank") == "98.7"
+  expect tab.texts(role(:alert)) == ["Enter a whole rank, such as 12,450."]
+  expect not tab.has_text(css("table"), "Main OBC-NCL")
+  tab.type("Main OBC-NCL rank", "9860")
+  expect tab.count(role(:alert)) == 0 and tab.has_text(css("table"), "Main OBC-NCL")
+}
+
+test "ranks that look swapped get a warning" {
+  tab = open_tab("/")
+  tab.type("Main OBC-NCL rank", "31240")
+  expect tab.count(role(:alert)) == 0
+  tab.type("Main common rank", "9860")
+  expect tab.texts(role(:alert)) == ["This is past the common rank. Are the two swapped?"]
+}
+
+test "a new home state brings a town in that state" {
+  tab = open_tab("/")
+  tab.type("Home state", "kerala")
+  expect tab.value("Lives near") == "thiruvananthapuram"
+  tab.type("Lives near", "kota")
+  expect tab.value("Home state") == "kerala"
+}
+
+test "with no ranks, the page asks for one" {
+  tab = open_tab("/")
+  for list in ["Main common", "Main OBC-NCL", "Advanced common", "Advanced OBC-NCL"] {
+    tab.type("{list} rank", "")
+  }
+
+  expect tab.is_visible("Enter a rank to begin") and tab.count(css("table")) == 0
+}

@@ -1,0 +1,33 @@
+// The page's names for lists, seats and records.
+import ./rules/cutoffs { Outcome }
+import ./rules/outlook
+import ./rules/seats { RankList }
+
+// Such as "common" or "OBC-NCL PwD".
+pub fn list_name(list: RankList) -> Text {
+  match (list.category, list.is_pwd) {
+    (:open, false) => "common"
+    (:open, true) => "PwD"
+    (_, false) => list.category.label
+    (_, true) => "{list.category.label} PwD"
+  }
+}
+
+// Such as "Main common".
+pub fn full_list_name(list: RankList) -> Text { "{list.exam.label} {list_name(list)}" }
+
+// Such as "Cleared 2 of 3 years, 2 missing".
+pub fn tally(record: [Outcome]) -> Text {
+  if record.has(:no_seat) { return "Nothing to compare" }
+  known = outlook.known_years(record)
+  missing = record.count(outcome => outcome.is_missing())
+  if known == 0 { return "All {missing} years missing" }
+
+  cleared = "Cleared {outlook.cleared_years(record)} of {known.with_noun("year", "years")}"
+  if missing == 0 { cleared } else { "{cleared}, {missing} missing" }
+}
+
+expect tally([:missing, :cleared, :near, :near_but_missing, :cleared])
+  == "Cleared 2 of 3 years, 2 missing"
+
+expect tally([:missing, :missing]) == "All 2 years missing"
