@@ -15,6 +15,11 @@ live home = @file.town
 pub live listings =
   listing.in_order(@histories.map((program, found) => Listing(program, found, @student, @home)))
 
+// The programs at which the student has a seat to compare, and those of them that the filters
+// allow.
+pub live comparable = @listings.filter(listing => listing.outlook != :no_seat)
+pub live matching = @comparable.filter(listing => @file.filters.allow(listing))
+
 pub fn change(make_change: pure fn(edit StudentFile)) { make_change(edit @file) }
 
 pub fn set_rank(list: RankList, rank: Rank?) { change(it => it.set_rank(list, rank)) }

@@ -1,5 +1,6 @@
 // All that the counselor keeps about one student.
 import ./catalog/towns { Town }
+import ./filters { Filters }
 import ./rules/seats { Rank, RankList, Student }
 import ./rules/states { State }
 
@@ -9,6 +10,7 @@ pub data StudentFile {
   name: Text = "",
   student: Student = Student { home_state: :rajasthan },
   town: Town = :jaipur,
+  filters: Filters = Filters {},
 }
 
 pub fn StudentFile.title(self) -> Text {

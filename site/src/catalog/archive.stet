@@ -56,11 +56,7 @@ fn levels_by_year(program: Program, edit rng: Rng) -> Map<Int, F64> {
   top = F64(program.college.top_closing)
   var level = (top + top.sqrt() * F64(program.subject.ease) * 6.0) * wobble(edit rng, 0.05)
   drift = wobble(edit rng, 0.07)
-  opened = if rng.chance(chance_new(program)) {
-    rng.between(2024, 2027)
-  } else {
-    cutoffs.first_year
-  }
+  opened = first_intake(program, edit rng)
 
   var levels = Map<Int, F64>()
   for year in cutoffs.years {
@@ -71,8 +67,10 @@ fn levels_by_year(program: Program, edit rng: Rng) -> Map<Int, F64> {
   levels
 }
 
-fn chance_new(program: Program) -> F64 {
-  if program.subject == :data_science { 0.7 } else { 0.02 }
+// Data science is a young subject. At a few colleges it's only now taking its first students.
+fn first_intake(program: Program, edit rng: Rng) -> Int {
+  (chance_new, latest) = if program.subject == :data_science { (0.7, 2027) } else { (0.02, 2025) }
+  if rng.chance(chance_new) { rng.between(2024, latest) } else { cutoffs.first_year }
 }
 
 // Seats that few people qualify for sometimes go unfilled, which leaves no closing rank.

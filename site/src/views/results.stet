@@ -28,7 +28,7 @@ pub view Results(listings: List<Listing>) {
   )
 
   task return_to_first_page {
-    restart on desk.student
+    restart on desk.student, desk.file.filters
 
     @query.page = 1
   }

@@ -1,0 +1,36 @@
+// What a family is looking for.
+import text_search
+import ./catalog/programs { Subject }
+import ./listing { Listing }
+import ./rules/seats
+
+// An empty list of subjects allows them all, and so does a limit that's none.
+pub data Filters {
+  search: Text = "",
+  subjects: List<Subject> = [],
+  max_fee: Int? = none,
+  max_km: Int? = none,
+}
+
+pub fn Filters.allow(self, listing: Listing) -> Bool {
+  (@subjects.is_empty() or @subjects.has(listing.program.subject))
+    and listing.fee <= (@max_fee else listing.fee)
+    and listing.km <= (@max_km else listing.km)
+    and has_every_word(listing, @search)
+}
+
+fn has_every_word(listing: Listing, search: Str) -> Bool {
+  if search.is_blank() { return true }
+
+  town = listing.program.college.town
+  text = "{listing.title}, {town.label}, {town.state.label}"
+  search.split(' ').list().all(word => text_search.contains(text, word))
+}
+
+test "a limit includes a program that's exactly at it" {
+  student = seats.Student { home_state: :delhi }
+  listing = Listing(programs.Program { college: :bhairavi, subject: :civil }, [], student, :delhi)
+  expect Filters { max_fee: 225_000, max_km: 1147 }.allow(listing)
+  expect not Filters { max_fee: 224_999 }.allow(listing)
+  expect not Filters { max_km: 1146 }.allow(listing)
+}

@@ -1,0 +1,90 @@
+// The counts here were worked out apart from this code, from a printout of the archive. They're for
+// the example student: OBC-NCL, female, from Rajasthan, with Main ranks of 31,240 and 9,860.
+import test_tabs { BrowserTab, css, open_tab, role }
+
+with test_tabs
+
+// All programs, and then likely, borderline, distant and no data.
+fn counts(tab: BrowserTab) -> List<Text> { tab.texts(css(".group b")) }
+
+test "the programs are counted by outlook, and the counts follow the ranks" {
+  tab = open_tab("/")
+  expect counts(tab) == ["236", "137", "22", "72", "5"]
+  expect tab.has_text(css(".finder > footer"), "53 programs aren't listed")
+  tab.type("Main OBC-NCL rank", "3000")
+  expect counts(tab) == ["236", "178", "10", "43", "5"]
+}
+
+test "an outlook's tab lists just those programs" {
+  tab = open_tab("/")
+  tab.click(css(".group.is-borderline"))
+  expect tab.texts(css("tbody .outlook")) == List.filled(22, "Borderline")
+}
+
+test "fees and distance narrow the list together, until they're cleared" {
+  tab = open_tab("/")
+  tab.type("Fee limit", "125000")
+  expect counts(tab) == ["47", "39", "5", "2", "1"]
+  tab.type("Distance limit", "300")
+  expect counts(tab) == ["5", "5", "0", "0", "0"]
+  expect tab.texts(css(".limit b")) == ["Up to ₹1,25,000", "Up to 300 km"]
+  expect tab.has_text(css(".finder > footer"), "The filters hide 231 programs.")
+  tab.type("Fee limit", "500000")
+  expect counts(tab) == ["30", "19", "1", "9", "1"]
+  tab.click("Clear filters")
+  expect counts(tab)[0] == "236" and tab.texts(css(".limit b")) == ["Any", "Any"]
+}
+
+test "several subjects can be chosen" {
+  tab = open_tab("/")
+  for subject in ["Civil", "Mechanical"] {
+    tab.type("Subjects", subject.lower_ascii())
+    tab.click(role(:option, subject))
+  }
+
+  expect counts(tab) == ["65", "54", "6", "5", "0"]
+}
+
+test "a search that finds nothing says so" {
+  tab = open_tab("/")
+  tab.type("Search", "hogwarts")
+  expect tab.is_visible("Try fewer filters.")
+}
+
+test "a row shows its program's figures, and the missing year as missing" {
+  tab = open_tab("/")
+  tab.type("Lives near", "jaipur")
+  tab.type("Search", "gujarat electronics")
+  expect tab.texts(css("tbody td"))[..6] == [
+    "Electronics Sarang Regional Institute, Surat",
+    "Borderline Cleared 3 of 4 years, 1 missing",
+    "?",
+    "10,627 in 2026 against Main OBC-NCL 9,860",
+    "₹1,50,000",
+    "705 km",
+  ]
+
+  // The seat closed at 10,181, 9,316, nothing, 9,861 and 10,627.
+  bars = [1, 2, 4, 5].map(year => tab.attribute(css(".year:nth-child({year}) .bar"), "style"))
+  expect bars == ["height: 13%;", "height: 15%;", "height: 10%;", "height: 17%;"]
+  expect tab.attribute(css(".year.is-missed"), "aria-label")
+    == "2023: missed. Main OBC-NCL rank 9,860, closed at 9,316"
+  expect tab.attribute(css(".year.is-missing"), "aria-label") == "2024: no data"
+}
+
+test "an outlook that rests on one or two years is marked" {
+  tab = open_tab("/")
+  tab.type("Search", "basant mechanical")
+  expect tab.texts(css(".thin")) == ["Thin record"]
+  tab.type("Search", "jog electronics")
+  expect tab.count(css("tbody tr")) == 1 and tab.count(css(".thin")) == 0
+}
+
+test "a change of filter goes back to the first page" {
+  tab = open_tab("/")
+  first = tab.texts(css("tbody tr"))[0]
+  tab.click("Next page")
+  expect tab.texts(css("tbody tr"))[0] != first
+  tab.type("Distance limit", "2000")
+  expect tab.texts(css("tbody tr"))[0] == first
+}
