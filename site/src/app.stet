@@ -2,6 +2,7 @@ import icons { Icon }
 import site
 import widgets/tooltips
 import ./desk
+import ./views/details { Details }
 import ./views/finder { Finder }
 import ./views/student_form { StudentForm }
 
@@ -16,6 +17,7 @@ view Page() {
     </header>
     <StudentForm key={desk.file.id}/>
     <main><Finder/></main>
+    if desk.inspected is some(program) { <Details key={program.id()} program={program}/> }
     <tooltips.Tooltips/>
   </div>
 }

@@ -2,6 +2,7 @@
 import ./catalog/archive
 import ./catalog/programs { Program }
 import ./listing { Listing }
+import ./rules/cutoffs { History }
 import ./rules/seats { Rank, RankList }
 import ./student_file { StudentFile }
 
@@ -23,3 +24,15 @@ pub live matching = @comparable.filter(listing => @file.filters.allow(listing))
 pub fn change(make_change: pure fn(edit StudentFile)) { make_change(edit @file) }
 
 pub fn set_rank(list: RankList, rank: Rank?) { change(it => it.set_rank(list, rank)) }
+
+// A saved list may name a program that the catalog no longer has. It then has no seats.
+pub fn histories_of(program: Program) -> List<History> { @histories.get(program) else [] }
+
+pub fn listing_of(program: Program) -> Listing {
+  Listing(program, histories_of(program), @student, @home)
+}
+
+// The program whose cutoffs are open.
+pub var inspected: Program? = none
+
+pub fn inspect(program: Program?) { @inspected = program }

@@ -1,7 +1,7 @@
 // The page's names for lists, seats and records.
 import ./rules/cutoffs { Outcome }
 import ./rules/outlook
-import ./rules/seats { RankList }
+import ./rules/seats { RankList, Seat }
 
 // Such as "common" or "OBC-NCL PwD".
 pub fn list_name(list: RankList) -> Text {
@@ -15,6 +15,22 @@ pub fn list_name(list: RankList) -> Text {
 
 // Such as "Main common".
 pub fn full_list_name(list: RankList) -> Text { "{list.exam.label} {list_name(list)}" }
+
+// Such as "Open" or "OBC-NCL, female-only".
+pub fn seat_name(seat: Seat) -> Text {
+  var name: Text = seat.list.category.label
+  if seat.list.is_pwd { name.add(" PwD") }
+  if seat.is_female_only { name.add(", female-only") }
+  name
+}
+
+pub fn quota_name(seat: Seat) -> Text {
+  match seat.quota {
+    :all_india => "all-India quota"
+    :home(state) => "quota for students from {state.label}"
+    :outside(state) => "quota for students from outside {state.label}"
+  }
+}
 
 // Such as "Cleared 2 of 3 years, 2 missing".
 pub fn tally(record: [Outcome]) -> Text {

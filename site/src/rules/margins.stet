@@ -38,6 +38,22 @@ spec fn is_fair(found: Comparison, student: Student, histories: [History]) -> Bo
     }
 }
 
+// The seats that the student has a rank for, beginning with the one that last left the most room.
+pub fn usable(student: Student, histories: [History]) -> List<History> {
+  claim every history in result {
+    student.qualifies_for(history.seat) and student.ranks.has(history.seat.list)
+  }
+
+  found = histories.filter(history => student.rank_for(history.seat) is not none)
+  found.sorted_by(history => -latest_percent(student, history))
+}
+
+fn latest_percent(student: Student, history: History) -> Int {
+  alone = [history]
+  latest = cutoffs.years.filter_map(year => best(student, alone, year)).last() else return 0
+  latest.closing * 100 / latest.rank
+}
+
 // 0 if the rank was the closing rank, 1 if the seat closed at twice the rank, and -1 at half of it.
 // Unlike the ranks themselves, this means the same on every list.
 pub fn Comparison.room(self) -> F64 { (F64(@closing) / F64(@rank)).log2() }

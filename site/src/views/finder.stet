@@ -55,7 +55,7 @@ view Groups() {
     view label(group) {
       <span class="group is-{group?.name else "all"}">
         <span class="title">
-          <b>"{in_group(desk.matching, group).size}"</b> " " {group?.label else "Programs"}
+          <b>"{in_group(desk.matching, group).size}"</b> " " {group?.label else "in all"}
         </span>
         <small>{meaning(group)}</small>
       </span>

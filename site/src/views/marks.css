@@ -34,3 +34,8 @@
   color: var(--muted-foreground);
   font-size: 0.7rem;
 }
+
+.program { display: grid; justify-content: start; gap: 0.1rem; padding: 0; text-align: left; white-space: normal; }
+.program:hover { background: none; }
+.program:hover strong { color: var(--primary-text); text-decoration: underline; }
+.program small { color: var(--muted-foreground); }

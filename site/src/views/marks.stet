@@ -1,8 +1,21 @@
-// The small marks that show an outlook and the years behind it.
+// The small pieces that show a program in a list: its name, its outlook and the years behind that.
+import ../catalog/programs { Program }
+import ../desk
 import ../listing { Listing, PastYear }
 import ../numbers
 import ../rules/outlook { Outlook }
 import ../words
+
+pub view ProgramName(program: Program) {
+  <button
+    class="plain program"
+    aria-label="Cutoffs for {program.label()}"
+    on.click={desk.inspect(program)}
+  >
+    <strong>{program.subject.label}</strong>
+    <small>"{program.college.label()}, {program.college.town.label}"</small>
+  </button>
+}
 
 pub view OutlookBadge(listing: Listing) {
   live known = outlook.known_years(listing.record())

@@ -4,7 +4,7 @@ import ../desk
 import ../listing { Listing }
 import ../numbers
 import ../words
-import ./marks { OutlookBadge, YearBars }
+import ./marks { OutlookBadge, ProgramName, YearBars }
 
 const first_page = Query { page_size: 25 }
 
@@ -36,7 +36,7 @@ pub view Results(listings: List<Listing>) {
   <data_table.Table table={@table} label="Programs" class="in-pane results">
     view cell(listing, field) {
       match field {
-        "title" => <ProgramName listing={listing}/>
+        "title" => <ProgramName program={listing.program}/>
         "outlook" => <div>
           <OutlookBadge listing={listing}/><small>{words.tally(listing.record())}</small>
         </div>
@@ -48,15 +48,6 @@ pub view Results(listings: List<Listing>) {
     }
   </data_table.Table>
   <data_table.Footer table={@table}/>
-}
-
-view ProgramName(listing: Listing) {
-  college = listing.program.college
-
-  <div>
-    <strong>{listing.program.subject.label}</strong>
-    <small>"{college.label()}, {college.town.label}"</small>
-  </div>
 }
 
 view Latest(listing: Listing) {

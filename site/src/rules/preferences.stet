@@ -1,0 +1,51 @@
+// A student's choices, from the most wanted down.
+import ../catalog/programs { Program }
+
+// No program is listed twice.
+pub type Preferences { pub readonly choices: List<Program> = [] }
+  claim every later in 0..@choices.size {
+    every earlier in 0..later { @choices[earlier] != @choices[later] }
+  }
+
+pub fn Preferences.new() -> Preferences { Preferences {} }
+
+// Puts the program at the end, unless it's already listed.
+pub fn Preferences.add(edit self, program: Program) {
+  claim @choices
+    == if (old @choices).has(program) { old @choices } else { old @choices + [program] }
+
+  if not @choices.has(program) { @choices.push(program) }
+}
+
+pub fn Preferences.remove(edit self, program: Program) {
+  claim @choices == without(old @choices, program)
+
+  @choices.retain(choice => choice != program)
+}
+
+// Puts the program at `position`, or last if the list is shorter, whether or not it was listed.
+pub fn Preferences.place(edit self, program: Program, position: Size) {
+  spec others = without(old @choices, program)
+  spec at = min(position, others.size)
+  claim @choices == others[..at] + [program] + others[at..]
+
+  @remove(program)
+  @choices.insert(min(position, @choices.size), program)
+}
+
+spec fn without(choices: [Program], program: Program) -> [Program] {
+  choices.filter(choice => choice != program)
+}
+
+test "a choice can be moved down, moved up, removed and put back" {
+  [a, b, c] = programs.all()[..3] else panic("there are three programs")
+  var list = Preferences()
+  for program in [a, b, a, c] { list.add(program) }
+  list.place(a, 1)
+  expect list.choices == [b, a, c]
+  list.place(c, 0)
+  list.remove(b)
+  expect list.choices == [c, a]
+  list.place(b, 9)
+  expect list.choices == [c, a, b]
+}

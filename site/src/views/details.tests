@@ -1,0 +1,64 @@
+import test_tabs { BrowserTab, css, open_tab, role }
+
+with test_tabs
+
+fn open_electronics_at_surat(tab: BrowserTab) {
+  tab.type("Search", "gujarat electronics")
+  tab.click("Cutoffs for Electronics at Sarang Regional Institute")
+}
+
+test "only the student's own seats are shown, with the best first" {
+  tab = open_tab("/")
+  open_electronics_at_surat(tab)
+  expect tab.texts(css("dialog [role=tab]"))
+    == ["OBC-NCL, female-only", "Open, female-only", "OBC-NCL", "Open"]
+  expect tab.texts(css("dialog dd"))
+    == ["Borderline", "Cleared 3 of 4 years, 1 missing", "₹1,50,000", "546 km"]
+  expect tab.has_text(css("dialog"), "quota for students from outside Gujarat")
+  expect tab.has_text(css("dialog"), "Not compared: 26 kinds of seat")
+  tab.press("escape")
+  expect tab.count(css("dialog")) == 0
+}
+
+test "the table marks the rounds that were cleared, and the year with no data" {
+  tab = open_tab("/")
+  tab.type("Main OBC-NCL rank", "9861")
+  open_electronics_at_surat(tab)
+  expect tab.texts(css("dialog tbody tr:nth-child(1) td"))
+    == ["2022", "8,870", "9,460", "9,787", "10,023", "10,181"]
+  expect tab.texts(css("dialog tbody tr:nth-child(3) td"))
+    == ["2024"] + List<Text>.filled(5, "no data")
+  expect tab.texts(css("dialog .cleared"))
+    == ["10,023", "10,181", "9,861", "10,043", "10,393", "10,627"]
+}
+
+test "the chart puts the rank and the rounds on one scale" {
+  tab = open_tab("/")
+  open_electronics_at_surat(tab)
+
+  // 7,732 is at 168 and 10,627 is at 22, so 9,860 is at 168 - 146 * 2128 / 2895.
+  expect tab.attribute(css("line.rank"), "y1") == "61"
+  expect tab.attribute(css("g:nth-of-type(2) circle:first-of-type"), "cy") == "168"
+  expect tab.attribute(css("g:nth-of-type(5) circle:last-of-type"), "cy") == "22"
+  expect (tab.count(css("circle.is-cleared")), tab.count(css("circle.is-missed"))) == (6, 14)
+  expect tab.texts(css("g:nth-of-type(3) text")) == ["No data", "2024"]
+}
+
+test "an open seat is compared with the common rank" {
+  tab = open_tab("/")
+  open_electronics_at_surat(tab)
+  tab.click(role(:tab, "Open"))
+  expect tab.texts(css("dialog .seat p b")) == ["Main common list", "31,240"]
+  expect tab.texts(css("dialog .closing"))[0] == "15,732"
+  expect tab.count(css("dialog .cleared")) == 0
+}
+
+test "a seat that lacks only a rank is pointed out" {
+  tab = open_tab("/")
+  tab.type("Main OBC-NCL rank", "")
+  open_electronics_at_surat(tab)
+  expect tab.texts(css("dialog [role=tab]")) == ["Open, female-only", "Open"]
+  expect tab.texts(css("dialog .alert")) == [
+    "The student also qualifies for seats on the Main OBC-NCL list. Enter that rank to compare them.",
+  ]
+}
