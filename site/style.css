@@ -43,6 +43,9 @@
 .desk > aside { border-right: 1px solid var(--border); }
 .desk > main { padding: 0.75rem 1.75rem 3rem; }
 
+.screens { margin-bottom: 1rem; }
+.screens [role="tab"] { font-size: 1.05rem; }
+
 .masthead {
   grid-column: 1 / -1;
   display: flex;

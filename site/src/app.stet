@@ -1,9 +1,12 @@
 import icons { Icon }
 import site
+import widgets/tabs
+import widgets/toasts
 import widgets/tooltips
 import ./desk
 import ./views/details { Details }
 import ./views/finder { Finder }
+import ./views/shortlist { Shortlist }
 import ./views/student_form { StudentForm }
 
 const config = site.Config { base: "./" }
@@ -16,8 +19,42 @@ view Page() {
       <p>"Every college and cutoff here is made up."</p>
     </header>
     <StudentForm key={desk.file.id}/>
-    <main><Finder/></main>
+    <Screens/>
     if desk.inspected is some(program) { <Details key={program.id()} program={program}/> }
     <tooltips.Tooltips/>
+    <toasts.ToastList/>
   </div>
+}
+
+type Screen = finder | shortlist
+
+view Screens() {
+  var screen = Screen.finder
+
+  <main>
+    <tabs.Tabs
+      id="screens"
+      class="screens"
+      aria-label="Screens"
+      items={Screen.all}
+      selected={@screen}
+      on.select={@screen = value}
+    >
+      view label(item) {
+        match item {
+          :finder => "Find programs"
+          :shortlist => <ShortlistLabel/>
+        }
+      }
+    </tabs.Tabs>
+    <tabs.Panel id="screens">
+      // The finder is only hidden, so that it keeps its tab, its order and its page.
+      <div hidden={@screen != :finder}><Finder/></div>
+      if @screen == :shortlist { <Shortlist on.find={@screen = :finder}/> }
+    </tabs.Panel>
+  </main>
+}
+
+view ShortlistLabel() {
+  "Preference list " <span class="badge">"{desk.choices.size}"</span>
 }

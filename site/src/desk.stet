@@ -1,7 +1,9 @@
 // The page's state: the file that's open, and what follows from it.
+import widgets/toasts
 import ./catalog/archive
 import ./catalog/programs { Program }
 import ./listing { Listing }
+import ./review { Review }
 import ./rules/cutoffs { History }
 import ./rules/seats { Rank, RankList }
 import ./student_file { StudentFile }
@@ -30,6 +32,30 @@ pub fn histories_of(program: Program) -> List<History> { @histories.get(program)
 
 pub fn listing_of(program: Program) -> Listing {
   Listing(program, histories_of(program), @student, @home)
+}
+
+pub live choices = @file.preferences.choices
+
+pub live reviewed = Review(
+  @student,
+  @choices.map(choice => listing_of(choice)),
+  @choices.map(choice => histories_of(choice)),
+)
+
+pub fn add_choice(program: Program) { change(it => it.preferences.add(program)) }
+
+pub fn place_choice(program: Program, position: Size) {
+  change(it => it.preferences.place(program, position))
+}
+
+pub action remove_choice(program: Program) {
+  restart if running
+
+  position = @choices.find(program) else return
+  change(it => it.preferences.remove(program))
+  if await toasts.show_with_button("Removed {program.label()}.", "Undo") {
+    place_choice(program, position)
+  }
 }
 
 // The program whose cutoffs are open.

@@ -1,6 +1,8 @@
 // All that the counselor keeps about one student.
+import ./catalog/programs { Program }
 import ./catalog/towns { Town }
 import ./filters { Filters }
+import ./rules/preferences { Preferences }
 import ./rules/seats { Rank, RankList, Student }
 import ./rules/states { State }
 
@@ -11,6 +13,7 @@ pub data StudentFile {
   student: Student = Student { home_state: :rajasthan },
   town: Town = :jaipur,
   filters: Filters = Filters {},
+  preferences: Preferences = Preferences(),
 }
 
 pub fn StudentFile.title(self) -> Text {
@@ -30,6 +33,17 @@ pub fn StudentFile.set_rank(edit self, list: RankList, rank: Rank?) {
   }
 }
 
+// The sixth is in the wrong place on purpose.
+const example_choices = [
+  Program { college: :marwa, subject: :computer_science },
+  Program { college: :kedar, subject: :electrical },
+  Program { college: :sarang, subject: :electronics },
+  Program { college: :bihag, subject: :computer_science },
+  Program { college: :marwa, subject: :mechanical },
+  Program { college: :maand, subject: :mathematics },
+  Program { college: :des, subject: :computer_science },
+]
+
 // The first visit opens on this file, to show what the page does.
 pub fn example() -> StudentFile {
   var file = StudentFile {
@@ -43,5 +57,6 @@ pub fn example() -> StudentFile {
   file.set_rank(RankList { exam: :main, category: :obc }, 9860)
   file.set_rank(RankList { exam: :advanced }, 14_900)
   file.set_rank(RankList { exam: :advanced, category: :obc }, 3720)
+  for program in example_choices { file.preferences.add(program) }
   file
 }

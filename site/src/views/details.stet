@@ -8,7 +8,7 @@ import ../numbers
 import ../rules/cutoffs { History }
 import ../rules/margins
 import ../words
-import ./marks { OutlookBadge }
+import ./marks { ChoiceButton, OutlookBadge }
 import ./rounds { RoundChart, RoundTable }
 import ../rules/seats
 
@@ -29,7 +29,8 @@ pub view Details(program: Program) {
           <h2>{program.subject.label}</h2>
           <p>"{program.college.label()}, {program.college.town.label}"</p>
         </hgroup>
-        <button class="icon ghost" aria-label="Close" on.click={desk.inspect(none)}>
+        <ChoiceButton program={program}/>
+        <button class="icon ghost" aria-label="Close" autofocus on.click={desk.inspect(none)}>
           <Icon name={icons.x}/>
         </button>
       </header>

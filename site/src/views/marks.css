@@ -39,3 +39,6 @@
 .program:hover { background: none; }
 .program:hover strong { color: var(--primary-text); text-decoration: underline; }
 .program small { color: var(--muted-foreground); }
+
+.choice { min-width: 4.9rem; }
+.choice[aria-pressed="true"] { border-color: var(--primary); background: var(--primary); color: var(--primary-foreground); }

@@ -1,4 +1,5 @@
 // The small pieces that show a program in a list: its name, its outlook and the years behind that.
+import icons { Icon }
 import ../catalog/programs { Program }
 import ../desk
 import ../listing { Listing, PastYear }
@@ -14,6 +15,28 @@ pub view ProgramName(program: Program) {
   >
     <strong>{program.subject.label}</strong>
     <small>"{program.college.label()}, {program.college.town.label}"</small>
+  </button>
+}
+
+// Adds the program to the preference list, or shows its place there and takes it off again.
+pub view ChoiceButton(program: Program) {
+  live position = desk.choices.find(program)
+
+  <button
+    class="small choice"
+    aria-label="List {program.label()}"
+    aria-pressed={@position is not none}
+    on.click={
+      if @position is none { desk.add_choice(program) } else { desk.remove_choice(program) }
+    }
+  >
+    if @position is some(at) {
+      <Icon name={icons.check}/>
+      "No. {at + 1}"
+    } else {
+      <Icon name={icons.plus}/>
+      "Add"
+    }
   </button>
 }
 

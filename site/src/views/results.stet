@@ -4,7 +4,7 @@ import ../desk
 import ../listing { Listing }
 import ../numbers
 import ../words
-import ./marks { OutlookBadge, ProgramName, YearBars }
+import ./marks { ChoiceButton, OutlookBadge, ProgramName, YearBars }
 
 const first_page = Query { page_size: 25 }
 
@@ -18,6 +18,7 @@ pub view Results(listings: List<Listing>) {
     data_table.column("latest", "Latest closing rank", numeric: true, has_data: false),
     data_table.column("fee", "Fees a year"),
     data_table.column("km", "Distance"),
+    data_table.actions_column("Preference list", width: 100),
   ]
   live table = data_table.table(
     listings,
@@ -43,7 +44,8 @@ pub view Results(listings: List<Listing>) {
         "years" => <YearBars listing={listing}/>
         "latest" => <Latest listing={listing}/>
         "fee" => "{numbers.rupees(listing.fee)}"
-        else => "{numbers.grouped(listing.km)} km"
+        "km" => "{numbers.grouped(listing.km)} km"
+        else => <ChoiceButton program={listing.program}/>
       }
     }
   </data_table.Table>

@@ -1,0 +1,107 @@
+// The screen for putting the choices in order and replaying them.
+import icons { Icon }
+import extra/sortable { Sortable }
+import ../desk
+import ../numbers
+import ../review { Choice, Fate }
+import ../rules/cutoffs
+import ./marks { OutlookBadge, ProgramName }
+import ./replays { Replays }
+
+pub view Shortlist(on.find) {
+  <div class="shortlist">
+    if desk.choices.is_empty() {
+      <div class="empty">
+        <Icon name={icons.list_ordered}/>
+        <h2>"No choices yet"</h2>
+        <p>
+          "Add a few programs, and see what the list would have won in each of the last five years."
+        </p>
+        <button class="primary" on.click={on.find()}>"Look for programs"</button>
+      </div>
+    } else {
+      <section>
+        <h2>"If this list had been sent in"</h2>
+        <Replays/>
+      </section>
+      <section><Choices/></section>
+    }
+  </div>
+}
+
+view Choices() {
+  <header>
+    <h2>"Most wanted first " <small>"Drag a row to move it."</small></h2>
+    <div class="years" aria-hidden="true">
+      for year in cutoffs.years { <span>"{year}"</span> }
+    </div>
+  </header>
+  <Sortable
+    class="choices"
+    items={desk.reviewed.choices}
+    id={choice => choice.listing.program}
+    name={choice => choice.listing.title}
+    label="Choices"
+    on.move={desk.place_choice(value.id, value.to.index)}
+  >
+    view row(choice) { <ChoiceRow choice={choice}/> }
+  </Sortable>
+}
+
+view ChoiceRow(choice: Choice) {
+  listing = choice.listing
+
+  <div class="choice-row">
+    <span class="place">"{choice.position + 1}"</span>
+    <ProgramName program={listing.program}/>
+    <div class="about">
+      <span><OutlookBadge listing={listing}/></span>
+      <small>"{numbers.rupees(listing.fee)} · {numbers.grouped(listing.km)} km"</small>
+    </div>
+    <div class="years">
+      for at, fate in choice.fates key at { <FateCell year={cutoffs.years[at]} fate={fate}/> }
+    </div>
+    <button
+      class="icon ghost remove"
+      aria-label="Remove {listing.title}"
+      on.click={desk.remove_choice(listing.program)}
+    >
+      <Icon name={icons.x}/>
+    </button>
+  </div>
+}
+
+view FateCell(year: Int, fate: Fate) {
+  <span class="fate {look(fate)}" data-year="{year}" data-tip="{year}: {explanation(fate)}">
+    {summary(fate)}
+  </span>
+}
+
+fn look(fate: Fate) -> Literal {
+  match fate {
+    :seat(_) => "won"
+    :held(_) => "held"
+    :passed_over => "passed-over"
+    :not_cleared(outcome) => if outcome.is_failure() { "failed" } else { "blank" }
+  }
+}
+
+fn summary(fate: Fate) -> Text {
+  match fate {
+    :seat(round) => "Seat, R{round}"
+    :held(round) => "Held, R{round}"
+    :passed_over => "Cleared"
+    :not_cleared(:near) => "Close"
+    :not_cleared(:no_seat) => "No seat"
+    :not_cleared(outcome) => if outcome.is_missing() { "No data" } else { "Missed" }
+  }
+}
+
+fn explanation(fate: Fate) -> Text {
+  match fate {
+    :seat(round) => "the highest choice known to be cleared, from round {round}"
+    :held(round) => "held from round {round}, until a higher choice opened"
+    :passed_over => "cleared, but a higher choice was offered instead"
+    :not_cleared(outcome) => outcome.label
+  }
+}

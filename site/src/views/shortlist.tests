@@ -1,0 +1,98 @@
+// The example's choices were first cleared in these rounds, where x is a miss and ? has no data.
+//
+//              2022 2023 2024 2025 2026
+//   1 Marwa     x    x    x    x    x
+//   2 Kedar     x    x    x    5    1
+//   3 Sarang    4    x    ?    5    3
+//   4 Bihag     x    3    3    4    3
+//   5 Marwa     1    1    1    1    1
+//   6 Maand     x    4    4    x    3
+//   7 Des       1    1    1    1    1
+import test_tabs { css, open_tab }
+import ./steps { listed, open_finder, open_list, remove_choice, verdicts }
+
+with test_tabs
+
+test "each year's replay gives the highest choice that was cleared" {
+  tab = open_tab("/")
+  open_list(tab)
+  expect verdicts(tab) == ["Choice 3", "Choice 4", "Choice 4 or higher", "Choice 2", "Choice 2"]
+  expect tab.texts(css(".replays li:nth-child(4) .won"))
+    == ["Electrical Kedar Institute of Technology"]
+  expect tab.texts(css(".replays li:nth-child(4) .story span"))
+    == ["Round 1: choice 5", "Round 4: choice 4", "Round 5: choice 2"]
+}
+
+test "each row says what became of that choice in each year" {
+  tab = open_tab("/")
+  open_list(tab)
+  expect tab.texts(css("li:nth-child(3) .fate"))
+    == ["Seat, R4", "Missed", "No data", "Cleared", "Cleared"]
+  expect tab.texts(css("li:nth-child(4) .fate"))
+    == ["Missed", "Seat, R3", "Seat, R3", "Held, R4", "Cleared"]
+  expect tab.texts(css("li:nth-child(3) .about")) == ["Borderline ₹1,50,000 · 546 km"]
+}
+
+test "a year with a gap isn't called a year with no seat" {
+  tab = open_tab("/")
+  open_list(tab)
+  for _ in 4..=7 { remove_choice(tab, 4) }
+  expect verdicts(tab) == ["Choice 3", "No seat", "Not known", "Choice 2", "Choice 2"]
+}
+
+test "moving a choice changes the replay" {
+  tab = open_tab("/")
+  open_list(tab)
+  tab.press_in(css(".choices > li:nth-child(2) > button"), "space")
+  for key in ["down", "down", "space"] { tab.press(key) }
+  expect listed(tab) == ["Marwa", "Sarang", "Bihag", "Kedar", "Marwa", "Maand", "Des"]
+  expect verdicts(tab) == ["Choice 2", "Choice 3", "Choice 3 or higher", "Choice 2", "Choice 2"]
+}
+
+test "a move that's given up changes nothing" {
+  tab = open_tab("/")
+  open_list(tab)
+  before = listed(tab)
+  tab.press_in(css(".choices > li:nth-child(2) > button"), "space")
+  for key in ["down", "escape"] { tab.press(key) }
+  expect listed(tab) == before
+}
+
+test "a removed choice can be put back in its place" {
+  tab = open_tab("/")
+  open_list(tab)
+  before = listed(tab)
+  remove_choice(tab, 3)
+  expect listed(tab) == ["Marwa", "Kedar", "Bihag", "Marwa", "Maand", "Des"]
+  tab.click("Undo")
+  expect listed(tab) == before
+}
+
+test "a program is added at the end, and a second press takes it off" {
+  tab = open_tab("/")
+  button = "List Electronics at Jog Regional Institute"
+  tab.click(button)
+  expect tab.texts(css("tbody tr:first-child .choice")) == ["No. 8"]
+  open_list(tab)
+  expect listed(tab)[7] == "Jog"
+  open_finder(tab)
+  tab.click(button)
+  expect tab.texts(css("tbody tr:first-child .choice")) == ["Add"]
+  expect tab.is_visible("Preference list 7")
+}
+
+test "the filters don't hide anything on the list" {
+  tab = open_tab("/")
+  tab.type("Distance limit", "100")
+  open_list(tab)
+  expect listed(tab).size == 7
+}
+
+test "an empty list leads back to the programs" {
+  tab = open_tab("/")
+  open_list(tab)
+  for _ in 1..=7 { remove_choice(tab, 1) }
+  expect not tab.is_visible("Search")
+  tab.click("Look for programs")
+  expect tab.is_visible("Search")
+}
