@@ -46,6 +46,9 @@
 .screens { margin-bottom: 1rem; }
 .screens [role="tab"] { font-size: 1.05rem; }
 
+/* On the right, a toast would cover the rows' buttons. */
+.toasts { --toasts-inset: auto auto 1rem 1rem; }
+
 .masthead {
   grid-column: 1 / -1;
   display: flex;

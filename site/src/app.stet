@@ -56,5 +56,10 @@ view Screens() {
 }
 
 view ShortlistLabel() {
+  live misplaced = desk.reviewed.misplaced().size
+
   "Preference list " <span class="badge">"{desk.choices.size}"</span>
+  if @misplaced > 0 {
+    " " <span class="badge warning">"{@misplaced} to check"</span>
+  }
 }

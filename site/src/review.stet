@@ -14,7 +14,14 @@ pub type Fate =
   | passed_over       // It was cleared, but never before a higher choice was.
   | not_cleared(cutoffs.Outcome)
 
-pub data Choice { position: Size, listing: Listing, fates: List<Fate>, flag: Flag? }
+// `first_likely` is the position of the first likely choice above this one.
+pub data Choice {
+  position: Size,
+  listing: Listing,
+  fates: List<Fate>,
+  flag: Flag?,
+  first_likely: Size?,
+}
 
 pub data Review { years: List<YearReplay>, choices: List<Choice> }
 
@@ -36,7 +43,9 @@ pub fn Review.new(student: Student, listings: [Listing], histories: [List<Histor
   var choices = List<Choice>()
   for position, listing in listings {
     fates = List.filled_by(years.size, at => years[at].fate(position, records[position][at]))
-    choices.push(Choice { position, listing, fates, flag: flags.flag(records[..position]) })
+    flag = flags.flag(records[..position])
+    first_likely = listings[..position].find_where(above => above.outlook == :likely)
+    choices.push(Choice { position, listing, fates, flag, first_likely })
   }
 
   Review { years, choices }
@@ -48,13 +57,21 @@ fn YearReplay.fate(self, position: Size, outcome: cutoffs.Outcome) -> Fate {
   if @verdict.position() == position { :seat(step.round) } else { :held(step.round) }
 }
 
-// A flagged choice that's likely itself is just a backup. Any other is harder to get than what's
-// above it, so it was probably meant to be higher.
+// A likely choice below another is just a backup. One that isn't likely was probably meant to be
+// higher.
 pub fn Choice.looks_misplaced(self) -> Bool {
-  @flag is not none and @listing.outlook is :borderline | :distant | :unknown
+  @first_likely is not none and @listing.outlook is :borderline | :distant | :unknown
 }
 
-pub fn Review.misplaced_count(self) -> Size { @choices.count(choice => choice.looks_misplaced()) }
+// The position that this choice could move up to, to get past the one that's in its way.
+pub fn Choice.way_up(self) -> Size? {
+  if @flag is some(:behind(blocker)) { blocker } else { @first_likely }
+}
+
+// The numbers that the misplaced choices have in the list, which count from 1.
+pub fn Review.misplaced(self) -> List<Int> {
+  @choices.filter(choice => choice.looks_misplaced()).map(choice => choice.position + 1)
+}
 
 pub fn Review.years_with(self, verdict: Verdict) -> List<Int> {
   @years.filter(past => past.verdict == verdict).map(past => past.year)

@@ -32,6 +32,13 @@ pub fn quota_name(seat: Seat) -> Text {
   }
 }
 
+// Such as "2, 3 and 5".
+pub fn series(numbers: [Int]) -> Text {
+  written = numbers.map(number => "{number}")
+  if written.size < 2 { return written.join("") }
+  "{written[..written.size - 1].join(", ")} and {written[written.size - 1]}"
+}
+
 // Such as "Cleared 2 of 3 years, 2 missing".
 pub fn tally(record: [Outcome]) -> Text {
   if record.has(:no_seat) { return "Nothing to compare" }
@@ -47,3 +54,4 @@ expect tally([:missing, :cleared, :near, :near_but_missing, :cleared])
   == "Cleared 2 of 3 years, 2 missing"
 
 expect tally([:missing, :missing]) == "All 2 years missing"
+expect series([2]) == "2" and series([2, 3, 5]) == "2, 3 and 5"

@@ -5,6 +5,7 @@ import ../desk
 import ../numbers
 import ../review { Choice, Fate }
 import ../rules/cutoffs
+import ./advice { Advice, ChoiceNote }
 import ./marks { OutlookBadge, ProgramName }
 import ./replays { Replays }
 
@@ -20,6 +21,7 @@ pub view Shortlist(on.find) {
         <button class="primary" on.click={on.find()}>"Look for programs"</button>
       </div>
     } else {
+      <Advice/>
       <section>
         <h2>"If this list had been sent in"</h2>
         <Replays/>
@@ -51,7 +53,7 @@ view Choices() {
 view ChoiceRow(choice: Choice) {
   listing = choice.listing
 
-  <div class="choice-row">
+  <div class="choice-row" class.misplaced={choice.looks_misplaced()}>
     <span class="place">"{choice.position + 1}"</span>
     <ProgramName program={listing.program}/>
     <div class="about">
@@ -68,6 +70,7 @@ view ChoiceRow(choice: Choice) {
     >
       <Icon name={icons.x}/>
     </button>
+    <ChoiceNote choice={choice}/>
   </div>
 }
 

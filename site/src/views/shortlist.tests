@@ -78,7 +78,7 @@ test "a program is added at the end, and a second press takes it off" {
   open_finder(tab)
   tab.click(button)
   expect tab.texts(css("tbody tr:first-child .choice")) == ["Add"]
-  expect tab.is_visible("Preference list 7")
+  expect tab.texts(css(".screens .badge"))[0] == "7"
 }
 
 test "the filters don't hide anything on the list" {

@@ -1,0 +1,81 @@
+// What the counselor should say about a preference list, as a whole and row by row.
+import icons { Icon }
+import ../desk
+import ../review { Choice }
+import ../rules/flags { Flag }
+import ../words
+
+pub view Advice() {
+  live misplaced = desk.reviewed.misplaced()
+  live without_seat = desk.reviewed.years_with(:no_offer)
+  live unknown = desk.reviewed.years_with(:unknown)
+
+  <div class="advice" role="status">
+    if @misplaced.is_empty() {
+      <Point tone="success" title="The order holds up.">
+        "No borderline or distant choice is below a likely one."
+      </Point>
+    } else {
+      <Point tone="warning" title="Check the order.">
+        if @misplaced.size == 1 {
+          "Choice {words.series(@misplaced)} is below a likely choice, but isn't likely itself."
+        } else {
+          "Choices {words.series(@misplaced)} are below a likely choice, but aren't likely themselves."
+        }
+      </Point>
+    }
+    if not @without_seat.is_empty() {
+      <Point tone="danger" title="No seat in {words.series(@without_seat)}.">
+        "Add a likely program at the end, to fall back on."
+      </Point>
+    } else if not @unknown.is_empty() {
+      <Point tone="warning" title="Not known for {words.series(@unknown)}.">
+        "Add a likely program that has all five years of data."
+      </Point>
+    } else {
+      <Point tone="success" title="A seat in all five years.">
+        "Past cutoffs are a guide, and not a promise."
+      </Point>
+    }
+  </div>
+}
+
+view Point(tone: Literal, title: Str, children: view()) {
+  <p class="alert {tone}">
+    <Icon name={if tone == "success" { icons.circle_check } else { icons.triangle_alert }}/>
+    <span><b>{title}</b> " " children()</span>
+  </p>
+}
+
+pub view ChoiceNote(choice: Choice) {
+  if choice.listing.outlook == :no_seat {
+    <p class="note">
+      "There's no seat to compare here. It needs a rank that isn't entered, or another home state."
+    </p>
+  } else if choice.flag is some(flag) {
+    <p class="note" class.urgent={choice.looks_misplaced()}>
+      <Icon name={icons.flag}/>
+      <span>
+        {explain(flag)} if choice.listing.outlook == :likely { " It's still a good backup." }
+      </span>
+      if choice.way_up() is some(blocker) {
+        <button
+          class="link"
+          aria-label="Move choice {choice.position + 1} above choice {blocker + 1}"
+          on.click={desk.place_choice(choice.listing.program, blocker)}
+        >
+          "Move above choice {blocker + 1}"
+        </button>
+      }
+    </p>
+  }
+}
+
+fn explain(flag: Flag) -> Text {
+  match flag {
+    :behind(blocker) => "Choice {blocker + 1} was cleared in all five years, so this would never have been the final seat."
+    :behind_several =>
+      "Each year a higher choice was cleared, so this would never have been the final seat."
+    :perhaps_behind(blocker) => "Choice {blocker + 1} was cleared in every year that it has data for. The missing years leave this open."
+  }
+}

@@ -1,0 +1,68 @@
+// shortlist.tests has the table of rounds that these answers come from.
+import test_tabs { BrowserTab, css, open_tab }
+import ./steps { listed, open_finder, open_list, remove_choice }
+
+with test_tabs
+
+const never_the_seat = "so this would never have been the final seat."
+const backup = "It's still a good backup."
+
+fn notes(tab: BrowserTab, number: Int) -> List<Text> {
+  tab.texts(css(".choices > li:nth-child({number}) .note span"))
+}
+
+fn headlines(tab: BrowserTab) -> List<Text> { tab.texts(css(".advice b")) }
+
+test "choices below a sure one are flagged, and the harder of them is singled out" {
+  tab = open_tab("/")
+  expect tab.is_visible("1 to check")
+  open_list(tab)
+  for number in 1..=4 { expect notes(tab, number).is_empty() }
+  expect notes(tab, 5) == ["Each year a higher choice was cleared, {never_the_seat} {backup}"]
+  expect notes(tab, 6) == ["Choice 5 was cleared in all five years, {never_the_seat}"]
+  expect notes(tab, 7) == ["Choice 5 was cleared in all five years, {never_the_seat} {backup}"]
+  expect tab.count(css(".urgent")) == 1
+  expect tab.texts(css(".advice p"))[0]
+    == "Check the order. Choice 6 is below a likely choice, but isn't likely itself."
+  expect headlines(tab)[1] == "A seat in all five years."
+}
+
+test "a flag's button moves the choice above the one that blocks it" {
+  tab = open_tab("/")
+  open_list(tab)
+  tab.click("Move choice 6 above choice 5")
+  expect listed(tab) == ["Marwa", "Kedar", "Sarang", "Bihag", "Maand", "Marwa", "Des"]
+  expect headlines(tab)[0] == "The order holds up." and not tab.is_visible("1 to check")
+}
+
+test "a list that would have won nothing says in which years" {
+  tab = open_tab("/")
+  open_list(tab)
+  for _ in 4..=7 { remove_choice(tab, 4) }
+  expect headlines(tab)[1] == "No seat in 2023."
+  remove_choice(tab, 3)
+  expect headlines(tab)[1] == "No seat in 2022, 2023 and 2024."
+}
+
+test "a blocker with missing years isn't said to block for certain" {
+  tab = open_tab("/")
+  open_list(tab)
+  for _ in 1..=7 { remove_choice(tab, 1) }
+  open_finder(tab)
+  tab.click("List Electronics at Jog Regional Institute")
+  tab.click("List AI and Data Science at Bihag Regional Institute")
+  open_list(tab)
+  expect notes(tab, 2) == [
+    "Choice 1 was cleared in every year that it has data for. The missing years leave this open. {backup}",
+  ]
+  remove_choice(tab, 2)
+  expect headlines(tab)[1] == "Not known for 2024 and 2026."
+}
+
+test "a choice stays listed, with a note, when the student loses its seats" {
+  tab = open_tab("/")
+  open_list(tab)
+  tab.type("Home state", "kerala")
+  expect tab.texts(css("li:nth-child(7) .fate")) == List<Text>.filled(5, "No seat")
+  expect tab.has_text(css("li:nth-child(7) .note"), "There's no seat to compare here.")
+}
