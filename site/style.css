@@ -64,6 +64,10 @@
 .masthead h1 { margin: 0; font-size: 1.45rem; }
 .masthead > p { margin: 0 auto 0 0.25rem; color: #c4c9ea; font-size: 0.85rem; }
 
+.masthead > button { border-color: #ffffff40; background: none; box-shadow: none; color: white; }
+.masthead > button:hover { background: #ffffff20; }
+.masthead > button.primary { border-color: var(--marigold); background: var(--marigold); color: #1f2759; }
+
 @media (width < 56rem) {
   .desk { grid-template: auto auto 1fr / minmax(0, 1fr); }
   .desk > aside { border-right: 0; border-bottom: 1px solid var(--border); }

@@ -3,11 +3,13 @@ import site
 import widgets/tabs
 import widgets/toasts
 import widgets/tooltips
+import ./cabinet
 import ./desk
 import ./views/details { Details }
 import ./views/finder { Finder }
 import ./views/shortlist { Shortlist }
 import ./views/student_form { StudentForm }
+import ./views/students { StudentButtons }
 
 const config = site.Config { base: "./" }
 
@@ -17,9 +19,12 @@ view Page() {
       <Icon name={icons.graduation_cap}/>
       <h1>"Colleges Within Your Rank"</h1>
       <p>"Every college and cutoff here is made up."</p>
+      if cabinet.is_ready { <StudentButtons/> }
     </header>
-    <StudentForm key={desk.file.id}/>
-    <Screens/>
+    if cabinet.is_ready {
+      <StudentForm key={desk.file.id}/>
+      <Screens key={desk.file.id}/>
+    }
     if desk.inspected is some(program) { <Details key={program.id()} program={program}/> }
     <tooltips.Tooltips/>
     <toasts.ToastList/>

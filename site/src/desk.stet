@@ -1,5 +1,6 @@
-// The page's state: the file that's open, and what follows from it.
+// What follows from the open student's file, and the changes that the page can make to it.
 import widgets/toasts
+import ./cabinet
 import ./catalog/archive
 import ./catalog/programs { Program }
 import ./listing { Listing }
@@ -10,8 +11,7 @@ import ./student_file { StudentFile }
 
 live histories = Map.of(programs.all(), program => (program, archive.histories(program)))
 
-pub var file = student_file.example()
-
+pub live file = cabinet.open_file
 pub live student = @file.student
 live home = @file.town
 
@@ -23,7 +23,7 @@ pub live listings =
 pub live comparable = @listings.filter(listing => listing.outlook != :no_seat)
 pub live matching = @comparable.filter(listing => @file.filters.allow(listing))
 
-pub fn change(make_change: pure fn(edit StudentFile)) { make_change(edit @file) }
+pub fn change(make_change: pure fn(edit StudentFile)) { cabinet.change(make_change) }
 
 pub fn set_rank(list: RankList, rank: Rank?) { change(it => it.set_rank(list, rank)) }
 
@@ -62,3 +62,11 @@ pub action remove_choice(program: Program) {
 pub var inspected: Program? = none
 
 pub fn inspect(program: Program?) { @inspected = program }
+
+// An Undo that outlived its student would put the choice on the next student's list.
+task leave_the_last_student_behind {
+  restart on @file.id
+
+  remove_choice.stop()
+  @inspected = none
+}

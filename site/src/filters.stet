@@ -8,8 +8,8 @@ import ./rules/seats
 pub data Filters {
   search: Text = "",
   subjects: List<Subject> = [],
-  max_fee: Int? = none,
-  max_km: Int? = none,
+  max_fee: Size? = none,
+  max_km: Size? = none,
 }
 
 pub fn Filters.allow(self, listing: Listing) -> Bool {

@@ -1,4 +1,5 @@
 // All that the counselor keeps about one student.
+import json { Json }
 import ./catalog/programs { Program }
 import ./catalog/towns { Town }
 import ./filters { Filters }
@@ -8,16 +9,25 @@ import ./rules/states { State }
 
 // Distances are measured from `town`, which needn't be in the home state.
 pub data StudentFile {
-  id: Int,
+  id: Text,
+  changed: Moment? = none,
   name: Text = "",
-  student: Student = Student { home_state: :rajasthan },
-  town: Town = :jaipur,
+  student: Student,
+  town: Town,
   filters: Filters = Filters {},
   preferences: Preferences = Preferences(),
 }
 
+pub StudentFile is Json
+
+pub const example_id = "example"
+
+pub fn blank(id: Str, town: Town) -> StudentFile {
+  StudentFile { id, student: Student { home_state: town.state }, town }
+}
+
 pub fn StudentFile.title(self) -> Text {
-  if @name.is_blank() { "Student {@id}" } else { @name.trim() }
+  if @name.is_blank() { "Unnamed student" } else { @name.trim() }
 }
 
 pub fn StudentFile.set_home_state(edit self, state: State) {
@@ -47,7 +57,7 @@ const example_choices = [
 // The first visit opens on this file, to show what the page does.
 pub fn example() -> StudentFile {
   var file = StudentFile {
-    id: 1,
+    id: example_id,
     name: "Meera (example)",
     student: Student { home_state: :rajasthan, category: :obc, is_female: true },
     town: :kota,

@@ -1,4 +1,5 @@
 // A student's choices, from the most wanted down.
+import json { Json }
 import ../catalog/programs { Program }
 
 // No program is listed twice.
@@ -6,6 +7,8 @@ pub type Preferences { pub readonly choices: List<Program> = [] }
   claim every later in 0..@choices.size {
     every earlier in 0..later { @choices[earlier] != @choices[later] }
   }
+
+pub Preferences is Json
 
 pub fn Preferences.new() -> Preferences { Preferences {} }
 

@@ -67,7 +67,7 @@ view Subjects() {
 
 fn as_option(subject: Subject) -> Option { Option { value: subject.name, label: subject.label } }
 
-view Limit(label: Str, shown: Str, limit: Int?, step: Int, end: Int, on.set: Int?) {
+view Limit(label: Str, shown: Str, limit: Size?, step: Size, end: Size, on.set: Size?) {
   live position = limit else end
 
   <label class="limit">

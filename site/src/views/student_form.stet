@@ -12,7 +12,8 @@ pub view StudentForm() {
       "Name"
       <input
         autocomplete="off"
-        placeholder="Student {desk.file.id}"
+        id="name"
+        placeholder="Optional"
         value={desk.file.name}
         on.input={desk.change(it => it.name = copy value)}
       />

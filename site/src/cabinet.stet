@@ -1,0 +1,53 @@
+// The students' files, which are saved in the browser, and which of them is open in this tab.
+import page
+import storage
+import widgets/toasts
+import ./catalog/towns { Town }
+import ./student_file { StudentFile }
+
+live saved = storage.records<StudentFile>("students")
+live open_id = storage.slot("open-student", "", area: :session)
+
+// Most of a counselor's families come from near one another, so a new file starts from the last
+// town.
+var usual_town = Town.kota
+
+pub live is_ready = not @saved.is_loading and not @open_id.value.is_empty()
+pub live files = @saved.all.values().sorted_by(file => -(file.changed?.ms() else 0))
+
+// A file isn't saved until it's changed, so looking at the example or at a blank form leaves
+// nothing.
+pub live open_file = @saved.all.get(@open_id.value) else unsaved(@open_id.value, @usual_town)
+
+fn unsaved(id: Str, town: Town) -> StudentFile {
+  if id == student_file.example_id { student_file.example() } else { student_file.blank(id, town) }
+}
+
+task open_latest_in_a_new_tab {
+  run while not @saved.is_loading and @open_id.value.is_empty()
+
+  open(@files.first()?.id else student_file.example_id)
+}
+
+pub fn open(id: Str) { @open_id.set(id) }
+
+pub fn open_new() {
+  @usual_town = @open_file.town
+  open(page.uuid())
+}
+
+pub fn change(make_change: pure fn(edit StudentFile)) {
+  var file = @open_file
+  make_change(edit file)
+  file.changed = Clock.now()
+  @saved.set(copy file.id, file)
+}
+
+pub action delete(id: Text) {
+  overlap if running
+
+  file = copy (@saved.all.get(id) else return)
+  if id == @open_id.value { open_new() }
+  @saved.remove(id)
+  if await toasts.show_with_button("Deleted {file.title()}.", "Undo") { @saved.set(id, file) }
+}

@@ -1,0 +1,95 @@
+import test_tabs { BrowserTab, css, open_tab, wait }
+import ./steps { listed, open_list, remove_choice }
+
+with test_tabs
+
+fn enter_arjun(tab: BrowserTab) {
+  tab.click("New student")
+  tab.type("Name", "Arjun")
+  tab.type("Main common rank", "4200")
+}
+
+fn saved_names(tab: BrowserTab) -> List<Text> {
+  tab.click("Students")
+  names = tab.texts(css("dialog td .link"))
+  tab.click("Close")
+  names
+}
+
+test "a new student has nothing of the last one's but the town" {
+  tab = open_tab("/")
+  tab.type("Home state", "bihar")
+  tab.type("Search", "civil")
+  tab.type("Main common rank", "oops")
+  open_list(tab)
+  tab.click("New student")
+  expect tab.is_focused("Name") and tab.is_visible("Enter a rank to begin")
+  expect tab.value("Main common rank") == "" and not tab.is_checked("Female")
+  expect tab.value("Home state") == "bihar" and tab.texts(css(".screens .badge")) == ["0"]
+  tab.type("Main common rank", "4200")
+  expect tab.value("Search") == ""
+}
+
+test "a student's ranks, filters and list outlast a reload" {
+  tab = open_tab("/")
+  enter_arjun(tab)
+  tab.type("Search", "marwa civil")
+  tab.click("List Civil at Marwa Regional Institute")
+  wait(1s)
+  tab.reload()
+  expect tab.value("Main common rank") == "4,200" and tab.value("Search") == "marwa civil"
+  open_list(tab)
+  expect listed(tab) == ["Marwa"]
+}
+
+test "an earlier student can be found and opened, and blank forms aren't kept" {
+  tab = open_tab("/")
+  enter_arjun(tab)
+  wait(1m)
+  tab.click("New student")
+  tab.type("Name", "Zoya")
+  for _ in 1..=2 { tab.click("New student") }
+  expect saved_names(tab) == ["Zoya", "Arjun"]
+  tab.click("Students")
+  tab.type("Find a student", "arj")
+  expect tab.texts(css("dialog td"))[..4] == ["Arjun", "Rajasthan", "Main common 4,200", "0"]
+  tab.click("Open Arjun")
+  expect tab.value("Main common rank") == "4,200"
+}
+
+test "deleting the open student clears the form, and can be undone" {
+  tab = open_tab("/")
+  enter_arjun(tab)
+  tab.click("Students")
+  tab.click("Delete Arjun")
+  tab.click("Close")
+  expect tab.value("Name") == "" and saved_names(tab).is_empty()
+  tab.click("Undo")
+  expect saved_names(tab) == ["Arjun"]
+}
+
+test "one student's removed choice can't be put on the next one's list" {
+  tab = open_tab("/")
+  open_list(tab)
+  remove_choice(tab, 1)
+  expect tab.is_visible("Undo")
+  tab.click("New student")
+  expect not tab.is_visible("Undo")
+}
+
+test "two tabs can each work on their own student" {
+  first = open_tab("/")
+  enter_arjun(first)
+  wait(1s)
+  second = open_tab("/")
+  expect second.value("Name") == "Arjun"
+  second.click("New student")
+  second.type("Name", "Zoya")
+  first.type("Main common rank", "4300")
+  second.type("Main common rank", "77")
+  wait(1s)
+  expect (first.value("Name"), second.value("Name")) == ("Arjun", "Zoya")
+  second.click("Students")
+  expect second.texts(css("dialog td:nth-child(3)")).sorted()
+    == ["Main common 4,300", "Main common 77"]
+}
