@@ -37,10 +37,11 @@ test "the chart puts the rank and the rounds on one scale" {
   open_electronics_at_surat(tab)
 
   // 7,732 is at 168 and 10,627 is at 22, so 9,860 is at 168 - 146 * 2128 / 2895.
-  expect tab.attribute(css("line.rank"), "y1") == "61"
+  expect tab.attribute(css("dialog line.rank"), "y1") == "61"
   expect tab.attribute(css("g:nth-of-type(2) circle:first-of-type"), "cy") == "168"
   expect tab.attribute(css("g:nth-of-type(5) circle:last-of-type"), "cy") == "22"
-  expect (tab.count(css("circle.is-cleared")), tab.count(css("circle.is-missed"))) == (6, 14)
+  expect (tab.count(css("dialog circle.is-cleared")), tab.count(css("dialog circle.is-missed")))
+    == (6, 14)
   expect tab.texts(css("g:nth-of-type(3) text")) == ["No data", "2024"]
 }
 

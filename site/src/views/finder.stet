@@ -7,6 +7,7 @@ import ../listing { Listing }
 import ../rules/outlook { Outlook }
 import ./filter_bar { FilterBar }
 import ./results { Results }
+import ./spread { Spread }
 
 // A tab for each outlook, and one for them all.
 const groups: List<Outlook?> = [none, :likely, :borderline, :distant, :unknown]
@@ -62,6 +63,7 @@ view Groups() {
     }
   </tabs.Tabs>
   <tabs.Panel id="groups">
+    if not desk.matching.is_empty() { <Spread listings={desk.matching} highlighted={@chosen}/> }
     if @shown.is_empty() {
       <div class="empty">
         <h2>"No programs here"</h2>

@@ -88,3 +88,20 @@ test "a change of filter goes back to the first page" {
   tab.type("Distance limit", "2000")
   expect tab.texts(css("tbody tr"))[0] == first
 }
+
+test "the chart has a dot for each program with data, and follows the filters and the tab" {
+  tab = open_tab("/")
+  dots =
+    ["likely", "borderline", "distant", "unknown"].map(name => tab.count(css(".spread .is-{name}")))
+  expect dots == [137, 22, 72, 0] and tab.count(css(".spread .listed")) == 7
+  tab.type("Distance limit", "300")
+  tab.click(css(".group.is-distant"))
+  expect (tab.count(css(".spread circle")), tab.count(css(".spread .dimmed"))) == (29, 20)
+}
+
+test "a dot opens its program" {
+  tab = open_tab("/")
+  tab.type("Search", "gujarat electronics")
+  tab.click(css(".spread circle"))
+  expect tab.is_visible(role(:dialog, "Electronics at Sarang Regional Institute"))
+}
