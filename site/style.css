@@ -73,3 +73,10 @@
   .desk > aside { border-right: 0; border-bottom: 1px solid var(--border); }
   .desk > main { padding-inline: 1rem; }
 }
+
+@media print {
+  :root { print-color-adjust: exact; font-size: 14px; }
+  .desk { display: block; }
+  .desk > main { padding: 0; }
+  .masthead, .desk > aside, .screens, .screen-only { display: none !important; }
+}

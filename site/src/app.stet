@@ -10,6 +10,7 @@ import ./views/finder { Finder }
 import ./views/shortlist { Shortlist }
 import ./views/student_form { StudentForm }
 import ./views/students { StudentButtons }
+import ./views/take_home { Letterhead }
 
 const config = site.Config { base: "./" }
 
@@ -37,6 +38,7 @@ view Screens() {
   var screen = Screen.finder
 
   <main>
+    <Letterhead/>
     <tabs.Tabs
       id="screens"
       class="screens"

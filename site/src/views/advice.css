@@ -17,7 +17,3 @@ p { margin: 0; }
 .note span { flex: 1 1 9rem; }
 .note button { font-size: inherit; }
 .urgent { background: var(--warning-soft); color: var(--warning); font-weight: 600; }
-
-@media print {
-  .note button { display: none; }
-}

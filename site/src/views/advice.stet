@@ -60,7 +60,7 @@ pub view ChoiceNote(choice: Choice) {
       </span>
       if choice.way_up() is some(blocker) {
         <button
-          class="link"
+          class="link screen-only"
           aria-label="Move choice {choice.position + 1} above choice {blocker + 1}"
           on.click={desk.place_choice(choice.listing.program, blocker)}
         >

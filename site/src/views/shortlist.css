@@ -1,8 +1,8 @@
 .shortlist { display: grid; grid-template-columns: minmax(0, 1fr); gap: 1.25rem; container-type: inline-size; }
-h2 { margin: 0 0 0.6rem; font: 600 1.25rem var(--font-heading); }
+h2 { margin: 0; font: 600 1.25rem var(--font-heading); }
 h2 small { margin-left: 0.4rem; color: var(--muted-foreground); font: 400 0.85rem var(--font-sans); }
 
-header { display: flex; align-items: baseline; justify-content: space-between; }
+header { display: flex; flex-wrap: wrap; align-items: center; justify-content: space-between; gap: 0.4rem; margin-bottom: 0.5rem; }
 header .years { margin-right: 3.55rem; color: var(--muted-foreground); font-size: 0.85rem; }
 
 .choices { gap: 0.4rem; }
@@ -31,8 +31,15 @@ header .years { margin-right: 3.55rem; color: var(--muted-foreground); font-size
 .failed { background: var(--destructive-soft); color: var(--destructive); }
 .blank { border: 1px dashed var(--input); color: var(--muted-foreground); }
 
-/* With less room, the years go on a line of their own, and each names itself. */
-@container (width < 54rem) {
+@container (width < 60rem) {
+  .choice-row { grid-template-columns: 1.6rem minmax(0, 1fr) 8.5rem auto 2.25rem; column-gap: 0.4rem; }
+  .years { grid-template-columns: repeat(5, 3.6rem); gap: 2px; }
+  header .years { margin-right: 3.2rem; }
+  .fate { font-size: 0.72rem; }
+}
+
+/* With less room still, the years go on a line of their own, and each names itself. */
+@container (width < 42rem) {
   header .years { display: none; }
   .choice-row { grid-template-columns: 1.6rem minmax(0, 1fr) 2.25rem; gap: 0.4rem; }
   .remove { grid-area: 1 / 3; }
@@ -40,4 +47,9 @@ header .years { margin-right: 3.55rem; color: var(--muted-foreground); font-size
   .choice-row .years { grid-column: 1 / -1; grid-template-columns: repeat(5, minmax(0, 1fr)); gap: 2px; }
   .fate { padding: 0.2rem 0; font-size: 0.72rem; }
   .fate::before { content: attr(data-year); display: block; font-weight: 400; }
+}
+
+@media print {
+  .choices > :global(li) { break-inside: avoid; }
+  .choices > :global(li > button) { display: none; }
 }

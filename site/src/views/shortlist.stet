@@ -8,6 +8,7 @@ import ../rules/cutoffs
 import ./advice { Advice, ChoiceNote }
 import ./marks { OutlookBadge, ProgramName }
 import ./replays { Replays }
+import ./take_home { TakeHomeButtons }
 
 pub view Shortlist(on.find) {
   <div class="shortlist">
@@ -23,7 +24,7 @@ pub view Shortlist(on.find) {
     } else {
       <Advice/>
       <section>
-        <h2>"If this list had been sent in"</h2>
+        <header><h2>"If this list had been sent in"</h2><TakeHomeButtons/></header>
         <Replays/>
       </section>
       <section><Choices/></section>
@@ -33,7 +34,7 @@ pub view Shortlist(on.find) {
 
 view Choices() {
   <header>
-    <h2>"Most wanted first " <small>"Drag a row to move it."</small></h2>
+    <h2>"Most wanted first " <small class="screen-only">"Drag a row to move it."</small></h2>
     <div class="years" aria-hidden="true">
       for year in cutoffs.years { <span>"{year}"</span> }
     </div>
@@ -64,7 +65,7 @@ view ChoiceRow(choice: Choice) {
       for at, fate in choice.fates key at { <FateCell year={cutoffs.years[at]} fate={fate}/> }
     </div>
     <button
-      class="icon ghost remove"
+      class="icon ghost remove screen-only"
       aria-label="Remove {listing.title}"
       on.click={desk.remove_choice(listing.program)}
     >

@@ -5,10 +5,8 @@ import locale
 import extra/data_table
 import widgets/dialog
 import ../cabinet
-import ../numbers
-import ../rules/seats { Exam }
+import ../handout
 import ../student_file { StudentFile }
-import ../words
 
 pub view StudentButtons() {
   var is_browsing = false
@@ -36,21 +34,10 @@ fn as_row(file: StudentFile) -> Row {
     id: file.id,
     name: file.title(),
     state: file.student.home_state.label,
-    rank: first_rank(file.student),
+    rank: handout.ranks(file.student).first() else "None yet",
     choices: file.preferences.choices.size,
     changed: file.changed,
   }
-}
-
-// One rank is enough to tell two students of the same name apart.
-fn first_rank(student: seats.Student) -> Text {
-  for list in Exam.all.flat_map(exam => student.lists_in(exam)) {
-    if student.ranks.get(list) is some(rank) {
-      return "{words.full_list_name(list)} {numbers.grouped(rank)}"
-    }
-  }
-
-  "None yet"
 }
 
 view Students(on.close) {

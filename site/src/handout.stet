@@ -1,0 +1,42 @@
+// The words that a family takes home.
+import ./numbers
+import ./review { Choice, Review }
+import ./rules/seats { Exam, Student }
+import ./student_file { StudentFile }
+import ./words
+
+pub const caution =
+  "These colleges and cutoffs are made up. Past cutoffs are a guide, and not a promise."
+
+// Such as "Rajasthan, OBC-NCL, female".
+pub fn profile(student: Student) -> Text {
+  var said = "{student.home_state.label}, {student.category.label}"
+  if student.is_female { said.add(", female") }
+  if student.is_pwd { said.add(", PwD") }
+  said
+}
+
+// Such as "Main common 31,240", for each rank that's in use.
+pub fn ranks(student: Student) -> List<Text> {
+  lists = Exam.all.flat_map(exam => student.lists_in(exam))
+  lists.filter_map(
+    list => "{words.full_list_name(list)} {numbers.grouped(try student.ranks.get(list))}"
+  )
+}
+
+// The whole list as plain text, to paste into a message.
+pub fn message(file: StudentFile, review: Review) -> Text {
+  heading = "Preference list for {file.title()} ({profile(file.student)})"
+  choices = review.choices.map(choice => line(choice)).join("\n")
+  "{heading}\nRanks: {ranks(file.student).join("; ")}\n\n{choices}\n\n{caution}"
+}
+
+fn line(choice: Choice) -> Text {
+  listing = choice.listing
+  said = "{choice.position + 1}. {listing.title}: {listing.outlook.label}. {words.tally(listing.record())}."
+  if choice.looks_misplaced() {
+    "{said} It's below a likely choice, so check the order."
+  } else {
+    said
+  }
+}

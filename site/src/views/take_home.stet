@@ -1,0 +1,35 @@
+// Printing the list, or copying it for a message.
+import browser
+import icons { Icon }
+import widgets/toasts
+import ../desk
+import ../handout
+
+action copy_list() {
+  skip if running
+
+  if await Clipboard.write(handout.message(desk.file, desk.reviewed)) {
+    toasts.show("Copied the list.", kind: :success)
+  } else {
+    toasts.show("This browser wouldn't copy the list.", kind: :error)
+  }
+}
+
+pub view TakeHomeButtons() {
+  <div class="row screen-only">
+    <button class="small" on.click={copy_list()}>
+      <Icon name={icons.clipboard}/>"Copy as text"
+    </button>
+    <button class="small" on.click={Window.print()}><Icon name={icons.printer}/>"Print"</button>
+  </div>
+}
+
+// On paper this stands in for the form.
+pub view Letterhead() {
+  <div class="letterhead">
+    <h1>{desk.file.title()}</h1>
+    <p>{handout.profile(desk.student)}</p>
+    <p>{handout.ranks(desk.student).join(" · ")}</p>
+    <p class="muted">{handout.caution}</p>
+  </div>
+}

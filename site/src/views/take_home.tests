@@ -1,0 +1,39 @@
+import test_tabs { css, open_tab }
+import ./steps { open_list, remove_choice }
+
+with test_tabs
+
+test "the copied text has the student, the choices in order and the warning" {
+  tab = open_tab("/")
+  open_list(tab)
+  for number in [7, 4, 2, 1] { remove_choice(tab, number) }
+  tab.click("Copy as text")
+  expect tab.copied() == """
+    Preference list for Meera (example) (Rajasthan, OBC-NCL, female)
+    Ranks: Main common 31,240; Main OBC-NCL 9,860; Advanced common 14,900; Advanced OBC-NCL 3,720
+
+    1. Electronics at Sarang Regional Institute: Borderline. Cleared 3 of 4 years, 1 missing.
+    2. Mechanical at Marwa Regional Institute: Likely. Cleared 5 of 5 years.
+    3. Mathematics and Computing at Maand Institute of Technology: Borderline. Cleared 3 of 5 years. It's below a likely choice, so check the order.
+
+    These colleges and cutoffs are made up. Past cutoffs are a guide, and not a promise.
+    """
+}
+
+test "a rank from a category that the student has left isn't handed out" {
+  tab = open_tab("/")
+  tab.click("SC")
+  open_list(tab)
+  tab.click("Copy as text")
+  expect (tab.copied() else "").lines()[1] == "Ranks: Main common 31,240; Advanced common 14,900"
+}
+
+test "a printout names the student, and leaves out the form and the buttons" {
+  tab = open_tab("/")
+  open_list(tab)
+  expect tab.is_visible("Print") and not tab.is_visible(css(".letterhead"))
+  tab.set_printing(true)
+  expect tab.texts(css(".letterhead > *"))[..2] == ["Meera (example)", "Rajasthan, OBC-NCL, female"]
+  expect tab.count(css(".choice-row")) == 7
+  expect not tab.is_visible("Print") and not tab.is_visible("Name")
+}
