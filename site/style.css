@@ -57,16 +57,15 @@
   gap: 0.5rem 0.75rem;
   padding: 0.7rem 1.25rem;
   background: var(--masthead);
-  color: white;
 }
 
 .masthead > svg { width: 1.7rem; height: 1.7rem; color: var(--marigold); }
-.masthead h1 { margin: 0; font-size: 1.45rem; }
+.masthead h1 { margin: 0; color: white; font-size: 1.45rem; }
 .masthead > p { margin: 0 auto 0 0.25rem; color: #c4c9ea; font-size: 0.85rem; }
 
-.masthead > button { border-color: #ffffff40; background: none; box-shadow: none; color: white; }
-.masthead > button:hover { background: #ffffff20; }
-.masthead > button.primary { border-color: var(--marigold); background: var(--marigold); color: #1f2759; }
+.masthead .row > button { border-color: #ffffff40; background: none; box-shadow: none; color: white; }
+.masthead .row > button:hover { background: #ffffff20; }
+.masthead .row > button.primary { border-color: var(--marigold); background: var(--marigold); color: #1f2759; }
 
 @media (width < 56rem) {
   .desk { grid-template: auto auto 1fr / minmax(0, 1fr); }

@@ -7,6 +7,7 @@ import ./cabinet
 import ./desk
 import ./views/details { Details }
 import ./views/finder { Finder }
+import ./views/help { HelpButton }
 import ./views/shortlist { Shortlist }
 import ./views/student_form { StudentForm }
 import ./views/students { StudentButtons }
@@ -20,7 +21,10 @@ view Page() {
       <Icon name={icons.graduation_cap}/>
       <h1>"Colleges Within Your Rank"</h1>
       <p>"Every college and cutoff here is made up."</p>
-      if cabinet.is_ready { <StudentButtons/> }
+      <div class="row">
+        <HelpButton/>
+        if cabinet.is_ready { <StudentButtons/> }
+      </div>
     </header>
     if cabinet.is_ready {
       <StudentForm key={desk.file.id}/>

@@ -1,0 +1,51 @@
+// How to read the page.
+import icons { Icon }
+import widgets/dialog
+import ../rules/cutoffs
+import ../rules/outlook
+
+pub view HelpButton() {
+  var is_open = false
+
+  <button on.click={@is_open = true}><Icon name={icons.book_open}/>"Guide"</button>
+  if @is_open { <Help on.close={@is_open = false}/> }
+}
+
+view Help(on.close) {
+  <dialog.Dialog class="help" aria-label="Guide" on.close={on.close()}>
+    <h2 tabindex="-1" autofocus>"How to read this page"</h2>
+    <dl>
+      <Term name="Closing rank">
+        "The last rank admitted to a seat in one round. Each is on one ranking list, and is "
+        "compared only with the student's rank on that list, for seats that they qualify for."
+      </Term>
+      <Term name="Likely">"Cleared, in some round, in every year that has data."</Term>
+      <Term name="Borderline">
+        "Cleared in some years but not others, or missed by {cutoffs.near_percent}% or less."
+      </Term>
+      <Term name="Distant">
+        "Missed by more than {cutoffs.near_percent}% in every year that has data."
+      </Term>
+      <Term name="Missing years">
+        "If a seat has no data and no other seat was cleared, that year is neither a success nor a "
+        "failure. With fewer than {outlook.solid_years} years to go on, it's a thin record."
+      </Term>
+      <Term name="The small bars">
+        "There's one for each year. It rises if the seat closed after the student's rank, and falls "
+        "if it closed before. A question mark is a missing year."
+      </Term>
+      <Term name="The replay">
+        "In each round, the student holds the highest choice that has opened to them. “Held, R1” "
+        "was theirs from round 1 until a higher one opened, and “Seat, R4” is where they'd have ended up."
+      </Term>
+      <Term name="The order">
+        "An ambitious choice at the top costs nothing. Below a safe one, it never gets its turn."
+      </Term>
+    </dl>
+    <footer><button on.click={on.close()}>"Close"</button></footer>
+  </dialog.Dialog>
+}
+
+view Term(name: Str, children: view()) {
+  <div><dt>{name}</dt><dd>children()</dd></div>
+}
