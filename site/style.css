@@ -40,7 +40,14 @@
   min-height: 100dvh;
 }
 
-.desk > aside { border-right: 1px solid var(--border); }
+.desk > aside {
+  position: sticky;
+  top: 0;
+  max-height: 100dvh;
+  overflow-y: auto;
+  border-right: 1px solid var(--border);
+}
+
 .desk > main { padding: 0.75rem 1.75rem 3rem; }
 
 .screens { margin-bottom: 1rem; }
@@ -67,9 +74,9 @@
 .masthead .row > button:hover { background: #ffffff20; }
 .masthead .row > button.primary { border-color: var(--marigold); background: var(--marigold); color: #1f2759; }
 
-@media (width < 56rem) {
+@media (width < 64rem) {
   .desk { grid-template: auto auto 1fr / minmax(0, 1fr); }
-  .desk > aside { border-right: 0; border-bottom: 1px solid var(--border); }
+  .desk > aside { position: static; max-height: none; border-right: 0; border-bottom: 1px solid var(--border); }
   .desk > main { padding-inline: 1rem; }
 }
 

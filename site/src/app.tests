@@ -1,4 +1,5 @@
 import test_tabs { css, open_tab }
+import ./views/steps { open_list }
 
 with test_tabs
 
@@ -8,4 +9,24 @@ test "the guide opens and closes" {
   expect tab.is_visible("Missed by more than 5% in every year that has data.")
   tab.click("Close")
   expect tab.count(css("dialog")) == 0
+}
+
+test "nothing runs off the side of a phone, a tablet or a small laptop" {
+  for width in [360, 800, 1100, 1280] {
+    tab = open_tab("/")
+    tab.resize(width, 800)
+    expect not tab.overflows_horizontally(css("html"))
+    expect not tab.overflows_horizontally(css(".results"))
+    tab.click("Cutoffs for Electronics at Jog Regional Institute")
+    expect not tab.overflows_horizontally(css(".rounds"))
+    tab.click("Close")
+    open_list(tab)
+    expect not tab.overflows_horizontally(css("html"))
+    tab.close()
+  }
+}
+
+test "the page stands up to someone who presses things at random" {
+  set_time_limit(2m)
+  open_tab("/").run_random_steps(120)
 }

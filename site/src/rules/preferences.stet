@@ -4,6 +4,7 @@ import ../catalog/programs { Program }
 
 // No program is listed twice.
 pub type Preferences { pub readonly choices: List<Program> = [] }
+  // allow(slow-guard): the catalog has only a few hundred programs.
   claim every later in 0..@choices.size {
     every earlier in 0..later { @choices[earlier] != @choices[later] }
   }

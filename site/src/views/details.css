@@ -8,3 +8,7 @@ p { margin: 0; }
 .facts { display: flex; flex-wrap: wrap; justify-content: space-between; gap: 0.6rem 1.25rem; margin: 0; padding: 0.8rem 1rem; border-radius: var(--radius); background: var(--secondary); }
 dt { color: var(--muted-foreground); font-size: 0.8rem; font-weight: 400; }
 dd { margin: 0.2rem 0 0; font-weight: 600; }
+
+@media (width < 40rem) {
+  .facts { display: grid; grid-template-columns: 1fr 1fr; }
+}

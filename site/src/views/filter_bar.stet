@@ -17,7 +17,7 @@ pub view FilterBar() {
       "Search"
       <input
         type="search"
-        placeholder="College, town or state"
+        placeholder="College or place"
         value={@filters.search}
         on.input={desk.change(it => it.filters.search = copy value)}
       />

@@ -13,9 +13,9 @@ import ./spread { Spread }
 const groups: List<Outlook?> = [none, :likely, :borderline, :distant, :unknown]
 
 table meaning(group: Outlook?) -> Str {
-  some(:likely)     => "Cleared every year with data"
-  some(:borderline) => "Cleared some years, or close"
-  some(:distant)    => "Never cleared, never close"
+  some(:likely)     => "Every year with data"
+  some(:borderline) => "Some years, or nearly"
+  some(:distant)    => "Never came close"
   some(_)           => "No year to judge by"
   none              => "With a seat to compare"
 }

@@ -38,7 +38,7 @@
 .program { display: grid; justify-content: start; gap: 0.1rem; padding: 0; text-align: left; white-space: normal; }
 .program:hover { background: none; }
 .program:hover strong { color: var(--primary-text); text-decoration: underline; }
-.program small { color: var(--muted-foreground); }
+.program small { color: var(--muted-foreground); font-weight: 400; }
 
 .choice { min-width: 4.9rem; }
 .choice[aria-pressed="true"] { border-color: var(--primary); background: var(--primary); color: var(--primary-foreground); }

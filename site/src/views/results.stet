@@ -13,12 +13,18 @@ pub view Results(listings: List<Listing>) {
 
   live columns = [
     data_table.column("title", "Program", cell_class: "wrap card-top"),
-    data_table.column("outlook", "Outlook"),
+    data_table.column("outlook", "Outlook", cell_class: "wrap"),
     data_table.column("years", "2022 to 2026", has_data: false),
-    data_table.column("latest", "Latest closing rank", numeric: true, has_data: false),
+    data_table.column(
+      "latest",
+      "Latest closing rank",
+      numeric: true,
+      cell_class: "wrap",
+      has_data: false,
+    ),
     data_table.column("fee", "Fees a year"),
     data_table.column("km", "Distance"),
-    data_table.actions_column("Preference list", width: 100),
+    data_table.actions_column("Preference list", width: 92),
   ]
   live table = data_table.table(
     listings,

@@ -11,3 +11,10 @@ circle { fill: var(--tone); stroke: var(--popover); stroke-width: 1.5; }
 .closing { padding: 0.2rem 0.4rem; border-radius: 4px; }
 .cleared { background: var(--success-soft); color: var(--success); font-weight: 600; }
 .cleared::before { content: "✓ " / "cleared at "; }
+
+@media (width < 40rem) {
+  text { font-size: 20px; }
+  .rounds :global(:is(th, td)) { padding-inline: 1px; font-size: 0.75rem; }
+  .closing { padding-inline: 0.2rem; }
+  .cleared::before { content: "" / "cleared at "; }
+}

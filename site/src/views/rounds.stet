@@ -88,7 +88,7 @@ pub view RoundTable(history: History, rank: Rank) {
   live table =
     data_table.table(cutoffs.years.map(year => YearRow { year }), row => "{row.year}", @columns)
 
-  <data_table.Table table={@table} label="Closing ranks" cards={false}>
+  <data_table.Table table={@table} class="rounds" label="Closing ranks" cards={false}>
     view cell(row, field) {
       match (field.to_int(), history.closings.get(row.year)) {
         (none, _) => "{row.year}"

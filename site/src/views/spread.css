@@ -1,7 +1,7 @@
 figure { margin: 0 0 0.75rem; }
 figcaption { display: flex; justify-content: space-between; gap: 1rem; color: var(--muted-foreground); font-size: 0.8rem; }
 svg { display: block; width: 100%; height: auto; }
-text { fill: var(--muted-foreground); font-size: 11px; text-anchor: middle; }
+text { fill: var(--muted-foreground); font-size: 12.5px; text-anchor: middle; }
 
 .axis { stroke: var(--input); }
 .rank { stroke: var(--primary-text); stroke-width: 1.5; }

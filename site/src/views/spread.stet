@@ -8,6 +8,7 @@ const ticks: List<(F64, Text)> = [
   (4.0, "16×"), (2.0, "4×"), (1.0, "2×"), (-1.0, "½"), (-2.0, "¼"), (-4.0, "1/16"),
 ]
 
+// The dots are a shortcut for a pointer. The table below has the same programs for the keyboard.
 pub view Spread(listings: List<Listing>, highlighted: Outlook?) {
   <figure class="wide-only">
     <svg
@@ -25,6 +26,7 @@ pub view Spread(listings: List<Listing>, highlighted: Outlook?) {
           class="is-{dot.outlook.name}"
           class.dimmed={highlighted is some(outlook) and outlook != dot.outlook}
           class.listed={desk.choices.has(dot.program)}
+          role="presentation"
           r="4.5"
           style.translate="{dot.x}px {dot.y}px"
           data-tip={dot.program.label()}
