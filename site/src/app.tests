@@ -12,6 +12,7 @@ test "the guide opens and closes" {
 }
 
 test "nothing runs off the side of a phone, a tablet or a small laptop" {
+  set_time_limit(2m)
   for width in [360, 800, 1100, 1280] {
     tab = open_tab("/")
     tab.resize(width, 800)

@@ -105,3 +105,17 @@ test "a dot opens its program" {
   tab.click(css(".spread circle"))
   expect tab.is_visible(role(:dialog, "Electronics at Sarang Regional Institute"))
 }
+
+test "adding a program keeps the page that it was on" {
+  tab = open_tab("/")
+  tab.click("Next page")
+  before = tab.texts(css("tbody .program"))
+  tab.click(css("tbody tr:first-child .choice"))
+  expect tab.texts(css("tbody .program")) == before
+}
+
+test "a header sorts by its figures" {
+  tab = open_tab("/")
+  tab.click("Distance")
+  expect tab.texts(css("tbody td:nth-child(6)"))[..4] == ["0 km", "0 km", "0 km", "189 km"]
+}

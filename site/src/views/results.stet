@@ -40,7 +40,7 @@ pub view Results(listings: List<Listing>) {
     @query.page = 1
   }
 
-  <data_table.Table table={@table} label="Programs" class="in-pane results">
+  <data_table.Table table={@table} label="Programs" class="results">
     view cell(listing, field) {
       match field {
         "title" => <ProgramName program={listing.program}/>
@@ -55,7 +55,7 @@ pub view Results(listings: List<Listing>) {
       }
     }
   </data_table.Table>
-  <data_table.Footer table={@table}/>
+  <data_table.Footer table={@table} class="pages"/>
 }
 
 view Latest(listing: Listing) {
