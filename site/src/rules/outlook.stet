@@ -16,6 +16,9 @@ pub table Outlook | label: Str {
 
 // How each of the five years would have gone, from the earliest.
 pub fn outcomes(student: Student, histories: [History]) -> List<Outcome> {
+  claim result.size == 5
+  claim every at in 0..5 { result[at] == cutoffs.outcome(student, histories, 2022 + at) }
+
   cutoffs.years.map(year => cutoffs.outcome(student, histories, year))
 }
 
@@ -31,6 +34,12 @@ pub fn judge(record: [Outcome]) -> Outlook {
   claim (result == :likely) == (0 < cleared_years(record) == known_years(record))
   claim (result == :borderline) == (came_within_reach and result != :likely)
   claim (result == :distant) == (known_years(record) > 0 and not came_within_reach)
+
+  // A family is never told "likely" without a year that was cleared, or despite one that was
+  // missed.
+  claim if result == :likely {
+    record.has(:cleared) and not record.has(:missed) and not record.has(:near)
+  }
 
   has_failure = record.any(outcome => outcome.is_failure())
   if record.has(:cleared) {

@@ -65,12 +65,14 @@ pub fn Student.has_unlikely_rank(self, list: RankList) -> Bool {
 }
 
 pub fn Student.qualifies_for(self, seat: Seat) -> Bool {
-  // Nobody is pointed to a seat that's kept for someone else.
-  claim if seat.list.category != :open and seat.list.category != @category { not result }
-  claim if seat.list.is_pwd and not @is_pwd { not result }
-  claim if seat.is_female_only and not @is_female { not result }
-  claim if seat.quota is :home(state) and state != @home_state { not result }
-  claim if seat.quota == :outside(@home_state) { not result }
+  // Nobody is pointed to a seat that's kept for someone else, or turned away from one that isn't.
+  spec is_kept_for_others = (seat.list.category != :open and seat.list.category != @category)
+    or (seat.list.is_pwd and not @is_pwd)
+    or (seat.is_female_only and not @is_female)
+    or (seat.quota is :home(state) and state != @home_state)
+    or seat.quota == :outside(@home_state)
+
+  claim result == not is_kept_for_others
 
   is_in_quota = match seat.quota {
     :all_india => true

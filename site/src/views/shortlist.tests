@@ -49,6 +49,13 @@ test "moving a choice changes the replay" {
   expect verdicts(tab) == ["Choice 2", "Choice 3", "Choice 3 or higher", "Choice 2", "Choice 2"]
 }
 
+test "a row can be dragged to the top" {
+  tab = open_tab("/")
+  open_list(tab)
+  tab.drag(css(".choices > li:nth-child(3) .place"), css(".choices > li:nth-child(1) .place"))
+  expect listed(tab) == ["Sarang", "Marwa", "Kedar", "Bihag", "Marwa", "Maand", "Des"]
+}
+
 test "a move that's given up changes nothing" {
   tab = open_tab("/")
   open_list(tab)
