@@ -14,6 +14,7 @@ test "only the student's own seats are shown, with the best first" {
     == ["OBC-NCL, female-only", "Open, female-only", "OBC-NCL", "Open"]
   expect tab.texts(css("dialog dd"))
     == ["Borderline", "Cleared 3 of 4 years, 1 missing", "₹1,50,000", "546 km"]
+  expect tab.texts(css("dialog dt"))[3] == "From Kota"
   expect tab.has_text(css("dialog"), "quota for students from outside Gujarat")
   expect tab.has_text(css("dialog"), "Not compared: 26 kinds of seat")
   tab.press("escape")
@@ -30,6 +31,7 @@ test "the table marks the rounds that were cleared, and the year with no data" {
     == ["2024"] + List<Text>.filled(5, "no data")
   expect tab.texts(css("dialog .cleared"))
     == ["10,023", "10,181", "9,861", "10,043", "10,393", "10,627"]
+  expect tab.count(css("dialog circle.is-cleared")) == 6
 }
 
 test "the chart puts the rank and the rounds on one scale" {
@@ -40,6 +42,7 @@ test "the chart puts the rank and the rounds on one scale" {
   expect tab.attribute(css("dialog line.rank"), "y1") == "61"
   expect tab.attribute(css("g:nth-of-type(2) circle:first-of-type"), "cy") == "168"
   expect tab.attribute(css("g:nth-of-type(5) circle:last-of-type"), "cy") == "22"
+  expect tab.attribute(css("g:nth-of-type(5) line:last-of-type"), "y2") == "22"
   expect (tab.count(css("dialog circle.is-cleared")), tab.count(css("dialog circle.is-missed")))
     == (6, 14)
   expect tab.texts(css("g:nth-of-type(3) text")) == ["No data", "2024"]

@@ -99,9 +99,14 @@ test "the chart has a dot for each program with data, and follows the filters an
   expect (tab.count(css(".spread circle")), tab.count(css(".spread .dimmed"))) == (29, 20)
 }
 
-test "a dot opens its program" {
+test "a dot stands where its program usually closes, and opens it" {
   tab = open_tab("/")
   tab.type("Search", "gujarat electronics")
+
+  // This one closes about 1% after the rank on average, which is the first column on the left.
+  expect tab.attribute(css(".spread circle"), "style") == "translate: 494.5px 90.5px;"
+  expect tab.attribute(css(".spread text", text: "2×"), "x") == "300"
+  expect tab.attribute(css(".spread text", text: "½"), "x") == "700"
   tab.click(css(".spread circle"))
   expect tab.is_visible(role(:dialog, "Electronics at Sarang Regional Institute"))
 }

@@ -103,3 +103,12 @@ test "an empty list leads back to the programs" {
   tab.click("Look for programs")
   expect tab.is_visible("Search")
 }
+
+test "a near miss is shown as close, under its own year" {
+  tab = open_tab("/")
+  tab.type("Search", "kafi electronics")
+  tab.click("List Electronics at Kafi Regional Institute")
+  open_list(tab)
+  expect tab.texts(css("li:nth-child(8) .fate")) == ["Missed", "Close", "Close", "Close", "Close"]
+  expect tab.attribute(css("li:nth-child(8) .fate:first-child"), "data-tip") == "2022: missed"
+}
