@@ -9,9 +9,10 @@ pub data YearReplay { key year: Int, verdict: Verdict, steps: List<Step> }
 
 // What became of one choice in one year's replay.
 pub type Fate =
-  | seat(round: Int)  // It was the final seat, from this round.
-  | held(round: Int)  // It was held from this round, until a higher choice opened.
-  | passed_over       // It was cleared, but never before a higher choice was.
+  | seat(round: Int)      // It was the final seat, from this round.
+  | at_least(round: Int)  // The same, unless a higher choice with no data was offered.
+  | held(round: Int)      // It was held from this round, until a higher choice opened.
+  | passed_over           // It was cleared, but never before a higher choice was.
   | not_cleared(cutoffs.Outcome)
 
 // `first_likely` is the position of the first likely choice above this one.
@@ -54,7 +55,8 @@ pub fn Review.new(student: Student, listings: [Listing], histories: [List<Histor
 fn YearReplay.fate(self, position: Size, outcome: cutoffs.Outcome) -> Fate {
   if outcome != :cleared { return :not_cleared(outcome) }
   step = @steps.first_where(step => step.position == position) else return :passed_over
-  if @verdict.position() == position { :seat(step.round) } else { :held(step.round) }
+  if @verdict == :offered(position) { return :seat(step.round) }
+  if @verdict == :at_least(position) { :at_least(step.round) } else { :held(step.round) }
 }
 
 // A likely choice below another is just a backup. One that isn't likely was probably meant to be

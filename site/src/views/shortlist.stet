@@ -83,7 +83,7 @@ view FateCell(year: Int, fate: Fate) {
 
 fn look(fate: Fate) -> Literal {
   match fate {
-    :seat(_) => "won"
+    :seat(_) | :at_least(_) => "won"
     :held(_) => "held"
     :passed_over => "passed-over"
     :not_cleared(outcome) => if outcome.is_failure() { "failed" } else { "blank" }
@@ -93,6 +93,7 @@ fn look(fate: Fate) -> Literal {
 fn summary(fate: Fate) -> Text {
   match fate {
     :seat(round) => "Seat, R{round}"
+    :at_least(_) => "At least"
     :held(round) => "Held, R{round}"
     :passed_over => "Cleared"
     :not_cleared(:near) => "Close"
@@ -103,7 +104,8 @@ fn summary(fate: Fate) -> Text {
 
 fn explanation(fate: Fate) -> Text {
   match fate {
-    :seat(round) => "the highest choice known to be cleared, from round {round}"
+    :seat(round) => "the final seat, from round {round}"
+    :at_least(round) => "the seat from round {round}, unless a higher choice with no data opened"
     :held(round) => "held from round {round}, until a higher choice opened"
     :passed_over => "cleared, but a higher choice was offered instead"
     :not_cleared(outcome) => outcome.label

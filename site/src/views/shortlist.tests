@@ -29,7 +29,7 @@ test "each row says what became of that choice in each year" {
   expect tab.texts(css("li:nth-child(3) .fate"))
     == ["Seat, R4", "Missed", "No data", "Cleared", "Cleared"]
   expect tab.texts(css("li:nth-child(4) .fate"))
-    == ["Missed", "Seat, R3", "Seat, R3", "Held, R4", "Cleared"]
+    == ["Missed", "Seat, R3", "At least", "Held, R4", "Cleared"]
   expect tab.texts(css("li:nth-child(3) .about")) == ["Borderline ₹1,50,000 · 546 km"]
 }
 
