@@ -14,8 +14,10 @@ test "a listing's figures skip the years without data" {
 }
 
 test "a year that's missing for one seat shows no figure from another" {
-  histories = [history(common, [500]), history(obc, [])]
-  expect Listing(program, histories, obc_student(1000, obc_rank: 300), :jaipur).latest() is none
+  histories = [history(common, [500, 980]), history(obc, [])]
+  listing = Listing(program, histories, obc_student(1000, obc_rank: 300), :jaipur)
+  expect listing.record()[..2] == [:missing, :near_but_missing]
+  expect listing.latest() is none and listing.usual_room() is none
 }
 
 test "listings go from likely to distant, with the closest first in each" {

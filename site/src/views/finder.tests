@@ -1,6 +1,7 @@
 // The counts here were worked out apart from this code, from a printout of the archive. They're for
 // the example student: OBC-NCL, female, from Rajasthan, with Main ranks of 31,240 and 9,860.
 import test_tabs { BrowserTab, css, open_tab, role }
+import ./steps
 
 with test_tabs
 
@@ -70,6 +71,19 @@ test "a row shows its program's figures, and the missing year as missing" {
   expect tab.attribute(css(".year.is-missed"), "aria-label")
     == "2023: missed. Main OBC-NCL rank 9,860, closed at 9,316"
   expect tab.attribute(css(".year.is-missing"), "aria-label") == "2024: no data"
+}
+
+test "a year with a near miss on one seat and no data for another is drawn as missing" {
+  tab = open_tab("/")
+  steps.enter_student_with_a_near_miss_and_a_gap(tab)
+  expect tab.texts(css("tbody td"))[1] == "Borderline All 5 years missing"
+  expect tab.texts(css("tbody .year")) == List<Text>.filled(5, "?")
+  expect tab.attribute(css("tbody .year:last-child"), "aria-label")
+    == "2026: no data for one seat, and just missed another"
+
+  // Nothing gives a figure from the seat that was missed.
+  expect tab.texts(css("tbody td"))[3] == "Missing"
+  expect (tab.count(css("tbody .bar")), tab.count(css(".spread circle"))) == (0, 0)
 }
 
 test "an outlook that rests on one or two years is marked" {

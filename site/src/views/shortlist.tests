@@ -112,3 +112,14 @@ test "a near miss is shown as close, under its own year" {
   expect tab.texts(css("li:nth-child(8) .fate")) == ["Missed", "Close", "Close", "Close", "Close"]
   expect tab.attribute(css("li:nth-child(8) .fate:first-child"), "data-tip") == "2022: missed"
 }
+
+test "a year with a near miss on one seat and no data for another isn't shown as missed" {
+  tab = open_tab("/")
+  steps.enter_student_with_a_near_miss_and_a_gap(tab)
+  tab.click("List AI and Data Science at Sarang Regional Institute")
+  open_list(tab)
+  expect tab.texts(css(".fate.blank")) == List<Text>.filled(5, "No data")
+  expect tab.attribute(css(".fate:last-child"), "data-tip")
+    == "2026: no data for one seat, and just missed another"
+  expect verdicts(tab) == List<Text>.filled(5, "Not known")
+}

@@ -15,3 +15,17 @@ pub fn verdicts(tab: BrowserTab) -> List<Text> { tab.texts(css(".replays strong"
 pub fn remove_choice(tab: BrowserTab, number: Int) {
   tab.click(css(".choices > li:nth-child({number}) .remove"))
 }
+
+// AI and Data Science at Sarang opened in 2026. That year its PwD seat has no data, and its EWS PwD
+// seat closed at 58, just short of this student's 59. The other two seats were far off.
+pub fn enter_student_with_a_near_miss_and_a_gap(tab: BrowserTab) {
+  tab.click("New student")
+  tab.type("Home state", "ladakh")
+  tab.click("EWS")
+  tab.click("Disability (PwD)")
+  tab.type("Main common rank", "19456")
+  tab.type("Main EWS rank", "2773")
+  tab.type("Main PwD rank", "512")
+  tab.type("Main EWS PwD rank", "59")
+  tab.type("Search", "sarang data")
+}
