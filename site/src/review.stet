@@ -62,6 +62,8 @@ fn YearReplay.fate(self, position: Size, outcome: cutoffs.Outcome) -> Fate {
 // A likely choice below another is just a backup. One that isn't likely was probably meant to be
 // higher.
 pub fn Choice.looks_misplaced(self) -> Bool {
+  claim result == (@first_likely is not none and @listing.outlook is not :likely | :no_seat)
+
   @first_likely is not none and @listing.outlook is :borderline | :distant | :unknown
 }
 

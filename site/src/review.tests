@@ -25,3 +25,12 @@ test "a hard choice under a sure one looks misplaced, and a backup doesn't" {
   expect review.choices.map(choice => choice.flag) == [none, none, :behind(1), :behind(1)]
   expect review.choices.map(choice => choice.looks_misplaced()) == [false, false, true, false]
 }
+
+test "below a likely choice, all but a backup and a choice with no seat look misplaced" {
+  likely = [history(common, [0, 5000])]
+  borderline = [history(common, [990])]
+  distant = [history(common, [10; 5])]
+  unknown = [history(common, [])]
+  expect review_of([likely, likely, borderline, distant, unknown, []]).misplaced() == [3, 4, 5]
+  expect review_of([[], unknown, borderline, distant, likely]).misplaced().is_empty()
+}

@@ -35,6 +35,29 @@ test "a flag's button moves the choice above the one that blocks it" {
   expect headlines(tab)[0] == "The order holds up." and not tab.is_visible("1 to check")
 }
 
+test "a distant choice below a likely one is out of order, and so is one with no data" {
+  tab = open_tab("/")
+  open_list(tab)
+  remove_choice(tab, 6)
+  expect headlines(tab)[0] == "The order holds up."
+
+  // The first choice is distant, and is sent to the end.
+  tab.press_in(css(".choices > li:first-child > button"), "space")
+  for _ in 1..=5 { tab.press("down") }
+  tab.press("space")
+  expect tab.texts(css(".misplaced .outlook")) == ["Distant"]
+  expect headlines(tab)[0] == "Check the order." and tab.is_visible("1 to check")
+
+  open_finder(tab)
+  tab.type("Search", "yaman data")
+  tab.click("List AI and Data Science at Yaman Institute of Technology")
+  open_list(tab)
+  expect tab.texts(css(".misplaced .outlook")) == ["Distant", "No data"]
+  expect tab.texts(css(".advice p"))[0]
+    == "Check the order. Choices 6 and 7 are below a likely choice, but aren't likely themselves."
+  expect tab.count(css(".urgent")) == 2 and tab.is_visible("2 to check")
+}
+
 test "a list that would have won nothing says in which years" {
   tab = open_tab("/")
   open_list(tab)
