@@ -17,6 +17,15 @@ pub fn last_admitted(closings: Closings) -> Rank {
 pub fn best(student: Student, histories: [History], year: Int) -> Comparison? {
   claim if result is some(found) { is_fair(found, student, histories) and found.year == year }
 
+  // If the student has a seat with data, there's a figure, and no round of it left more room.
+  claim every history in histories {
+    if student.rank_for(history.seat) is some(rank)
+        and history.closings.get(year) is some(closings) {
+      result is some(found)
+        and closings.all(closing => closing * found.rank <= found.closing * rank)
+    }
+  }
+
   var most_room: Comparison? = none
   for history in histories {
     rank = student.rank_for(history.seat) else continue
@@ -38,11 +47,28 @@ spec fn is_fair(found: Comparison, student: Student, histories: [History]) -> Bo
     }
 }
 
+// A year's figures never contradict what's said of it, as a falling bar would in a cleared year.
+pub proof fn the_figures_agree_with_the_outcome(student: Student, histories: [History], year: Int) {
+  spec outcome = cutoffs.outcome(student, histories, year)
+  spec shown = best(student, histories, year)
+  claim (outcome == :cleared) == (shown is some(found) and found.rank <= found.closing)
+  claim outcome.is_near()
+    == (shown is some(found) and 0 < (found.rank - found.closing) * 100 <= found.closing * 5)
+  claim if outcome == :missed { shown is not none }
+  claim if outcome == :no_seat { shown is none }
+}
+
 // The seats that the student has a rank for, beginning with the one that last left the most room.
 pub fn usable(student: Student, histories: [History]) -> List<History> {
   claim every history in result {
     student.qualifies_for(history.seat) and student.ranks.has(history.seat.list)
   }
+
+  // None of those seats is left out, or given twice.
+  claim is_permutation(
+    result,
+    histories.filter(history => student.rank_for(history.seat) is not none),
+  )
 
   found = histories.filter(history => student.rank_for(history.seat) is not none)
   found.sorted_by(history => -latest_percent(student, history))

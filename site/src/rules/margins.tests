@@ -16,3 +16,12 @@ test "the best seat was cleared just when the year was" (ranks: (u8, u8), closin
   was_cleared = best(student, histories, 2022) is some(found) and found.rank <= found.closing
   expect was_cleared == (cutoffs.outcome(student, histories, 2022) == :cleared)
 }
+
+test "seats go by the room in their latest year, and one with no data is kept for last" {
+  no_data = history(common, [])
+  fading = history(common, [90_000, 5000])
+  steady = history(obc, [3000, 3000, 0])
+  not_theirs = history(seats.RankList { exam: :main, category: :sc }, [9000])
+  expect usable(obc_student(10_000, obc_rank: 2000), [no_data, not_theirs, fading, steady])
+    == [steady, fading, no_data]
+}
