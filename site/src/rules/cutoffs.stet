@@ -68,6 +68,7 @@ pub fn outcome(student: Student, histories: [History], year: Int) -> Outcome {
   claim (result == :cleared) == was_admitted
   claim result.is_near() == (came_close and not was_admitted)
   claim result.is_missing() == (lacks_data and not was_admitted)
+  claim result.is_failure() == not (was_admitted or lacks_data or result == :no_seat)
   claim (result == :no_seat) == every history in histories {
     not student.qualifies_for(history.seat) or not student.ranks.has(history.seat.list)
   }
@@ -90,9 +91,24 @@ pub fn outcome(student: Student, histories: [History], year: Int) -> Outcome {
   }
 }
 
+// Whether a seat that the student qualifies for admitted their rank on its list, in that round or
+// an earlier one. Rounds count from 1.
+pub spec fn is_admitted_by(student: Student, histories: [History], year: Int, round: Int) -> Bool {
+  any history in histories {
+    student.qualifies_for(history.seat)
+      and student.ranks.get(history.seat.list) is some(rank)
+      and history.closings.get(year) is some(closings)
+      and any at in 0..5 { at < round and rank <= closings[at] }
+  }
+}
+
 // The first round of that year in which the student would have been admitted, counting from 1.
 pub fn first_round(student: Student, histories: [History], year: Int) -> Int? {
   claim (result is not none) == (outcome(student, histories, year) == :cleared)
+  claim if result is some(first) { 1 <= first <= 5 }
+  claim every round in 0..=5 {
+    is_admitted_by(student, histories, year, round) == (result is some(first) and first <= round)
+  }
 
   for at in 0..round_count {
     if histories.any(history => clears_round(student, history, year, at)) { return at + 1 }

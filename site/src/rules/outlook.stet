@@ -34,6 +34,8 @@ pub fn judge(record: [Outcome]) -> Outlook {
   claim (result == :likely) == (0 < cleared_years(record) == known_years(record))
   claim (result == :borderline) == (came_within_reach and result != :likely)
   claim (result == :distant) == (known_years(record) > 0 and not came_within_reach)
+  claim (result == :no_seat)
+    == (record.has(:no_seat) and record.all(outcome => outcome is :no_seat | :missing))
 
   // A family is never told "likely" without a year that was cleared, or despite one that was
   // missed.
@@ -57,6 +59,17 @@ pub proof fn missing_years_never_count(before: [Outcome], after: [Outcome]) {
 
   spec with_gap = before + [Outcome.missing] + after
   claim judge(with_gap) == judge(before + after)
+  claim cleared_years(with_gap) == cleared_years(before + after)
+  claim known_years(with_gap) == known_years(before + after)
+}
+
+// A year with a near miss beside its gap isn't counted either. All that it can do is to show that
+// a program is within reach.
+pub proof fn a_near_miss_in_a_missing_year_never_counts(before: [Outcome], after: [Outcome]) {
+  require before.size + after.size < Size.max_items()
+
+  spec with_gap = before + [Outcome.near_but_missing] + after
+  claim judge(with_gap) == if judge(before + after) == :likely { :likely } else { :borderline }
   claim cleared_years(with_gap) == cleared_years(before + after)
   claim known_years(with_gap) == known_years(before + after)
 }
