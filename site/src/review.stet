@@ -5,14 +5,22 @@ import ./rules/flags { Flag, Record }
 import ./rules/replay { Step, Verdict }
 import ./rules/seats { Student }
 
-pub data YearReplay { key year: Int, verdict: Verdict, steps: List<Step> }
+// `first_gap` is the position of the highest choice at which one of the student's seats has no
+// data.
+pub data YearReplay { key year: Int, verdict: Verdict, steps: List<Step>, first_gap: Size? }
+
+// Whether a choice above this position might have opened in a round that the data doesn't show.
+pub fn YearReplay.has_gap_above(self, position: Size) -> Bool {
+  @first_gap is some(gap) and gap < position
+}
 
 // What became of one choice in one year's replay.
 pub type Fate =
-  | seat(round: Int)      // It was the final seat, from this round.
-  | at_least(round: Int)  // The same, unless a higher choice with no data was offered.
-  | held(round: Int)      // It was held from this round, until a higher choice opened.
-  | passed_over           // It was cleared, but never before a higher choice was.
+  | seat(round: Int)          // It was the final seat, from this round.
+  | at_least(round: Int)      // The same, unless a higher choice with no data was offered.
+  | held(round: Int)          // It was held from this round, until a higher choice opened.
+  | perhaps_held(round: Int)  // The same, unless a higher choice with no data opened first.
+  | passed_over               // It was cleared, but never before a higher choice was.
   | not_cleared(cutoffs.Outcome)
 
 // `first_likely` is the position of the first likely choice above this one.
@@ -38,6 +46,7 @@ pub fn Review.new(student: Student, listings: [Listing], histories: [List<Histor
       year,
       verdict: replay.verdict(records.map(record => record[at])),
       steps: replay.steps(histories.map(found => cutoffs.first_round(student, found, year))),
+      first_gap: histories.find_where(found => cutoffs.has_gap(student, found, year)),
     })
   }
 
@@ -56,7 +65,8 @@ fn YearReplay.fate(self, position: Size, outcome: cutoffs.Outcome) -> Fate {
   if outcome != :cleared { return :not_cleared(outcome) }
   step = @steps.first_where(step => step.position == position) else return :passed_over
   if @verdict == :offered(position) { return :seat(step.round) }
-  if @verdict == :at_least(position) { :at_least(step.round) } else { :held(step.round) }
+  if @verdict == :at_least(position) { return :at_least(step.round) }
+  if @has_gap_above(position) { :perhaps_held(step.round) } else { :held(step.round) }
 }
 
 // A likely choice below another is just a backup. One that isn't likely was probably meant to be

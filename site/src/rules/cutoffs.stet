@@ -42,6 +42,18 @@ fn is_gap(student: Student, history: History, year: Int) -> Bool {
   student.rank_for(history.seat) is not none and not history.closings.has(year)
 }
 
+// Whether one of the student's seats has no data that year. Even if another was cleared, that one
+// might have opened in an earlier round.
+pub fn has_gap(student: Student, histories: [History], year: Int) -> Bool {
+  claim result == any history in histories {
+    student.qualifies_for(history.seat)
+      and student.ranks.has(history.seat.list)
+      and not history.closings.has(year)
+  }
+
+  histories.any(history => is_gap(student, history, year))
+}
+
 // One seat that was cleared is enough for a success. A failure needs data for every seat that the
 // student could use, since one with none might have been cleared.
 pub fn outcome(student: Student, histories: [History], year: Int) -> Outcome {
@@ -82,8 +94,7 @@ pub fn outcome(student: Student, histories: [History], year: Int) -> Outcome {
   if histories.any(history => reaches(student, history, year, 0)) { return :cleared }
 
   is_near = histories.any(history => reaches(student, history, year, near_percent))
-  has_gap = histories.any(history => is_gap(student, history, year))
-  match (is_near, has_gap) {
+  match (is_near, has_gap(student, histories, year)) {
     (false, false) => :missed
     (true, false) => :near
     (false, true) => :missing

@@ -18,7 +18,10 @@ view Card(past: YearReplay) {
     }
     <small class="story">
       for step in past.steps key step.round {
-        <span>"Round {step.round}: choice {step.position + 1}"</span>
+        <span>
+          "Round {step.round}: choice {step.position + 1}"
+          if past.has_gap_above(step.position) { " or higher" }
+        </span>
       }
       if caveat(past.verdict) is some(said) { <em>{said}</em> }
     </small>

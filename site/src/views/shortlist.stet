@@ -84,7 +84,7 @@ view FateCell(year: Int, fate: Fate) {
 fn look(fate: Fate) -> Literal {
   match fate {
     :seat(_) | :at_least(_) => "won"
-    :held(_) => "held"
+    :held(_) | :perhaps_held(_) => "held"
     :passed_over => "passed-over"
     :not_cleared(outcome) => if outcome.is_failure() { "failed" } else { "blank" }
   }
@@ -95,6 +95,7 @@ fn summary(fate: Fate) -> Text {
     :seat(round) => "Seat, R{round}"
     :at_least(_) => "At least"
     :held(round) => "Held, R{round}"
+    :perhaps_held(_) => "Maybe"
     :passed_over => "Cleared"
     :not_cleared(:near) => "Close"
     :not_cleared(:no_seat) => "No seat"
@@ -107,6 +108,8 @@ fn explanation(fate: Fate) -> Text {
     :seat(round) => "the final seat, from round {round}"
     :at_least(round) => "the seat from round {round}, unless a higher choice with no data opened"
     :held(round) => "held from round {round}, until a higher choice opened"
+    :perhaps_held(round) =>
+      "held from round {round}, unless a higher choice with no data opened first"
     :passed_over => "cleared, but a higher choice was offered instead"
     :not_cleared(outcome) => outcome.label
   }

@@ -33,6 +33,17 @@ test "each row says what became of that choice in each year" {
   expect tab.texts(css("li:nth-child(3) .about")) == ["Borderline ₹1,50,000 · 546 km"]
 }
 
+test "no round names its seat for certain, below a choice that has no data" {
+  tab = open_tab("/")
+  open_list(tab)
+  expect tab.texts(css("li:nth-child(5) .fate"))
+    == ["Held, R1", "Held, R1", "Maybe", "Held, R1", "Cleared"]
+  expect tab.attribute(css("li:nth-child(5) .fate:nth-child(3)"), "data-tip")
+    == "2024: held from round 1, unless a higher choice with no data opened first"
+  expect tab.texts(css(".replays li:nth-child(3) .story span"))
+    == ["Round 1: choice 5 or higher", "Round 3: choice 4 or higher"]
+}
+
 test "a year with a gap isn't called a year with no seat" {
   tab = open_tab("/")
   open_list(tab)
