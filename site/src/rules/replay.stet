@@ -39,6 +39,27 @@ pub data Step { round: Int, position: Size }
 // The seats that the student would have held, moving up whenever a higher choice opened.
 // `first_rounds` has the round in which each choice was first cleared.
 pub fn steps(first_rounds: [Int?]) -> List<Step> {
+  proved require every first in first_rounds {
+    if first is some(round) { 1 <= round <= 5 }
+  }
+
+  claim every step in result { is_held_from(first_rounds, step.position, step.round) }
+  claim every position in 0..first_rounds.size {
+    every round in 1..=5 {
+      if is_held_from(first_rounds, position, round) { result.has(Step { round, position }) }
+    }
+  }
+
+  // Nobody is moved down their list, or ends below the highest choice that they cleared.
+  claim every later in 0..result.size {
+    every earlier in 0..later {
+      result[earlier].round < result[later].round
+        and result[earlier].position > result[later].position
+    }
+  }
+
+  claim result.last()?.position == first_rounds.find_where(first => first is not none)
+
   var held = List<Step>()
   for round in 1..=cutoffs.round_count {
     position = first_rounds.find_where(first => first is some(from) and from <= round) else continue
@@ -46,4 +67,11 @@ pub fn steps(first_rounds: [Int?]) -> List<Step> {
   }
 
   held
+}
+
+// The choice opened in this round, and no higher one had opened by then.
+pub spec fn is_held_from(first_rounds: [Int?], position: Size, round: Int) -> Bool {
+  position < first_rounds.size and first_rounds[position] == round and every above in 0..position {
+    if first_rounds[above] is some(first) { first > round }
+  }
 }
