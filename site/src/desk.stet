@@ -15,8 +15,7 @@ pub live file = cabinet.open_file
 pub live student = @file.student
 live home = @file.town
 
-pub live listings =
-  listing.in_order(@histories.map((program, found) => Listing(program, found, @student, @home)))
+pub live listings = listing.all(@histories, @student, @home)
 
 // The programs at which the student has a seat to compare, and those of them that the filters
 // allow.

@@ -27,6 +27,8 @@ pub fn Listing.new(
   student: Student,
   home: Town,
 ) -> Listing {
+  claim result.describes(program, histories, student, home)
+
   record = outlook.outcomes(student, histories)
   var past = List<PastYear>()
   for at, year in cutoffs.years {
@@ -44,9 +46,56 @@ pub fn Listing.new(
   }
 }
 
-pub fn Listing.record(self) -> List<Outcome> { @past.map(year => year.outcome) }
+// All of it is about this program and this student, and each year has that year's own result.
+pub spec fn Listing.describes(
+  self,
+  program: Program,
+  histories: [History],
+  student: Student,
+  home: Town,
+) -> Bool {
+  @program == program
+    and @title == program.label()
+    and @fee == program.college.fee
+    and @km == home.km_to(program.college.town)
+    and @outlook == outlook.judge(outlook.outcomes(student, histories))
+    and @past.size == 5
+    and every at in 0..5 { @past[at].describes(2022 + at, histories, student) }
+}
 
-pub fn Listing.latest(self) -> Comparison? { @past.filter_map(year => year.best).last() }
+spec fn PastYear.describes(self, year: Int, histories: [History], student: Student) -> Bool {
+  has_no_result = cutoffs.has_gap(student, histories, year) and @outcome != :cleared
+  @year == year
+    and @outcome == cutoffs.outcome(student, histories, year)
+    and @best == if has_no_result { none } else { margins.best(student, histories, year) }
+}
+
+// The seats of every program.
+pub type Archive = Map<Program, List<History>>
+
+// A listing for each program, in the order that the finder shows them.
+pub fn all(archive: Archive, student: Student, home: Town) -> List<Listing> {
+  claim result.size == archive.size
+  claim every program, _ in archive { result.any(listing => listing.program == program) }
+  claim every listing in result {
+    archive.get(listing.program) is some(histories)
+      and listing.describes(listing.program, histories, student, home)
+  }
+
+  in_order(archive.map((program, histories) => Listing(program, histories, student, home)))
+}
+
+pub fn Listing.record(self) -> List<Outcome> {
+  claim result.size == @past.size and every at, past in @past { result[at] == past.outcome }
+
+  @past.map(year => year.outcome)
+}
+
+pub fn Listing.latest(self) -> Comparison? {
+  claim result == @past.last_where(year => year.best is not none)?.best
+
+  @past.filter_map(year => year.best).last()
+}
 
 // The average of `Comparison.room` over the years that have data.
 pub fn Listing.usual_room(self) -> F64? {
@@ -57,6 +106,8 @@ pub fn Listing.usual_room(self) -> F64? {
 // Within an outlook, the programs that close nearest the student's rank come first. Those are the
 // most wanted of the likely ones, and the least far off of the distant ones.
 pub fn in_order(listings: [Listing]) -> List<Listing> {
+  claim is_permutation(result, listings)
+
   listings.sorted_by(listing => (listing.outlook == :unknown, -Int(listing.outlook), gap(listing)))
 }
 
