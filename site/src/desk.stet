@@ -26,8 +26,7 @@ pub fn change(make_change: pure fn(edit StudentFile)) { cabinet.change(make_chan
 
 pub fn set_rank(list: RankList, rank: Rank?) { change(it => it.set_rank(list, rank)) }
 
-// A saved list may name a program that the catalog no longer has. It then has no seats.
-pub fn histories_of(program: Program) -> List<History> { @histories.get(program) else [] }
+pub fn histories_of(program: Program) -> List<History> { listing.seats_of(@histories, program) }
 
 pub fn listing_of(program: Program) -> Listing {
   Listing(program, histories_of(program), @student, @home)
@@ -35,11 +34,7 @@ pub fn listing_of(program: Program) -> Listing {
 
 pub live choices = @file.preferences.choices
 
-pub live reviewed = Review(
-  @student,
-  @choices.map(choice => listing_of(choice)),
-  @choices.map(choice => histories_of(choice)),
-)
+pub live reviewed = Review(@choices, @histories, @student, @home)
 
 pub fn add_choice(program: Program) { change(it => it.preferences.add(program)) }
 

@@ -27,7 +27,8 @@ pub fn Listing.new(
   student: Student,
   home: Town,
 ) -> Listing {
-  claim result.describes(program, histories, student, home)
+  claim result.describes(program, histories, student)
+  claim result.km == home.km_to(program.college.town)
 
   record = outlook.outcomes(student, histories)
   var past = List<PastYear>()
@@ -52,12 +53,10 @@ pub spec fn Listing.describes(
   program: Program,
   histories: [History],
   student: Student,
-  home: Town,
 ) -> Bool {
   @program == program
     and @title == program.label()
     and @fee == program.college.fee
-    and @km == home.km_to(program.college.town)
     and @outlook == outlook.judge(outlook.outcomes(student, histories))
     and @past.size == 5
     and every at in 0..5 { @past[at].describes(2022 + at, histories, student) }
@@ -73,13 +72,24 @@ spec fn PastYear.describes(self, year: Int, histories: [History], student: Stude
 // The seats of every program.
 pub type Archive = Map<Program, List<History>>
 
+// A saved list may name a program that the catalog no longer has. It then has no seats.
+pub fn seats_of(archive: Archive, program: Program) -> List<History> {
+  claim if archive.get(program) is some(found) {
+    identical(result, found)
+  } else {
+    result.is_empty()
+  }
+
+  archive.get(program) else []
+}
+
 // A listing for each program, in the order that the finder shows them.
 pub fn all(archive: Archive, student: Student, home: Town) -> List<Listing> {
   claim result.size == archive.size
   claim every program, _ in archive { result.any(listing => listing.program == program) }
   claim every listing in result {
     archive.get(listing.program) is some(histories)
-      and listing.describes(listing.program, histories, student, home)
+      and listing.describes(listing.program, histories, student)
   }
 
   in_order(archive.map((program, histories) => Listing(program, histories, student, home)))

@@ -1,9 +1,14 @@
 // A preference list with its replays and flags, ready to be shown.
-import ./listing { Listing }
-import ./rules/cutoffs { History }
+import ./catalog/programs { Program }
+import ./catalog/towns { Town }
+import ./listing { Archive, Listing }
+import ./rules/cutoffs { History, Outcome }
 import ./rules/flags { Flag, Record }
+import ./rules/outlook
 import ./rules/replay { Step, Verdict }
 import ./rules/seats { Student }
+
+part proofs/review
 
 // `first_gap` is the position of the highest choice at which one of the student's seats has no
 // data.
@@ -21,7 +26,7 @@ pub type Fate =
   | held(round: Int)          // It was held from this round, until a higher choice opened.
   | perhaps_held(round: Int)  // The same, unless a higher choice with no data opened first.
   | passed_over               // It was cleared, but never before a higher choice was.
-  | not_cleared(cutoffs.Outcome)
+  | not_cleared(Outcome)
 
 // `first_likely` is the position of the first likely choice above this one.
 pub data Choice {
@@ -34,34 +39,101 @@ pub data Choice {
 
 pub data Review { years: List<YearReplay>, choices: List<Choice> }
 
-// `listings` and `histories` have an item for each choice, in order.
-pub fn Review.new(student: Student, listings: [Listing], histories: [List<History>]) -> Review {
-  require listings.size == histories.size
+// `programs` are the student's choices, in order.
+pub fn Review.new(programs: [Program], archive: Archive, student: Student, home: Town) -> Review {
+  spec seats = programs.map(program => listing.seats_of(archive, program))
+  claim result.years.size == 5 and result.choices.size == programs.size
+  claim every at, past in result.years { past.replays(2022 + at, student, seats) }
+  claim every position, choice in result.choices {
+    choice.position == position
+      and choice.listing.describes(programs[position], seats[position], student)
+  }
 
+  claim every position in 0..programs.size {
+    result.choices[position].is_flagged_rightly(student, seats)
+  }
+
+  claim every position in 0..programs.size {
+    result.choices[position].has_true_fates(student, seats)
+  }
+
+  histories = programs.map(program => listing.seats_of(archive, program))
+  listings =
+    List.filled_by(programs.size, at => Listing(programs[at], histories[at], student, home))
   records =
     listings.map(listing => Record.of(listing.record()) else panic("a listing has every year"))
-  var years = List<YearReplay>()
-  for at, year in cutoffs.years {
-    years.push(YearReplay {
-      year,
-      verdict: replay.verdict(records.map(record => record[at])),
-      steps: replay.steps(histories.map(found => cutoffs.first_round(student, found, year))),
-      first_gap: histories.find_where(found => cutoffs.has_gap(student, found, year)),
-    })
+  years = cutoffs.years.map(year => YearReplay(year, student, histories))
+  prove identical(histories, seats)
+  prove every at in 0..5 { years[at].replays(2022 + at, student, histories) }
+  prove every position in 0..programs.size {
+    listings[position].describes(programs[position], histories[position], student)
+  }
+
+  prove every position in 0..programs.size {
+    every at in 0..5 {
+      records[position][at] == cutoffs.outcome(student, histories[position], 2022 + at)
+    }
+  }
+
+  prove every position in 0..programs.size {
+    listings[position].outlook == outlook.judge(outlook.outcomes(student, histories[position]))
   }
 
   var choices = List<Choice>()
   for position, listing in listings {
+    invariant choices.size == position
+    invariant every at, choice in choices {
+      choice.position == at and identical(choice.listing, listings[at])
+    }
+
+    invariant every choice in choices { choice.is_flagged_rightly(student, histories) }
+    invariant every choice in choices { choice.has_true_fates(student, histories) }
+
     fates = List.filled_by(years.size, at => years[at].fate(position, records[position][at]))
     flag = flags.flag(records[..position])
     first_likely = listings[..position].find_where(above => above.outlook == :likely)
-    choices.push(Choice { position, listing, fates, flag, first_likely })
+    choice = Choice { position, listing, fates, flag, first_likely }
+    proof flag_is_right(choice, listings, records, student, histories)
+    prove every at in 0..5 {
+      is_true(choice.fates[at], student, histories, 2022 + at, position)
+    } by {
+      fate_is_true(years[at], student, histories, 2022 + at, position)
+    }
+
+    prove choice.has_true_fates(student, histories)
+    choices.push(choice)
   }
 
   Review { years, choices }
 }
 
-fn YearReplay.fate(self, position: Size, outcome: cutoffs.Outcome) -> Fate {
+// `seats` has the seats of each choice, in order.
+fn YearReplay.new(year: Int, student: Student, seats: [List<History>]) -> YearReplay {
+  claim result.replays(year, student, seats)
+
+  outcomes = seats.map(found => cutoffs.outcome(student, found, year))
+  first_rounds = seats.map(found => cutoffs.first_round(student, found, year))
+  prove every position in 0..seats.size {
+    (first_rounds[position] is not none) == (outcomes[position] == :cleared)
+  }
+
+  prove first_rounds.find_where(first => first is not none) == outcomes.find(:cleared)
+  prove every position in 0..seats.size {
+    every round in 1..=5 {
+      is_held_from(student, seats, year, position, round)
+        == replay.is_held_from(first_rounds, position, round)
+    }
+  }
+
+  YearReplay {
+    year,
+    verdict: replay.verdict(outcomes),
+    steps: replay.steps(first_rounds),
+    first_gap: seats.find_where(found => cutoffs.has_gap(student, found, year)),
+  }
+}
+
+fn YearReplay.fate(self, position: Size, outcome: Outcome) -> Fate {
   if outcome != :cleared { return :not_cleared(outcome) }
   step = @steps.first_where(step => step.position == position) else return :passed_over
   if @verdict == :offered(position) { return :seat(step.round) }
@@ -89,4 +161,96 @@ pub fn Review.misplaced(self) -> List<Int> {
 
 pub fn Review.years_with(self, verdict: Verdict) -> List<Int> {
   @years.filter(past => past.verdict == verdict).map(past => past.year)
+}
+
+// The rest says what a review has to show, in terms of the cutoffs. Throughout, `seats` has the
+// seats of each choice, in order.
+
+// The choice first admitted the student in this round, and no higher one had by then.
+spec fn is_held_from(
+  student: Student,
+  seats: [List<History>],
+  year: Int,
+  position: Size,
+  round: Int,
+) -> Bool {
+  position < seats.size
+    and 1 <= round <= 5
+    and cutoffs.is_admitted_by(student, seats[position], year, round)
+    and not cutoffs.is_admitted_by(student, seats[position], year, round - 1)
+    and every above in 0..position {
+      not cutoffs.is_admitted_by(student, seats[above], year, round)
+    }
+}
+
+spec fn YearReplay.replays(self, year: Int, student: Student, seats: [List<History>]) -> Bool {
+  opaque
+  @year == year
+    and @verdict == replay.verdict(seats.map(found => cutoffs.outcome(student, found, year)))
+    and @first_gap == seats.find_where(found => cutoffs.has_gap(student, found, year))
+    and @steps.last()?.position == @verdict.position()
+    and (every later in 1..@steps.size { @steps[later - 1].round < @steps[later].round })
+    and (every step in @steps {
+      is_held_from(student, seats, year, step.position, step.round)
+    })
+    and every position in 0..seats.size {
+      every round in 1..=5 {
+        if is_held_from(student, seats, year, position, round) {
+          @steps.has(Step { round, position })
+        }
+      }
+    }
+}
+
+spec fn Choice.has_true_fates(self, student: Student, seats: [List<History>]) -> Bool {
+  @fates.size == 5
+    and every at in 0..5 { is_true(@fates[at], student, seats, 2022 + at, @position) }
+}
+
+spec fn is_true(
+  fate: Fate,
+  student: Student,
+  seats: [List<History>],
+  year: Int,
+  position: Size,
+) -> Bool {
+  opaque
+  outcome = cutoffs.outcome(student, seats[position], year)
+  is_outdone = any above in 0..position { cutoffs.outcome(student, seats[above], year) == :cleared }
+  is_in_doubt = any above in 0..position { cutoffs.has_gap(student, seats[above], year) }
+  match fate {
+    :seat(round) =>
+      is_held_from(student, seats, year, position, round) and not is_outdone and not is_in_doubt
+    :at_least(round) =>
+      is_held_from(student, seats, year, position, round) and not is_outdone and is_in_doubt
+    :held(round) =>
+      is_held_from(student, seats, year, position, round) and is_outdone and not is_in_doubt
+    :perhaps_held(round) =>
+      is_held_from(student, seats, year, position, round) and is_outdone and is_in_doubt
+    :passed_over => outcome == :cleared
+      and is_outdone
+      and every round in 1..=5 { not is_held_from(student, seats, year, position, round) }
+    :not_cleared(said) => said == outcome and outcome != :cleared
+  }
+}
+
+spec fn Choice.is_flagged_rightly(self, student: Student, seats: [List<History>]) -> Bool {
+  opaque
+  above = seats[..@position]
+  first_sure = above.find_where(found => every at in 0..5 {
+    cutoffs.outcome(student, found, 2022 + at) == :cleared
+  })
+
+  is_covered = every at in 0..5 {
+    any found in above { cutoffs.outcome(student, found, 2022 + at) == :cleared }
+  }
+
+  @first_likely
+      == above.find_where(found => outlook.judge(outlook.outcomes(student, found)) == :likely)
+    and match @flag {
+      some(:behind(blocker)) => first_sure == blocker
+      some(:behind_several) => first_sure is none and is_covered
+      some(:perhaps_behind(blocker)) => not is_covered and @first_likely == blocker
+      none => not is_covered and @first_likely is none
+    }
 }

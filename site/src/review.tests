@@ -1,10 +1,10 @@
-import ./catalog/programs { Program }
 import ./rules/samples { common, history, obc_student }
 
 fn review_of(histories: [List<History>]) -> Review {
-  student = obc_student(1000)
-  program = Program { college: :marwa, subject: :civil }
-  Review(student, histories.map(found => Listing(program, found, student, :kota)), histories)
+  choices = programs.all()[..histories.size]
+  var archive = Archive()
+  for at, program in choices { archive[program] = histories[at] }
+  Review(choices, archive, obc_student(1000), :kota)
 }
 
 test "a seat is held until a higher choice opens" {

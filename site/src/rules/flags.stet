@@ -27,7 +27,7 @@ pub fn flag(above: [Record]) -> Flag? {
   claim if result is some(:behind(blocker)) { always_cleared == blocker }
   claim (result is some(found) and found.is_certain()) == is_covered
   claim if result is some(:perhaps_behind(blocker)) {
-    blocker < above.size and outlook.judge(above[blocker]) == :likely
+    above.find_where(record => outlook.judge(record) == :likely) == blocker
   }
 
   claim if result is none {

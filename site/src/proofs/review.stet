@@ -1,0 +1,71 @@
+// The lemmas behind `Review.new`'s claims.
+part of review
+
+proof fn fate_is_true(
+  past: YearReplay,
+  student: Student,
+  seats: [List<History>],
+  year: Int,
+  position: Size,
+) {
+  require position < seats.size and past.replays(year, student, seats)
+  claim is_true(
+    past.fate(position, cutoffs.outcome(student, seats[position], year)),
+    student,
+    seats,
+    year,
+    position,
+  )
+}
+
+// The flags are worked out from the records and the listings, which say the same as the cutoffs.
+proof fn flag_is_right(
+  choice: Choice,
+  listings: [Listing],
+  records: [Record],
+  student: Student,
+  seats: [List<History>],
+) {
+  require choice.position < seats.size
+    and listings.size == seats.size
+    and records.size == seats.size
+  require every position in 0..seats.size {
+    every at in 0..5 {
+      records[position][at] == cutoffs.outcome(student, seats[position], 2022 + at)
+    }
+  }
+
+  require every position in 0..seats.size {
+    listings[position].outlook == outlook.judge(outlook.outcomes(student, seats[position]))
+  }
+
+  require choice.flag == flags.flag(records[..choice.position])
+  require choice.first_likely
+    == listings[..choice.position].find_where(above => above.outlook == :likely)
+  claim choice.is_flagged_rightly(student, seats)
+
+  spec above = seats[..choice.position]
+  spec higher = records[..choice.position]
+  prove every position in 0..above.size {
+    higher[position] == outlook.outcomes(student, above[position])
+  }
+
+  prove choice.first_likely
+    == above.find_where(found => outlook.judge(outlook.outcomes(student, found)) == :likely)
+  prove choice.first_likely == higher.find_where(record => outlook.judge(record) == :likely)
+  prove every position in 0..above.size {
+    (outlook.cleared_years(higher[position]) == 5) == every at in 0..5 {
+      cutoffs.outcome(student, above[position], 2022 + at) == :cleared
+    }
+  }
+
+  prove higher.find_where(record => outlook.cleared_years(record) == 5)
+    == above.find_where(found => every at in 0..5 {
+      cutoffs.outcome(student, found, 2022 + at) == :cleared
+    })
+
+  prove every at in 0..5 {
+    (any record in higher { record[at] == :cleared })
+      == (any found in above { cutoffs.outcome(student, found, 2022 + at) == :cleared })
+  }
+}
