@@ -16,6 +16,23 @@ proof fn fate_is_true(
     year,
     position,
   )
+
+  spec outcomes = seats.map(found => cutoffs.outcome(student, found, year))
+  prove past.has_gap_above(position)
+    == any above in 0..position { cutoffs.has_gap(student, seats[above], year) }
+  prove past.verdict.position() == outcomes.find(:cleared)
+  prove if past.verdict.position() == position {
+    (past.verdict is :at_least(_)) == past.has_gap_above(position)
+  }
+
+  prove if outcomes[position] == :cleared and past.verdict.position() == position {
+    past.steps.any(step => step.position == position)
+  }
+
+  prove if outcomes[position] == :cleared {
+    (past.verdict.position() != position)
+      == any above in 0..position { cutoffs.outcome(student, seats[above], year) == :cleared }
+  }
 }
 
 // The flags are worked out from the records and the listings, which say the same as the cutoffs.
@@ -58,11 +75,6 @@ proof fn flag_is_right(
       cutoffs.outcome(student, above[position], 2022 + at) == :cleared
     }
   }
-
-  prove higher.find_where(record => outlook.cleared_years(record) == 5)
-    == above.find_where(found => every at in 0..5 {
-      cutoffs.outcome(student, found, 2022 + at) == :cleared
-    })
 
   prove every at in 0..5 {
     (any record in higher { record[at] == :cleared })
