@@ -57,6 +57,27 @@ pub fn Review.new(programs: [Program], archive: Archive, student: Student, home:
     result.choices[position].has_true_fates(student, seats)
   }
 
+  // Nobody hears that the order holds up while a harder choice is below a likely one.
+  claim every position, choice in result.choices {
+    choice.looks_misplaced()
+      == (choice.listing.outlook is :borderline | :distant | :unknown
+        and any above in 0..position { result.choices[above].listing.outlook == :likely })
+  }
+
+  // A choice that's called out of order has a flag that says why, and a way to move up.
+  claim every position, choice in result.choices {
+    if choice.looks_misplaced() {
+      choice.flag is not none and choice.way_up() is some(to) and to < position
+    }
+  }
+
+  // No row says that it would never have been the final seat, beside a year in which it was.
+  claim every choice in result.choices {
+    if choice.flag is some(flag) and flag.is_certain() {
+      every fate in choice.fates { fate is not :seat(_) | :at_least(_) }
+    }
+  }
+
   histories = programs.map(program => listing.seats_of(archive, program))
   listings =
     List.filled_by(programs.size, at => Listing(programs[at], histories[at], student, home))
@@ -156,10 +177,19 @@ pub fn Choice.way_up(self) -> Size? {
 
 // The numbers that the misplaced choices have in the list, which count from 1.
 pub fn Review.misplaced(self) -> List<Int> {
+  claim result.size == @choices.count(choice => choice.looks_misplaced())
+  claim every choice in @choices {
+    if choice.looks_misplaced() { result.has(choice.position + 1) }
+  }
+
   @choices.filter(choice => choice.looks_misplaced()).map(choice => choice.position + 1)
 }
 
 pub fn Review.years_with(self, verdict: Verdict) -> List<Int> {
+  claim every year: Int {
+    result.has(year) == @years.any(past => past.year == year and past.verdict == verdict)
+  }
+
   @years.filter(past => past.verdict == verdict).map(past => past.year)
 }
 
