@@ -13,6 +13,13 @@ pub data Filters {
 }
 
 pub fn Filters.allow(self, listing: Listing) -> Bool {
+  spec is_ruled_out = (@max_fee is some(fee) and listing.fee > fee)
+    or (@max_km is some(km) and listing.km > km)
+    or (@subjects.size > 0 and not @subjects.has(listing.program.subject))
+
+  // A program past a limit is never shown, and only a search hides one that's within them all.
+  claim if is_ruled_out { not result } else { result or not @search.is_blank() }
+
   (@subjects.is_empty() or @subjects.has(listing.program.subject))
     and listing.fee <= (@max_fee else listing.fee)
     and listing.km <= (@max_km else listing.km)

@@ -117,6 +117,11 @@ pub fn Listing.usual_room(self) -> F64? {
 // most wanted of the likely ones, and the least far off of the distant ones.
 pub fn in_order(listings: [Listing]) -> List<Listing> {
   claim is_permutation(result, listings)
+  claim every at in 1..result.size {
+    result[at].outlook == :unknown
+      or (result[at - 1].outlook != :unknown
+        and Int(result[at - 1].outlook) >= Int(result[at].outlook))
+  }
 
   listings.sorted_by(listing => (listing.outlook == :unknown, -Int(listing.outlook), gap(listing)))
 }

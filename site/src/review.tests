@@ -50,3 +50,12 @@ test "below a likely choice, all but a backup and a choice with no seat look mis
   expect review_of([likely, likely, borderline, distant, unknown, []]).misplaced() == [3, 4, 5]
   expect review_of([[], unknown, borderline, distant, likely]).misplaced().is_empty()
 }
+
+test "a saved choice that the catalog no longer has keeps its place, and blocks nothing" {
+  [gone, kept] = programs.all()[..2] else panic("there are two programs")
+  var archive = Archive()
+  archive[kept] = [history(common, [5000; 5])]
+  review = Review([gone, kept], archive, obc_student(1000), :kota)
+  expect review.choices.map(choice => choice.listing.outlook) == [:no_seat, :likely]
+  expect review.years_with(:offered(1)) == [2022, 2023, 2024, 2025, 2026]
+}

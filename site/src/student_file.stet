@@ -36,6 +36,17 @@ pub fn StudentFile.set_home_state(edit self, state: State) {
 }
 
 pub fn StudentFile.set_rank(edit self, list: RankList, rank: Rank?) {
+  // A rank goes on its own list alone, and one that's cleared doesn't linger.
+  claim @student.ranks.get(list) == rank
+  claim every other: RankList {
+    other == list or @student.ranks.get(other) == (old @student).ranks.get(other)
+  }
+
+  claim identical(self, StudentFile {
+    ..old self,
+    student: Student { ..old @student, ranks: @student.ranks },
+  })
+
   if rank is some(number) {
     @student.ranks[list] = number
   } else {

@@ -46,6 +46,11 @@ pub fn Student.belongs_on(self, list: RankList) -> Bool {
 
 // The lists of one exam that the student could have a rank on, with the common list first.
 pub fn Student.lists_in(self, exam: Exam) -> List<RankList> {
+  // The form asks for each rank that could win the student a seat, and for no other.
+  claim every list: RankList {
+    result.has(list) == (list.exam == exam and @qualifies_for(Seat { list }))
+  }
+
   var lists = List<RankList>()
   for is_pwd in [false, true] {
     for category in Category.all {
