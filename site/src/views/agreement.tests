@@ -1,0 +1,154 @@
+// Enters made-up students through the form, and compares what the page says with model.tests.
+import random { Rng }
+import test_tabs { BrowserTab, css, open_tab }
+import ../catalog/programs
+import ../rules/seats { Category, Exam, Rank, RankList, Student }
+import ../rules/states { State }
+import ./model { Row }
+import ./steps { open_list, verdicts }
+
+const student_count = 10
+
+data Visit { student: Student, rows: List<Row>, choices: List<Row> }
+
+// The categories take turns, first without a disability and then with one.
+fn visit(seed: Size) -> Visit {
+  var rng = random.new(seed)
+  var student = Student {
+    home_state: State.all[rng.below(State.all.size)],
+    category: Category.all[seed % 5],
+    is_female: seed % 2 == 1,
+    is_pwd: seed >= 5,
+  }
+
+  for (exam, most) in [(Exam.main, 60_000), (Exam.advanced, 15_000)] {
+    common = rng.between(most / 10, most)
+    for list in student.lists_in(exam) {
+      share = (if list.category == :open { 1 } else { 5 }) * (if list.is_pwd { 25 } else { 1 })
+      student.ranks[list] = Rank.of(common / share + rng.between(1, 20)) else panic("it's small")
+    }
+  }
+
+  var rows = programs.all().map(program => model.row(student, program))
+  rng.shuffle(edit rows)
+  var choices = awkward_choices(rows, edit rng)
+
+  // The first student lists nothing to fall back on.
+  if seed == 0 {
+    choices.retain(row => row.outlook() == "Distant" or row.outlook() == "Borderline")
+  }
+
+  Visit { student, rows, choices }
+}
+
+// Chance alone would mostly give programs that are always cleared or never are.
+fn awkward_choices(rows: [Row], edit rng: Rng) -> List<Row> {
+  wanted = [
+    rows.first_where(row => row.outlook() == "Distant"),
+    rows.first_where(row => row.outlook() == "No data"),
+    rows.first_where(row => row.cleared() == 5),
+    rows.first_where(row => row.outlook() == "Likely" and row.missing() > 0),
+    rows.first_where(row => row.years.any(year => year.is_missing() and year.came_close)),
+    rows.first_where(row => row.years.any(year => year.first_round is some(4 | 5))),
+    rows.last_where(row => row.years.any(year => year.first_round is some(2 | 3))),
+    rows.last_where(row => row.outlook() == "Borderline"),
+  ]
+
+  var choices = List<Row>()
+  for found in wanted {
+    if found is some(row) and not choices.has(row) { choices.push(row) }
+  }
+
+  rng.shuffle(edit choices)
+  choices.truncate(rng.between(3, 8))
+  choices
+}
+
+fn enter(tab: BrowserTab, student: Student) {
+  tab.click("New student")
+  tab.type("Home state", student.home_state.name)
+  tab.click(student.category.label)
+  if student.is_female { tab.click("Female") }
+  if student.is_pwd { tab.click("Disability (PwD)") }
+  for list, rank in student.ranks { tab.type("{list_label(list)} rank", "{rank}") }
+}
+
+fn list_label(list: RankList) -> Text {
+  var label: Text = list.exam.label
+  if list.category != :open { label.add(" {list.category.label}") }
+  if list.is_pwd { label.add(" PwD") }
+  if list.category == :open and not list.is_pwd { label.add(" common") }
+  label
+}
+
+fn check_row_and_add_it(tab: BrowserTab, row: Row) {
+  title = row.program.label()
+  tab.type("Search", title)
+  found = `tr:has([aria-label="List ` + title + `"])`
+  known = 5 - row.missing()
+  expect tab.texts(css("{found} .outlook")) == [row.outlook()]
+  expect tab.count(css("{found} .thin")) == if known is 1 | 2 { 1 } else { 0 }
+  expect tab.texts(css("{found} .year"))
+    == row.years.map(year => if year.is_missing() { copy "?" } else { "" })
+  expect tab.count(css("{found} .bar")) == known
+  expect tab.count(css("{found} .is-cleared .bar")) == row.cleared()
+  tab.click("List {title}")
+}
+
+fn check_choice(tab: BrowserTab, choices: [Row], position: Size) {
+  row = choices[position]
+  found = ".choices > li:nth-child({position + 1})"
+  expect tab.texts(css("{found} .outlook")) == [row.outlook()]
+  expect tab.texts(css("{found} .fate"))
+    == List.filled_by(5, at => model.cell(choices, position, at))
+  expect tab.count(css("{found} .blank")) == row.missing()
+  expect tab.count(css("{found} .failed")) == 5 - row.missing() - row.cleared()
+  expect (tab.count(css("{found} .misplaced")) == 1) == model.is_misplaced(choices, position)
+
+  note = tab.texts(css("{found} .note span")).first()
+  expect note.map(said => copy said.replace(",", ".").cut('.').0) == model.flag(choices[..position])
+}
+
+test "the page agrees with a plain model" with test_tabs {
+  set_time_limit(2m)
+  Visit { student, rows, choices } = visit(each(0..student_count))
+  tab = open_tab("/")
+  enter(tab, student)
+  expect tab.texts(css(".group b"))[1..] == ["Likely", "Borderline", "Distant", "No data"].map(
+    outlook => "{rows.count(row => row.outlook() == outlook)}"
+  )
+
+  for row in choices { check_row_and_add_it(tab, row) }
+  open_list(tab)
+  for position in 0..choices.size { check_choice(tab, choices, position) }
+  expect verdicts(tab) == List.filled_by(5, at => model.verdict(choices, at))
+  for at in 0..5 {
+    expect tab.texts(css(".replays li:nth-child({at + 1}) .story span")) == model.story(choices, at)
+  }
+
+  misplaced = List.filled_by(choices.size, position => model.is_misplaced(choices, position))
+  expect tab.is_visible("The order holds up.") == not misplaced.has(true)
+  expect tab.is_visible("A seat in all five years.")
+    == verdicts(tab).all(said => said.starts_with("Choice"))
+}
+
+test "those students reach every kind of cell, verdict and flag" {
+  var said = Set<Text>()
+  for seed in 0..student_count {
+    choices = visit(seed).choices
+    for position in 0..choices.size {
+      said.add(model.flag(choices[..position]) else "No flag")
+      for at in 0..5 { said.add(model.cell(choices, position, at)) }
+    }
+
+    for at in 0..5 { said.add(model.verdict(choices, at)) }
+  }
+
+  kinds = [
+    "Seat, R", "At least", "Held, R", "Maybe", "Cleared", "Close", "Missed", "No data",
+    "or higher", "Not known", "No seat", "all five years", "Each year", "it has data for",
+    "No flag",
+  ]
+
+  expect kinds.filter(kind => not said.any(text => text.contains(kind))) == []
+}

@@ -1,0 +1,131 @@
+// A slow, plain model of what the page should say, written from README.md. It shares the made-up
+// data with the page, and calls none of its rules.
+import ../catalog/archive
+import ../catalog/programs { Program }
+import ../rules/seats { Seat, Student }
+
+pub const years: List<Int> = [2022, 2023, 2024, 2025, 2026]
+
+// One year at one program, across all of the student's seats there.
+pub data Year { first_round: Int? = none, came_close: Bool = false, has_gap: Bool = false }
+
+pub fn Year.is_cleared(self) -> Bool { @first_round is not none }
+
+pub fn Year.is_missing(self) -> Bool { @has_gap and not @is_cleared() }
+
+// `years` is empty if the student has no seat to compare.
+pub data Row { program: Program, years: List<Year> }
+
+fn may_take(student: Student, seat: Seat) -> Bool {
+  if seat.list.category != :open and seat.list.category != student.category { return false }
+  if seat.list.is_pwd and not student.is_pwd { return false }
+  if seat.is_female_only and not student.is_female { return false }
+  if seat.quota is :home(state) { return state == student.home_state }
+  seat.quota != :outside(student.home_state)
+}
+
+pub fn row(student: Student, program: Program) -> Row {
+  var found = List<Year>()
+  for history in archive.histories(program) {
+    if not may_take(student, history.seat) { continue }
+    rank = student.ranks.get(history.seat.list) else continue
+    if found.is_empty() { found = List.filled(5, Year {}) }
+    for at, year in years {
+      edit past = found[at]
+      closings = history.closings.get(year) else {
+        past.has_gap = true
+        continue
+      }
+
+      for before, closing in closings {
+        if rank <= closing { past.first_round = min(past.first_round else 5, before + 1) }
+        if rank * 20 <= closing * 21 { past.came_close = true }
+      }
+    }
+  }
+
+  Row { program, years: found }
+}
+
+pub fn Row.cleared(self) -> Int { @years.count(year => year.is_cleared()) }
+
+pub fn Row.missing(self) -> Int { @years.count(year => year.is_missing()) }
+
+pub fn Row.outlook(self) -> Text {
+  if @years.is_empty() { return "No seat" }
+  if @cleared() > 0 and @cleared() + @missing() == 5 { return "Likely" }
+  if @years.any(year => year.came_close) { return "Borderline" }
+  if @missing() == 5 { "No data" } else { "Distant" }
+}
+
+// The choice that's held in each round of the year, by playing the rounds out.
+pub fn rounds(rows: [Row], at: Size) -> List<Size?> {
+  var held: Size? = none, by_round = List<Size?>()
+  for round in 1..=5 {
+    for position, choice in rows {
+      if choice.years[at].first_round == round and position < (held else rows.size) { held = position }
+    }
+
+    by_round.push(held)
+  }
+
+  by_round
+}
+
+pub fn has_gap_above(rows: [Row], position: Size, at: Size) -> Bool {
+  rows[..position].any(above => above.years[at].has_gap)
+}
+
+pub fn verdict(rows: [Row], at: Size) -> Text {
+  if rounds(rows, at)[4] is some(seat) {
+    return "Choice {seat + 1}{if has_gap_above(rows, seat, at) { " or higher" } else { "" }}"
+  }
+
+  if has_gap_above(rows, rows.size, at) { "Not known" } else { "No seat" }
+}
+
+pub fn story(rows: [Row], at: Size) -> List<Text> {
+  by_round = rounds(rows, at)
+  var told = List<Text>()
+  for before, held in by_round {
+    position = held else continue
+    if by_round[..before].has(held) { continue }
+    doubt = if has_gap_above(rows, position, at) { " or higher" } else { "" }
+    told.push("Round {before + 1}: choice {position + 1}{doubt}")
+  }
+
+  told
+}
+
+pub fn cell(rows: [Row], position: Size, at: Size) -> Text {
+  year = rows[position].years[at]
+  if year.is_missing() { return "No data" }
+  if not year.is_cleared() { return if year.came_close { "Close" } else { "Missed" } }
+
+  by_round = rounds(rows, at)
+  before = by_round.find(some(position)) else return "Cleared"
+  match (by_round[4] == position, has_gap_above(rows, position, at)) {
+    (true, false) => "Seat, R{before + 1}"
+    (true, true) => "At least"
+    (false, false) => "Held, R{before + 1}"
+    (false, true) => "Maybe"
+  }
+}
+
+// How the flag on a choice begins.
+pub fn flag(above: [Row]) -> Text? {
+  if above.find_where(row => row.cleared() == 5) is some(blocker) {
+    return "Choice {blocker + 1} was cleared in all five years"
+  }
+
+  if [0, 1, 2, 3, 4].all(at => above.any(row => row.years[at].is_cleared())) {
+    return "Each year a higher choice was cleared"
+  }
+
+  blocker = try above.find_where(row => row.outlook() == "Likely")
+  "Choice {blocker + 1} was cleared in every year that it has data for"
+}
+
+pub fn is_misplaced(rows: [Row], position: Size) -> Bool {
+  rows[position].outlook() != "Likely" and rows[..position].any(row => row.outlook() == "Likely")
+}
