@@ -64,10 +64,21 @@ pub fn Review.new(programs: [Program], archive: Archive, student: Student, home:
         and any above in 0..position { result.choices[above].listing.outlook == :likely })
   }
 
-  // A choice that's called out of order has a flag that says why, and a way to move up.
+  // A choice that's called out of order has a flag that says why, and a way up.
+  claim every choice in result.choices {
+    if choice.looks_misplaced() { choice.flag is not none and choice.way_up() is not none }
+  }
+
+  // Moving up always gets a choice past a likely one, and past the one that its flag names.
   claim every position, choice in result.choices {
-    if choice.looks_misplaced() {
-      choice.flag is not none and choice.way_up() is some(to) and to < position
+    if choice.way_up() is some(to) {
+      to < position and result.choices[to].listing.outlook == :likely
+    }
+  }
+
+  claim every choice in result.choices {
+    if choice.flag is some(:behind(blocker) | :perhaps_behind(blocker)) {
+      choice.way_up() == blocker
     }
   }
 
@@ -123,6 +134,20 @@ pub fn Review.new(programs: [Program], archive: Archive, student: Student, home:
 
     prove choice.has_true_fates(student, histories)
     choices.push(choice)
+  }
+
+  prove every position, choice in choices {
+    if choice.way_up() is some(to) { to < position and listings[to].outlook == :likely }
+  } by {
+    the_way_up_is_past_a_likely_choice(choice, student, histories)
+  }
+
+  prove every choice in choices {
+    if choice.flag is some(flag) and flag.is_certain() {
+      every fate in choice.fates { fate is not :seat(_) | :at_least(_) }
+    }
+  } by {
+    a_certain_flag_rules_out_the_seat(choice, student, histories)
   }
 
   Review { years, choices }
