@@ -1,4 +1,5 @@
 import test_tabs { BrowserTab, css, open_tab, role }
+import ./steps
 
 with test_tabs
 
@@ -65,4 +66,27 @@ test "a seat that lacks only a rank is pointed out" {
   expect tab.texts(css("dialog .alert")) == [
     "The student also qualifies for seats on the Main OBC-NCL list. Enter that rank to compare them.",
   ]
+}
+
+test "a seat with no data is shown beside the one that was just missed, each with its own rank" {
+  tab = open_tab("/")
+  steps.enter_student_with_a_near_miss_and_a_gap(tab)
+  tab.click("Cutoffs for AI and Data Science at Sarang Regional Institute")
+  expect tab.texts(css("dialog dd"))[..2] == ["Borderline", "All 5 years missing"]
+  expect tab.texts(css("dialog [role=tab]")) == ["EWS PwD", "EWS", "Open", "Open PwD"]
+  expect tab.texts(css("dialog .seat p b")) == ["Main EWS PwD list", "59"]
+  expect tab.texts(css("dialog tbody tr:last-child td")) == ["2026", "50", "53", "55", "57", "58"]
+  tab.click(role(:tab, "Open PwD"))
+  expect tab.texts(css("dialog .seat p b")) == ["Main PwD list", "512"]
+  expect tab.texts(css("dialog .closing")) == List<Text>.filled(25, "no data")
+}
+
+test "the quota follows the home state, and the distance follows the town" {
+  tab = open_tab("/")
+  tab.type("Home state", "gujarat")
+  tab.type("Lives near", "jaipur")
+  open_electronics_at_surat(tab)
+  expect tab.has_text(css("dialog"), "quota for students from Gujarat")
+  expect (tab.texts(css("dialog dt"))[3], tab.texts(css("dialog dd"))[3])
+    == ("From Jaipur", "705 km")
 }

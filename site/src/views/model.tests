@@ -63,7 +63,9 @@ pub fn rounds(rows: [Row], at: Size) -> List<Size?> {
   var held: Size? = none, by_round = List<Size?>()
   for round in 1..=5 {
     for position, choice in rows {
-      if choice.years[at].first_round == round and position < (held else rows.size) { held = position }
+      if choice.years[at].first_round == round and position < (held else rows.size) {
+        held = position
+      }
     }
 
     by_round.push(held)
@@ -100,7 +102,9 @@ pub fn story(rows: [Row], at: Size) -> List<Text> {
 pub fn cell(rows: [Row], position: Size, at: Size) -> Text {
   year = rows[position].years[at]
   if year.is_missing() { return "No data" }
-  if not year.is_cleared() { return if year.came_close { "Close" } else { "Missed" } }
+  if not year.is_cleared() {
+    return if year.came_close { "Close" } else { "Missed" }
+  }
 
   by_round = rounds(rows, at)
   before = by_round.find(some(position)) else return "Cleared"

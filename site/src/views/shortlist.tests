@@ -31,6 +31,24 @@ test "each row says what became of that choice in each year" {
   expect tab.texts(css("li:nth-child(4) .fate"))
     == ["Missed", "Seat, R3", "At least", "Held, R4", "Cleared"]
   expect tab.texts(css("li:nth-child(3) .about")) == ["Borderline ₹1,50,000 · 546 km"]
+  tab.type("Lives near", "jaipur")
+  expect tab.texts(css("li:nth-child(3) .about")) == ["Borderline ₹1,50,000 · 705 km"]
+}
+
+test "a year's final seat stands out, and each cell explains itself" {
+  tab = open_tab("/")
+  open_list(tab)
+  expect tab.texts(css(".fate.won")) == ["Seat, R5", "Seat, R1", "Seat, R4", "Seat, R3", "At least"]
+  tips = [2, 3, 4, 5].map(
+    year => tab.attribute(css("li:nth-child(4) .fate:nth-child({year})"), "data-tip") else ""
+  )
+
+  expect tips == [
+    "2023: the final seat, from round 3",
+    "2024: the seat from round 3, unless a higher choice with no data opened",
+    "2025: held from round 4, until a higher choice opened",
+    "2026: cleared, but a higher choice was offered instead",
+  ]
 }
 
 test "no round names its seat for certain, below a choice that has no data" {
@@ -49,6 +67,10 @@ test "a year with a gap isn't called a year with no seat" {
   open_list(tab)
   for _ in 4..=7 { remove_choice(tab, 4) }
   expect verdicts(tab) == ["Choice 3", "No seat", "Not known", "Choice 2", "Choice 2"]
+  expect tab.texts(css(".replays .is-missed .year")) == ["2023"]
+  expect tab.texts(css(".replays .is-missing .year")) == ["2024"]
+  expect tab.texts(css(".replays em"))
+    == ["No choice was cleared.", "Data is missing, and nothing else was cleared."]
 }
 
 test "moving a choice changes the replay" {

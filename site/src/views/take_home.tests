@@ -37,3 +37,17 @@ test "a printout names the student, and leaves out the form and the buttons" {
   expect tab.count(css(".choice-row")) == 7
   expect not tab.is_visible("Print") and not tab.is_visible("Name")
 }
+
+test "the copied text names each rank's list, and gives a missing year as missing" {
+  tab = open_tab("/")
+  steps.enter_student_with_a_near_miss_and_a_gap(tab)
+  tab.click("List AI and Data Science at Sarang Regional Institute")
+  open_list(tab)
+  tab.click("Copy as text")
+  expect (tab.copied() else "").lines()[..4] == [
+    "Preference list for Unnamed student (Ladakh, EWS, PwD)",
+    "Ranks: Main common 19,456; Main EWS 2,773; Main PwD 512; Main EWS PwD 59",
+    "",
+    "1. AI and Data Science at Sarang Regional Institute: Borderline. All 5 years missing.",
+  ]
+}
