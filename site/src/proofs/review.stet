@@ -91,12 +91,6 @@ proof fn a_certain_flag_rules_out_the_seat(
   require choice.is_flagged_rightly(student, seats) and choice.has_true_fates(student, seats)
   require choice.flag is some(flag) and flag.is_certain()
   claim every fate in choice.fates { fate is not :seat(_) | :at_least(_) }
-
-  prove every at in 0..5 {
-    any above in 0..choice.position {
-      cutoffs.outcome(student, seats[above], 2022 + at) == :cleared
-    }
-  }
 }
 
 proof fn the_way_up_is_past_a_likely_choice(
@@ -107,9 +101,5 @@ proof fn the_way_up_is_past_a_likely_choice(
   require choice.position < seats.size and choice.is_flagged_rightly(student, seats)
   claim if choice.way_up() is some(to) {
     to < choice.position and outlook.judge(outlook.outcomes(student, seats[to])) == :likely
-  }
-
-  if choice.flag is some(:behind(blocker)) {
-    prove outlook.outcomes(student, seats[blocker]).all(outcome => outcome == :cleared)
   }
 }

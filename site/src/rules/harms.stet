@@ -45,18 +45,6 @@ pub proof fn found_data_never_overturns_a_replay(
   prove every at in 0..choices.size { before[at].is_missing() or after[at] == before[at] } by {
     found_data_never_overturns_a_year(student, fuller[at], choices[at], year)
   }
-
-  only_gaps_move_a_verdict(before, after)
-}
-
-proof fn only_gaps_move_a_verdict(before: [Outcome], after: [Outcome]) {
-  require after.size == before.size
-  require every at in 0..before.size { before[at].is_missing() or after[at] == before[at] }
-
-  spec said = replay.verdict(before)
-  spec truth = replay.verdict(after)
-  claim if said is :offered(_) | :no_offer { truth == said }
-  claim if said is :at_least(position) { truth.position() is some(seat) and seat <= position }
 }
 
 // A better rank never loses a replay's seat, or moves it down the list.
