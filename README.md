@@ -21,26 +21,41 @@ It's written in Stet, whose pages are experimental, and has been tried only in C
 - **Likely** is cleared in every year with data. **Borderline** is cleared in only some, or within 5% of a closing rank. **Distant** is never that close. An outlook from one or two years is marked as a thin record, and a program with none has no outlook.
 - A blank or unreadable rank means that the student isn't on that list, so its seats aren't compared, and count as no offer in a replay.
 - "Would always have been offered first" means cleared in all five years, in any round. If the higher choice has missing years, the flag says that it can't be sure. A flagged choice may still have been held in an early round, and the replay shows that.
+- A replay's rounds come from the seats that have data, so a choice with a gap of its own might have opened sooner than it says. Below a choice that has a gap for any of the student's seats, a round says "or higher", and a cell says "At least" or "Maybe".
+- A choice with no seat to compare says so, in place of any flag.
 - A regional institute has a home quota and an outside quota, and a student is in just one. A state college admits only from its own state. Distances are in a straight line.
 
 ## The rules, and what's proved
 
-The proofs are in site/src/rules/, and hold for any student and any cutoffs.
+The proofs hold for any student, any cutoffs and any list. They reach as far as `listing.all`, `Listing.new` and `Review.new`, whose results are what the page draws.
 
-- **A rank is compared only with cutoffs from the same list, for a seat that the student qualifies for.** A year is cleared exactly when such a seat admitted that rank. Qualifying goes by category, disability, gender and home state, and no seat that's open to the student is left out.
-- **A better rank never gives a worse outlook.** Nor does entering another rank.
-- **A year without data is never a success or a failure.** Adding one to a record changes neither its outlook nor its count of years cleared and known. A replay never says "no seat", or names a seat for certain, where missing data leaves that open. A year in which one seat has no data and another was just missed counts as missing too, but that near miss can still make a program borderline.
-- **A replay gives the highest choice that was cleared.**
-- **A choice is flagged whenever a higher one was cleared in all five years.** One that's flagged for certain is never the final seat in any year's replay.
+- **A rank is compared only with cutoffs from the same list, for a seat that the student qualifies for.** A year is cleared exactly when such a seat admitted that rank. Qualifying goes by category, disability, gender and home state, and no seat that's open to the student is left out, of a year's result or of a program's details. The form's lists are just those that the student can be on, and setting a rank changes no other.
+- **A better rank never gives a worse outlook,** in the order no seat, distant, no data, borderline, likely. It never loses a replay's final seat, or moves it down the list. Nor does entering another rank do any of that.
+- **A year without data is never a success or a failure.** Adding one to a record changes neither its outlook nor its count of years cleared and known. A year in which one seat has no data and another was just missed isn't counted either, but that near miss can still make a program borderline. A missing year has no closing rank to show.
+- **A replay never says "no seat", or names a seat for certain, where missing data leaves that open.** That goes for each round as well as the final seat. Whatever the missing figures turned out to be, no year that was called cleared or missed would change, and nor would a certain final seat or a "no seat".
+- **Each row is about its own program.** The finder's listings have every program once. Each of them, and each choice, has that program's outlook and fee, and each year's own result.
+- **A year's figures are those of the seat that left the most room.** Every cleared or missed year has them, and they never contradict its result.
+- **A replay gives the highest choice that was cleared.** It shows a choice as held from a round exactly when the cutoffs first admitted the student to it in that round, and to no higher choice by then.
+- **A choice is flagged whenever a higher one was cleared in all five years,** and the flag names the first such choice. A flag comes only from the choices above. One that's flagged for certain is never the final seat in any year's replay.
+- **A choice is out of order exactly when it's borderline, distant or without data, and is below a likely one.** It then has a flag, and the place that it's offered is that of a likely choice above it.
+- **The filters let nothing past a limit on subject, fees or distance,** and only a search hides a program that's within them.
 - **No program is listed twice,** and moving or removing one leaves the others in order.
+
+## What's checked at run time
+
+A saved student is checked as it's read. One with a program listed twice, or a rank that's out of range, isn't loaded.
 
 ## What's only tested
 
-All that the page draws is only tested, including that it passes the right student and program to those rules, and shows a missing year as missing. So are the round in which a seat was offered, which seat's figures are shown, the "Check the order" advice, the filters, distances, reading a typed rank, saving and the made-up data. The page tests read back counts, rows, charts and replays, and compare them with answers that were worked out separately.
+- **All that the page draws:** the words, colors and charts for those results, so also that a missing year is drawn as missing, and the printed or copied list. A program's round-by-round table and chart make their own comparison with the rank.
+- **That the page gives the rules the open student,** with their list and town. That's in desk.stet.
+- Reading a typed rank, the warning about swapped ranks, the search, distances, the order of the finder's rows and of a program's seats, the "Thin record" mark, saving and the made-up data.
+
+The page tests read back counts, rows, charts and replays, and compare them with answers that were worked out separately. One enters ten students, of every category with and without a disability, and compares the page with a plain model that calls none of the rules (views/model.tests). Between them they reach every verdict and flag, and every kind of cell but "No seat", which has a test of its own.
 
 ## The code
 
-In site/src/, rules/ has the proved rules, catalog/ makes up the colleges and cutoffs, and views/ draws. cabinet.stet and desk.stet hold the state. The other files are plain functions that prepare what's drawn.
+In site/src/, rules/ has the proved rules, catalog/ makes up the colleges and cutoffs, and views/ draws. cabinet.stet and desk.stet hold the state. The other files are plain functions that prepare what's drawn, and the claims in listing.stet and review.stet tie that to the rules. rules/harms.stet says what must never happen, and proofs/ has the review's lemmas.
 
 The page uses Stet's look, data table, sortable list, tabs, dialogs, toasts, tooltips, MultiSelect and icons. It leaves out these parts:
 
