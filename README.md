@@ -31,7 +31,7 @@ The proofs hold for any student, any cutoffs and any list. They reach as far as 
 
 - **A rank is compared only with cutoffs from the same list, for a seat that the student qualifies for.** A year is cleared exactly when such a seat admitted that rank. Qualifying goes by category, disability, gender and home state, and no seat that's open to the student is left out, of a year's result or of a program's details. The form's lists are just those that the student can be on, and setting a rank changes no other.
 - **A better rank never gives a worse outlook,** in the order no seat, distant, no data, borderline, likely. It never loses a replay's final seat, or moves it down the list. Nor does entering another rank do any of that.
-- **A year without data is never a success or a failure.** Adding one to a record changes neither its outlook nor its count of years cleared and known. A year in which one seat has no data and another was just missed isn't counted either, but that near miss can still make a program borderline. A missing year has no closing rank to show.
+- **A year without data is never a success or a failure.** Adding one to a record changes neither its outlook nor its count of years cleared and known. A year in which one seat has no data and another was just missed isn't counted either, but that near miss can still make a program borderline. A program's row has no closing rank for a missing year.
 - **A replay never says "no seat", or names a seat for certain, where missing data leaves that open.** That goes for each round as well as the final seat. Whatever the missing figures turned out to be, no year that was called cleared or missed would change, and nor would a certain final seat or a "no seat".
 - **Each row is about its own program.** The finder's listings have every program once. Each of them, and each choice, has that program's outlook and fee, and each year's own result.
 - **A year's figures are those of the seat that left the most room.** Every cleared or missed year has them, and they never contradict its result.
