@@ -156,3 +156,17 @@ test "a year with a near miss on one seat and no data for another isn't shown as
     == "2026: no data for one seat, and just missed another"
   expect verdicts(tab) == List<Text>.filled(5, "Not known")
 }
+
+// Chemical at Todi was cleared in round 1 until 2024. In 2025 the student's best seat there has no
+// data, and another opened in round 4. In 2026 they all have data, and the first opened in round 2.
+test "a choice with a gap of its own isn't said to have stayed shut until a late round" {
+  tab = open_tab("/")
+  tab.type("Search", "todi chemical")
+  tab.click("List Chemical at Todi Regional Institute")
+  open_list(tab)
+  for _ in 1..=7 { remove_choice(tab, 1) }
+  expect tab.texts(css(".fate")) == ["Seat, R1", "Seat, R1", "Seat, R1", "Seat", "Seat, R2"]
+  expect tab.attribute(css(".fate:nth-child(4)"), "data-tip")
+    == "2025: the final seat, from round 4 or sooner"
+  expect tab.texts(css(".story span"))[3..] == ["By round 4: choice 1", "Round 2: choice 1"]
+}
