@@ -4,6 +4,7 @@ import ./catalog/towns { Town }
 import ./listing { Archive, Listing }
 import ./rules/cutoffs { History, Outcome }
 import ./rules/flags { Flag, Record }
+import ./rules/harms
 import ./rules/outlook
 import ./rules/replay { Step, Verdict }
 import ./rules/seats { Student }
@@ -216,6 +217,26 @@ pub fn Review.years_with(self, verdict: Verdict) -> List<Int> {
   }
 
   @years.filter(past => past.verdict == verdict).map(past => past.year)
+}
+
+// If the missing figures turned up, no cell that names its round for certain would change.
+pub proof fn found_data_never_overturns_a_round(
+  programs: [Program],
+  fuller: Archive,
+  archive: Archive,
+  student: Student,
+  home: Town,
+  position: Size,
+  at: Size,
+) {
+  require position < programs.size and at < 5
+  require every program in programs {
+    harms.fills_gaps(listing.seats_of(fuller, program), listing.seats_of(archive, program))
+  }
+
+  spec said = Review(programs, archive, student, home).choices[position].fates[at]
+  spec truth = Review(programs, fuller, student, home).choices[position].fates[at]
+  claim if said is :seat(_) | :held(_) { truth == said }
 }
 
 // The rest says what a review has to show, in terms of the cutoffs. Throughout, `seats` has the

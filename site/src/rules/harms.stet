@@ -5,7 +5,7 @@ import ./replay
 import ./seats { Student }
 
 // The same seats, with all that `histories` has, and any closing ranks at all in some of its gaps.
-spec fn fills_gaps(fuller: [History], histories: [History]) -> Bool {
+pub spec fn fills_gaps(fuller: [History], histories: [History]) -> Bool {
   fuller.size == histories.size and every at, history in histories {
     fuller[at].seat == history.seat
       and every year, closings in history.closings { fuller[at].closings.get(year) == closings }
