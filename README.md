@@ -21,7 +21,7 @@ It's written in Stet, whose pages are experimental, and has been tried only in C
 - **Likely** is cleared in every year with data. **Borderline** is cleared in only some, or within 5% of a closing rank. **Distant** is never that close. An outlook from one or two years is marked as a thin record, and a program with none has no outlook.
 - A blank or unreadable rank means that the student isn't on that list, so its seats aren't compared, and count as no offer in a replay.
 - "Would always have been offered first" means cleared in all five years, in any round. If the higher choice has missing years, the flag says that it can't be sure. A flagged choice may still have been held in an early round, and the replay shows that.
-- A replay's rounds come from the seats that have data, so a choice with a gap of its own might have opened sooner than it says. Below a choice that has a gap for any of the student's seats, a round says "or higher", and a cell says "At least" or "Maybe".
+- A replay's rounds come from the seats that have data. A choice with a gap of its own might have opened sooner, so unless it opened in round 1 the replay says "By round 4", and its cell names no round. Below a choice that has a gap for any of the student's seats, a round says "or higher", and a cell says "At least" or "Maybe".
 - A choice with no seat to compare says so, in place of any flag.
 - A regional institute has a home quota and an outside quota, and a student is in just one. A state college admits only from its own state. Distances are in a straight line.
 
@@ -32,7 +32,7 @@ The proofs hold for any student, any cutoffs and any list. They reach as far as 
 - **A rank is compared only with cutoffs from the same list, for a seat that the student qualifies for.** A year is cleared exactly when such a seat admitted that rank. Qualifying goes by category, disability, gender and home state, and no seat that's open to the student is left out, of a year's result or of a program's details. The form's lists are just those that the student can be on, and setting a rank changes no other.
 - **A better rank never gives a worse outlook,** in the order no seat, distant, no data, borderline, likely. It never loses a replay's final seat, or moves it down the list. Nor does entering another rank do any of that.
 - **A year without data is never a success or a failure.** Adding one to a record changes neither its outlook nor its count of years cleared and known. A year in which one seat has no data and another was just missed isn't counted either, but that near miss can still make a program borderline. A program's row has no closing rank for a missing year.
-- **A replay never says "no seat", or names a seat for certain, where missing data leaves that open.** That goes for each round as well as the final seat. Whatever the missing figures turned out to be, no year that was called cleared or missed would change, and nor would a certain final seat or a "no seat".
+- **A replay never says "no seat", or names a seat for certain, where missing data leaves that open.** That goes for each round as well as the final seat. Whatever the missing figures turned out to be, no year that was called cleared or missed would change, and nor would a certain final seat, a "no seat", or a cell that names its round.
 - **Each row is about its own program.** The finder's listings have every program once. Each of them, and each choice, has that program's outlook and fee, and each year's own result.
 - **A year's figures are those of the seat that left the most room.** Every cleared or missed year has them, and they never contradict its result.
 - **A replay gives the highest choice that was cleared.** It shows a choice as held from a round exactly when the cutoffs first admitted the student to it in that round, and to no higher choice by then.

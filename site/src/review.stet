@@ -11,22 +11,30 @@ import ./rules/seats { Student }
 
 part proofs/review
 
-// `first_gap` is the position of the highest choice at which one of the student's seats has no
-// data.
-pub data YearReplay { key year: Int, verdict: Verdict, steps: List<Step>, first_gap: Size? }
+// `gaps` says of each choice whether one of the student's seats there has no data.
+pub data YearReplay { key year: Int, verdict: Verdict, steps: List<Step>, gaps: List<Bool> }
 
 // Whether a choice above this position might have opened in a round that the data doesn't show.
-pub fn YearReplay.has_gap_above(self, position: Size) -> Bool {
-  @first_gap is some(gap) and gap < position
+pub fn YearReplay.has_gap_above(self, position: Size) -> Bool { @gaps[..position].has(true) }
+
+// The round in which a choice opened. A seat of its own that has no data might have opened sooner.
+pub type Opening = exactly(round: Int) | at_latest(round: Int)
+
+pub fn YearReplay.opening(self, step: Step) -> Opening {
+  if step.round > 1 and @gaps[step.position] {
+    :at_latest(step.round)
+  } else {
+    :exactly(step.round)
+  }
 }
 
 // What became of one choice in one year's replay.
 pub type Fate =
-  | seat(round: Int)          // It was the final seat, from this round.
-  | at_least(round: Int)      // The same, unless a higher choice with no data was offered.
-  | held(round: Int)          // It was held from this round, until a higher choice opened.
-  | perhaps_held(round: Int)  // The same, unless a higher choice with no data opened first.
-  | passed_over               // It was cleared, but never before a higher choice was.
+  | seat(Opening)          // It was the final seat, from this round.
+  | at_least(Opening)      // The same, unless a higher choice with no data was offered.
+  | held(Opening)          // It was held from this round, until a higher choice opened.
+  | perhaps_held(Opening)  // The same, unless a higher choice with no data opened first.
+  | passed_over            // It was cleared, but never before a higher choice was.
   | not_cleared(Outcome)
 
 // `first_likely` is the position of the first likely choice above this one.
@@ -176,16 +184,17 @@ fn YearReplay.new(year: Int, student: Student, seats: [List<History>]) -> YearRe
     year,
     verdict: replay.verdict(outcomes),
     steps: replay.steps(first_rounds),
-    first_gap: seats.find_where(found => cutoffs.has_gap(student, found, year)),
+    gaps: seats.map(found => cutoffs.has_gap(student, found, year)),
   }
 }
 
 fn YearReplay.fate(self, position: Size, outcome: Outcome) -> Fate {
   if outcome != :cleared { return :not_cleared(outcome) }
   step = @steps.first_where(step => step.position == position) else return :passed_over
-  if @verdict == :offered(position) { return :seat(step.round) }
-  if @verdict == :at_least(position) { return :at_least(step.round) }
-  if @has_gap_above(position) { :perhaps_held(step.round) } else { :held(step.round) }
+  opening = @opening(step)
+  if @verdict == :offered(position) { return :seat(opening) }
+  if @verdict == :at_least(position) { return :at_least(opening) }
+  if @has_gap_above(position) { :perhaps_held(opening) } else { :held(opening) }
 }
 
 // A likely choice below another is just a backup. One that isn't likely was probably meant to be
@@ -234,9 +243,27 @@ pub proof fn found_data_never_overturns_a_round(
     harms.fills_gaps(listing.seats_of(fuller, program), listing.seats_of(archive, program))
   }
 
-  spec said = Review(programs, archive, student, home).choices[position].fates[at]
-  spec truth = Review(programs, fuller, student, home).choices[position].fates[at]
-  claim if said is :seat(_) | :held(_) { truth == said }
+  claim if Review.new(programs, archive, student, home) returns said {
+    if Review.new(programs, fuller, student, home) returns truth {
+      if said.choices[position].fates[at] is :seat(:exactly(_)) | :held(:exactly(_)) {
+        truth.choices[position].fates[at] == said.choices[position].fates[at]
+      }
+    }
+  }
+
+  if Review.new(programs, archive, student, home) returns said {
+    if Review.new(programs, fuller, student, home) returns truth {
+      an_exact_round_stands(
+        said.choices[position].fates[at],
+        truth.choices[position].fates[at],
+        student,
+        programs.map(program => listing.seats_of(fuller, program)),
+        programs.map(program => listing.seats_of(archive, program)),
+        2022 + at,
+        position,
+      )
+    }
+  }
 }
 
 // The rest says what a review has to show, in terms of the cutoffs. Throughout, `seats` has the
@@ -263,7 +290,7 @@ spec fn YearReplay.replays(self, year: Int, student: Student, seats: [List<Histo
   opaque
   @year == year
     and @verdict == replay.verdict(seats.map(found => cutoffs.outcome(student, found, year)))
-    and @first_gap == seats.find_where(found => cutoffs.has_gap(student, found, year))
+    and @gaps == seats.map(found => cutoffs.has_gap(student, found, year))
     and @steps.last()?.position == @verdict.position()
     and (every later in 1..@steps.size { @steps[later - 1].round < @steps[later].round })
     and (every step in @steps {
@@ -295,18 +322,34 @@ spec fn is_true(
   is_outdone = any above in 0..position { cutoffs.outcome(student, seats[above], year) == :cleared }
   is_in_doubt = any above in 0..position { cutoffs.has_gap(student, seats[above], year) }
   match fate {
-    :seat(round) =>
-      is_held_from(student, seats, year, position, round) and not is_outdone and not is_in_doubt
-    :at_least(round) =>
-      is_held_from(student, seats, year, position, round) and not is_outdone and is_in_doubt
-    :held(round) =>
-      is_held_from(student, seats, year, position, round) and is_outdone and not is_in_doubt
-    :perhaps_held(round) =>
-      is_held_from(student, seats, year, position, round) and is_outdone and is_in_doubt
+    :seat(opening) =>
+      opening.is_true(student, seats, year, position) and not is_outdone and not is_in_doubt
+    :at_least(opening) =>
+      opening.is_true(student, seats, year, position) and not is_outdone and is_in_doubt
+    :held(opening) =>
+      opening.is_true(student, seats, year, position) and is_outdone and not is_in_doubt
+    :perhaps_held(opening) =>
+      opening.is_true(student, seats, year, position) and is_outdone and is_in_doubt
     :passed_over => outcome == :cleared
       and is_outdone
       and every round in 1..=5 { not is_held_from(student, seats, year, position, round) }
     :not_cleared(said) => said == outcome and outcome != :cleared
+  }
+}
+
+spec fn Opening.is_true(
+  self,
+  student: Student,
+  seats: [List<History>],
+  year: Int,
+  position: Size,
+) -> Bool {
+  has_gap = cutoffs.has_gap(student, seats[position], year)
+  match self {
+    :exactly(round) =>
+      is_held_from(student, seats, year, position, round) and (round == 1 or not has_gap)
+    :at_latest(round) =>
+      is_held_from(student, seats, year, position, round) and round > 1 and has_gap
   }
 }
 

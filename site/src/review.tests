@@ -13,7 +13,7 @@ test "a seat is held until a higher choice opens" {
   safe = history(common, [5000])
   review = review_of([[history(common, [10])], [late], [safe], [safe]])
   expect review.choices.map(choice => choice.fates[0])
-    == [:not_cleared(:missed), :seat(4), :held(1), :passed_over]
+    == [:not_cleared(:missed), :seat(:exactly(4)), :held(:exactly(1)), :passed_over]
   expect review.years[0].verdict == :offered(1)
   expect review.years_with(:unknown) == [2023, 2024, 2025, 2026]
 }
@@ -23,15 +23,16 @@ test "a seat isn't said to have been held for certain, below one that has no dat
   late.closings[2022] = [700, 800, 900, 1000, 1100]
   safe = [history(common, [5000])]
   expect review_of([[late], [history(common, [])], safe]).choices.map(choice => choice.fates[0])
-    == [:seat(4), :not_cleared(:missing), :perhaps_held(1)]
+    == [:seat(:exactly(4)), :not_cleared(:missing), :perhaps_held(:exactly(1))]
 
   // The first choice was cleared in round 4, but its other seat might have opened in round 1.
   expect review_of([[late, history(common, [])], safe]).choices.map(choice => choice.fates[0])
-    == [:seat(4), :perhaps_held(1)]
+    == [:seat(:at_latest(4)), :perhaps_held(:exactly(1))]
 
-  // A gap of the choice's own, or further down, takes nothing away.
+  // Nothing opens before round 1, and a gap further down takes nothing away.
   own_gap = [history(common, [5000]), history(common, [])]
-  expect review_of([[late], own_gap, [history(common, [])]]).choices[1].fates[0] == :held(1)
+  expect review_of([[late], own_gap, [history(common, [])]]).choices[1].fates[0]
+    == :held(:exactly(1))
 }
 
 test "a hard choice under a sure one looks misplaced, and a backup doesn't" {

@@ -86,6 +86,8 @@ pub fn verdict(rows: [Row], at: Size) -> Text {
   if has_gap_above(rows, rows.size, at) { "Not known" } else { "No seat" }
 }
 
+fn is_round_known(year: Year) -> Bool { year.first_round == 1 or not year.has_gap }
+
 pub fn story(rows: [Row], at: Size) -> List<Text> {
   by_round = rounds(rows, at)
   var told = List<Text>()
@@ -93,7 +95,8 @@ pub fn story(rows: [Row], at: Size) -> List<Text> {
     position = held else continue
     if by_round[..before].has(held) { continue }
     doubt = if has_gap_above(rows, position, at) { " or higher" } else { "" }
-    told.push("Round {before + 1}: choice {position + 1}{doubt}")
+    round = if is_round_known(rows[position].years[at]) { "Round" } else { "By round" }
+    told.push("{round} {before + 1}: choice {position + 1}{doubt}")
   }
 
   told
@@ -108,10 +111,11 @@ pub fn cell(rows: [Row], position: Size, at: Size) -> Text {
 
   by_round = rounds(rows, at)
   before = by_round.find(some(position)) else return "Cleared"
+  round: Text = if is_round_known(year) { ", R{before + 1}" } else { "" }
   match (by_round[4] == position, has_gap_above(rows, position, at)) {
-    (true, false) => "Seat, R{before + 1}"
+    (true, false) => "Seat{round}"
     (true, true) => "At least"
-    (false, false) => "Held, R{before + 1}"
+    (false, false) => "Held{round}"
     (false, true) => "Maybe"
   }
 }

@@ -1,6 +1,6 @@
 // A card for each past year, with the seat that the list would have won.
 import ../desk
-import ../review { YearReplay }
+import ../review { Opening, YearReplay }
 import ../rules/replay { Verdict }
 
 pub view Replays() {
@@ -19,7 +19,7 @@ view Card(past: YearReplay) {
     <small class="story">
       for step in past.steps key step.round {
         <span>
-          "Round {step.round}: choice {step.position + 1}"
+          "{round_name(past.opening(step))}: choice {step.position + 1}"
           if past.has_gap_above(step.position) { " or higher" }
         </span>
       }
@@ -34,6 +34,13 @@ fn headline(verdict: Verdict) -> Text {
     :at_least(position) => "Choice {position + 1} or higher"
     :no_offer => "No seat"
     :unknown => "Not known"
+  }
+}
+
+fn round_name(opening: Opening) -> Text {
+  match opening {
+    :exactly(round) => "Round {round}"
+    :at_latest(round) => "By round {round}"
   }
 }
 

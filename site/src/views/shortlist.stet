@@ -3,7 +3,7 @@ import icons { Icon }
 import extra/sortable { Sortable }
 import ../desk
 import ../numbers
-import ../review { Choice, Fate }
+import ../review { Choice, Fate, Opening }
 import ../rules/cutoffs
 import ./advice { Advice, ChoiceNote }
 import ./marks { OutlookBadge, ProgramName }
@@ -92,9 +92,11 @@ fn look(fate: Fate) -> Literal {
 
 fn summary(fate: Fate) -> Text {
   match fate {
-    :seat(round) => "Seat, R{round}"
+    :seat(:exactly(round)) => "Seat, R{round}"
+    :seat(:at_latest(_)) => "Seat"
     :at_least(_) => "At least"
-    :held(round) => "Held, R{round}"
+    :held(:exactly(round)) => "Held, R{round}"
+    :held(:at_latest(_)) => "Held"
     :perhaps_held(_) => "Maybe"
     :passed_over => "Cleared"
     :not_cleared(:near) => "Close"
@@ -105,12 +107,19 @@ fn summary(fate: Fate) -> Text {
 
 fn explanation(fate: Fate) -> Text {
   match fate {
-    :seat(round) => "the final seat, from round {round}"
-    :at_least(round) => "the seat from round {round}, unless a higher choice with no data opened"
-    :held(round) => "held from round {round}, until a higher choice opened"
-    :perhaps_held(round) =>
-      "held from round {round}, unless a higher choice with no data opened first"
+    :seat(opening) => "the final seat, {since(opening)}"
+    :at_least(opening) => "the seat {since(opening)}, unless a higher choice with no data opened"
+    :held(opening) => "held {since(opening)}, until a higher choice opened"
+    :perhaps_held(opening) =>
+      "held {since(opening)}, unless a higher choice with no data opened first"
     :passed_over => "cleared, but a higher choice was offered instead"
     :not_cleared(outcome) => outcome.label
+  }
+}
+
+fn since(opening: Opening) -> Text {
+  match opening {
+    :exactly(round) => "from round {round}"
+    :at_latest(round) => "from round {round} or sooner"
   }
 }

@@ -170,3 +170,16 @@ test "a choice with a gap of its own isn't said to have stayed shut until a late
     == "2025: the final seat, from round 4 or sooner"
   expect tab.texts(css(".story span"))[3..] == ["By round 4: choice 1", "Round 2: choice 1"]
 }
+
+test "nor is one that was only held on the way up" {
+  tab = open_tab("/")
+  tab.type("Search", "todi chemical")
+  tab.click("List Chemical at Todi Regional Institute")
+  open_list(tab)
+  for number in [7, 6, 5, 4, 3, 1] { remove_choice(tab, number) }
+  expect tab.texts(css("li:nth-child(2) .fate"))[3] == "Held"
+  expect tab.attribute(css("li:nth-child(2) .fate:nth-child(4)"), "data-tip")
+    == "2025: held from round 4 or sooner, until a higher choice opened"
+  expect tab.texts(css(".replays li:nth-child(4) .story span"))
+    == ["By round 4: choice 2", "Round 5: choice 1"]
+}
