@@ -51,3 +51,16 @@ test "the copied text names each rank's list, and gives a missing year as missin
     "1. AI and Data Science at Sarang Regional Institute: Borderline. All 5 years missing.",
   ]
 }
+
+test "the copied text flags a choice that's blocked, even if it's likely or nothing above it is" {
+  tab = open_tab("/")
+  open_list(tab)
+  tab.click("Copy as text")
+  expect (tab.copied() else "").lines()[9]
+    == "7. Computer Science at Des State College: Likely. Cleared 5 of 5 years. Choice 5 was cleared in all five years, so this would never have been the final seat. It's still a good backup."
+
+  for number in [7, 5] { remove_choice(tab, number) }
+  tab.click("Copy as text")
+  expect (tab.copied() else "").lines()[7]
+    == "5. Mathematics and Computing at Maand Institute of Technology: Borderline. Cleared 3 of 5 years. Each year a higher choice was cleared, so this would never have been the final seat."
+}
