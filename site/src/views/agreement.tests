@@ -109,6 +109,21 @@ fn check_choice(tab: BrowserTab, choices: [Row], position: Size) {
   expect note.map(said => copy said.replace(",", ".").cut('.').0) == model.flag(choices[..position])
 }
 
+// The message that a family takes home warns of just the choices that the page does.
+fn check_message(tab: BrowserTab, choices: [Row]) {
+  tab.click("Copy as text")
+  message = tab.copied() else ""
+  for position in 0..choices.size {
+    line = message.lines()[3 + position]
+
+    // A line begins with the choice's number, its outlook and its tally.
+    note = line.split_text(". ").get(3)
+    expect note.map(said => copy said.replace(",", ".").cut('.').0)
+      == model.flag(choices[..position])
+    expect line.ends_with("check the order.") == model.is_misplaced(choices, position)
+  }
+}
+
 test "the page agrees with a plain model" with test_tabs {
   set_time_limit(2m)
   Visit { student, rows, choices } = visit(each(0..student_count))
@@ -121,6 +136,7 @@ test "the page agrees with a plain model" with test_tabs {
   for row in choices { check_row_and_add_it(tab, row) }
   open_list(tab)
   for position in 0..choices.size { check_choice(tab, choices, position) }
+  check_message(tab, choices)
   expect verdicts(tab) == List.filled_by(5, at => model.verdict(choices, at))
   for at in 0..5 {
     expect tab.texts(css(".replays li:nth-child({at + 1}) .story span")) == model.story(choices, at)
