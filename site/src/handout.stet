@@ -1,6 +1,7 @@
 // The words that a family takes home.
 import ./numbers
 import ./review { Choice, Review }
+import ./rules/flags { Flag }
 import ./rules/seats { Exam, Student }
 import ./student_file { StudentFile }
 import ./words
@@ -33,10 +34,27 @@ pub fn message(file: StudentFile, review: Review) -> Text {
 
 fn line(choice: Choice) -> Text {
   listing = choice.listing
-  said = "{choice.position + 1}. {listing.title}: {listing.outlook.label}. {words.tally(listing.record())}."
-  if choice.looks_misplaced() {
-    "{said} It's below a likely choice, so check the order."
-  } else {
-    said
+  var said = "{choice.position + 1}. {listing.title}: {listing.outlook.label}. {words.tally(listing.record())}."
+  if flag_note(choice) is some(note) { said.add(" {note}") }
+  if choice.looks_misplaced() { said.add(" It's below a likely choice, so check the order.") }
+  said
+}
+
+// What a choice's flag says, on the page and in the message alike.
+pub fn flag_note(choice: Choice) -> Text? {
+  flag = try choice.flag
+  match choice.listing.outlook {
+    :no_seat => none
+    :likely => "{explain(flag)} It's still a good backup."
+    else => explain(flag)
+  }
+}
+
+fn explain(flag: Flag) -> Text {
+  match flag {
+    :behind(blocker) => "Choice {blocker + 1} was cleared in all five years, so this would never have been the final seat."
+    :behind_several =>
+      "Each year a higher choice was cleared, so this would never have been the final seat."
+    :perhaps_behind(blocker) => "Choice {blocker + 1} was cleared in every year that it has data for. The missing years leave this open."
   }
 }

@@ -1,8 +1,8 @@
 // What the counselor should say about a preference list, as a whole and row by row.
 import icons { Icon }
 import ../desk
+import ../handout
 import ../review { Choice }
-import ../rules/flags { Flag }
 import ../words
 
 pub view Advice() {
@@ -52,12 +52,10 @@ pub view ChoiceNote(choice: Choice) {
     <p class="note">
       "There's no seat to compare here. It needs a rank that isn't entered, or another home state."
     </p>
-  } else if choice.flag is some(flag) {
+  } else if handout.flag_note(choice) is some(note) {
     <p class="note" class.urgent={choice.looks_misplaced()}>
       <Icon name={icons.flag}/>
-      <span>
-        {explain(flag)} if choice.listing.outlook == :likely { " It's still a good backup." }
-      </span>
+      <span>{note}</span>
       if choice.way_up() is some(blocker) {
         <button
           class="link screen-only"
@@ -68,14 +66,5 @@ pub view ChoiceNote(choice: Choice) {
         </button>
       }
     </p>
-  }
-}
-
-fn explain(flag: Flag) -> Text {
-  match flag {
-    :behind(blocker) => "Choice {blocker + 1} was cleared in all five years, so this would never have been the final seat."
-    :behind_several =>
-      "Each year a higher choice was cleared, so this would never have been the final seat."
-    :perhaps_behind(blocker) => "Choice {blocker + 1} was cleared in every year that it has data for. The missing years leave this open."
   }
 }

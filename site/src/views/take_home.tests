@@ -14,7 +14,7 @@ test "the copied text has the student, the choices in order and the warning" {
 
     1. Electronics at Sarang Regional Institute: Borderline. Cleared 3 of 4 years, 1 missing.
     2. Mechanical at Marwa Regional Institute: Likely. Cleared 5 of 5 years.
-    3. Mathematics and Computing at Maand Institute of Technology: Borderline. Cleared 3 of 5 years. It's below a likely choice, so check the order.
+    3. Mathematics and Computing at Maand Institute of Technology: Borderline. Cleared 3 of 5 years. Choice 2 was cleared in all five years, so this would never have been the final seat. It's below a likely choice, so check the order.
 
     These colleges and cutoffs are made up. Past cutoffs are a guide, and not a promise.
     """
