@@ -108,6 +108,18 @@ test "a removed choice can be put back in its place" {
   expect listed(tab) == before
 }
 
+test "removing a second choice doesn't take away the first one's Undo" {
+  tab = open_tab("/")
+  open_list(tab)
+  before = listed(tab)
+  for number in [2, 3] { remove_choice(tab, number) }
+  tab.click("Undo")
+  expect listed(tab) == ["Marwa", "Sarang", "Bihag", "Marwa", "Maand", "Des"]
+  expect tab.is_visible("Removed Electrical at Kedar Institute of Technology.")
+  tab.click("Undo")
+  expect listed(tab) == before and not tab.is_visible("Undo")
+}
+
 test "a program is added at the end, and a second press takes it off" {
   tab = open_tab("/")
   button = "List Electronics at Jog Regional Institute"
