@@ -8,7 +8,8 @@
 //   5 Marwa     1    1    1    1    1
 //   6 Maand     x    4    4    x    3
 //   7 Des       1    1    1    1    1
-import test_tabs { css, open_tab }
+import random
+import test_tabs { css, open_tab, wait }
 import ./steps { listed, open_finder, open_list, remove_choice, verdicts }
 
 with test_tabs
@@ -118,6 +119,25 @@ test "removing a second choice doesn't take away the first one's Undo" {
   expect tab.is_visible("Removed Electrical at Kedar Institute of Technology.")
   tab.click("Undo")
   expect listed(tab) == before and not tab.is_visible("Undo")
+}
+
+test "each Undo brings back the list as it was before the latest removal that still stands" {
+  var rng = random.new(each(0..3)), earlier = List<List<Text>>()
+  tab = open_tab("/")
+  open_list(tab)
+  for step in 0..12 {
+    wait(1s)
+    before = listed(tab)
+    if earlier.is_empty() or (step < 6 and rng.chance(0.8)) {
+      remove_choice(tab, rng.between(1, before.size))
+      earlier.push(before)
+    } else {
+      tab.click("Undo")
+      expect listed(tab) == earlier.pop()
+    }
+
+    expect tab.is_visible("Undo") == not earlier.is_empty()
+  }
 }
 
 test "a program is added at the end, and a second press takes it off" {
