@@ -63,7 +63,7 @@ The page uses Stet's look, data table, sortable list, tabs, dialogs, toasts, too
 - **The data table's own filters,** since the same filters also feed the counts and the chart, and are saved with the student.
 - **range_slider,** since fees and distance have only an upper limit.
 - **The combobox, for states and towns,** since a plain select copes with lists of this size.
-- **undo,** since only removing loses anything, and a toast undoes that.
+- **undo,** since only removing loses anything, and a toast undoes that, from the latest removal back.
 - **panes,** since the form has no use for more room.
 
 The charts are drawn by hand, as Stet has no part for them here.

@@ -42,14 +42,23 @@ pub fn place_choice(program: Program, position: Size) {
   change(it => it.preferences.place(program, position))
 }
 
+// The choices that can still be put back, with their positions. A position is only right once the
+// later removals have been undone, so the toast offers the latest first.
+var removed = List<(Program, Size)>()
+
 pub action remove_choice(program: Program) {
   restart if running
 
   position = @choices.find(program) else return
   change(it => it.preferences.remove(program))
-  if await toasts.show_with_button("Removed {program.label()}.", "Undo") {
-    place_choice(program, position)
+  @removed.push((program, position))
+  while @removed.last() is some((latest, place)) {
+    if not await toasts.show_with_button("Removed {latest.label()}.", "Undo") { break }
+    _ = @removed.pop()
+    place_choice(latest, place)
   }
+
+  @removed.clear()
 }
 
 // The program whose cutoffs are open.
@@ -62,5 +71,6 @@ task leave_the_last_student_behind {
   restart on @file.id
 
   remove_choice.stop()
+  @removed.clear()
   @inspected = none
 }

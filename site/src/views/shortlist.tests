@@ -140,6 +140,16 @@ test "each Undo brings back the list as it was before the latest removal that st
   }
 }
 
+test "a removal whose toast has gone isn't offered again" {
+  tab = open_tab("/")
+  open_list(tab)
+  remove_choice(tab, 2)
+  wait(11s)
+  remove_choice(tab, 2)
+  tab.click("Undo")
+  expect listed(tab).size == 6 and not tab.is_visible("Undo")
+}
+
 test "a program is added at the end, and a second press takes it off" {
   tab = open_tab("/")
   button = "List Electronics at Jog Regional Institute"

@@ -75,6 +75,13 @@ test "one student's removed choice can't be put on the next one's list" {
   expect tab.is_visible("Undo")
   tab.click("New student")
   expect not tab.is_visible("Undo")
+
+  // Nor does it come up behind one of the next student's own.
+  tab.type("Main common rank", "4200")
+  tab.type("Search", "marwa civil")
+  for _ in 1..=2 { tab.click("List Civil at Marwa Regional Institute") }
+  tab.click("Undo")
+  expect not tab.is_visible("Undo")
 }
 
 test "two tabs can each work on their own student" {
