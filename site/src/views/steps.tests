@@ -16,6 +16,12 @@ pub fn remove_choice(tab: BrowserTab, number: Int) {
   tab.click(css(".choices > li:nth-child({number}) .remove"))
 }
 
+// Where the tab's open student is saved.
+pub fn open_key(tab: BrowserTab) -> Text {
+  id = tab.stored(:session, "open-student") else panic("a student is open")
+  "students/{id.replace(`"`, "")}"
+}
+
 // AI and Data Science at Sarang opened in 2026. That year its PwD seat has no data, and its EWS PwD
 // seat closed at 58, just short of this student's 59. The other two seats were far off.
 pub fn enter_student_with_a_near_miss_and_a_gap(tab: BrowserTab) {

@@ -68,6 +68,50 @@ test "deleting the open student clears the form, and can be undone" {
   expect saved_names(tab) == ["Arjun"]
 }
 
+test "undoing a deletion keeps a student who has since been typed over the example" {
+  tab = open_tab("/")
+  tab.type("Name", "Arjun")
+  tab.click("Students")
+  tab.click("Delete Arjun")
+  tab.click("Open the example")
+  tab.type("Name", "Zoya")
+  tab.click("Undo")
+  expect saved_names(tab).sorted() == ["Arjun", "Zoya"] and tab.value("Name") == "Zoya"
+}
+
+test "undoing a deletion keeps a student whom another tab has since entered on the cleared form" {
+  first = open_tab("/")
+  enter_arjun(first)
+  wait(1s)
+  second = open_tab("/")
+  first.click("Students")
+  first.click("Delete Arjun")
+  first.click("Close")
+  wait(1s)
+  second.type("Name", "Zoya")
+  wait(1s)
+  first.click("Undo")
+  wait(1s)
+  expect saved_names(first).sorted() == ["Arjun", "Zoya"] and second.value("Name") == "Zoya"
+}
+
+test "a saved student who can't be read is pointed out, and isn't written over" {
+  tab = open_tab("/")
+  enter_arjun(tab)
+  wait(1s)
+  key = steps.open_key(tab)
+  damaged = (tab.stored_file(key)?.text() else "").replace("rajasthan", "a_newer_state")
+  tab.store_file(key, damaged.bytes)
+  tab.reload()
+  tab.type("Name", "Zoya")
+  wait(1s)
+  expect tab.stored_file(key)?.text() == damaged and saved_names(tab) == ["Zoya"]
+  expect tab.is_visible("That student's file can't be read, so this is a new one.")
+  tab.click("Students")
+  expect tab.texts(css("dialog .alert"))
+    == ["This list leaves out 1 saved student that can't be read. Nothing has been deleted."]
+}
+
 test "one student's removed choice can't be put on the next one's list" {
   tab = open_tab("/")
   open_list(tab)
