@@ -16,6 +16,13 @@ pub fn remove_choice(tab: BrowserTab, number: Int) {
   tab.click(css(".choices > li:nth-child({number}) .remove"))
 }
 
+pub fn saved_names(tab: BrowserTab) -> List<Text> {
+  tab.click("Students")
+  names = tab.texts(css("dialog td .link"))
+  tab.click("Close")
+  names
+}
+
 // Where the tab's open student is saved.
 pub fn open_key(tab: BrowserTab) -> Text {
   id = tab.stored(:session, "open-student") else panic("a student is open")

@@ -1,5 +1,5 @@
 import test_tabs { BrowserTab, css, open_tab, wait }
-import ./steps { listed, open_list, remove_choice }
+import ./steps { listed, open_list, remove_choice, saved_names }
 
 with test_tabs
 
@@ -7,13 +7,6 @@ fn enter_arjun(tab: BrowserTab) {
   tab.click("New student")
   tab.type("Name", "Arjun")
   tab.type("Main common rank", "4200")
-}
-
-fn saved_names(tab: BrowserTab) -> List<Text> {
-  tab.click("Students")
-  names = tab.texts(css("dialog td .link"))
-  tab.click("Close")
-  names
 }
 
 test "a new student has nothing of the last one's but the town" {

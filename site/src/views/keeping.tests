@@ -1,0 +1,61 @@
+// Two tabs enter, delete and restore students at random, while some of the saved files go bad.
+import random
+import test_tabs { BrowserTab, css, open_tab, wait }
+import ./steps { open_key, saved_names }
+
+with test_tabs
+
+type Step = enter | start_new | open_example | delete | undo | damage
+
+fn open_example(tab: BrowserTab) {
+  tab.click("Students")
+  tab.click(if tab.is_visible("Open the example") { "Open the example" } else { "Close" })
+}
+
+fn delete(tab: BrowserTab, name: Str) {
+  tab.click("Students")
+  tab.click("Delete {name}")
+  tab.click("Close")
+}
+
+test "a student is only ever lost by being deleted" {
+  set_time_limit(2m)
+  var rng = random.new(each(0..6))
+  tabs = [open_tab("/"), open_tab("/")]
+  var kept = List<Text>(), damaged = Map<Text, Text>(), deleted: (BrowserTab, Text)? = none
+  for turn in 0..30 {
+    tab = tabs[rng.below(2)]
+    name = tab.value("Name")
+
+    // She mostly goes straight on to fill in a form that isn't anyone's yet.
+    is_free = not kept.has(name)
+    match if is_free and rng.chance(0.7) { Step.enter } else { Step.all[rng.below(6)] } {
+      :enter if is_free => {
+        tab.type("Name", "Student {turn.zero_pad(2)}")
+        kept.push(tab.value("Name"))
+      }
+      :start_new => tab.click("New student")
+      :open_example => open_example(tab)
+      :delete if not is_free and deleted is none => {
+        delete(tab, name)
+        kept.retain(other => other != name)
+        deleted = (tab, name)
+      }
+      :undo => if deleted.take() is some((deleter, restored)) {
+        deleter.click("Undo")
+        kept.push(restored)
+      }
+      :damage if not is_free => {
+        key = open_key(tab)
+        damaged[key] = "What's left of {name}"
+        tab.store_file(key, "What's left of {name}".bytes)
+        kept.retain(other => other != name)
+      }
+      else => continue
+    }
+
+    wait(200ms)
+    expect saved_names(tab).sorted() == kept.sorted()
+    expect damaged.all((key, text) => tab.stored_file(key)?.text() == text)
+  }
+}
