@@ -43,7 +43,7 @@ The proofs hold for any student, any cutoffs and any list. They reach as far as 
 
 ## What's checked at run time
 
-A saved student is checked as it's read. One with a program listed twice, or a rank that's out of range, isn't loaded.
+A saved student is checked as it's read. One with a program listed twice, or a rank that's out of range, isn't loaded. The page says so, and leaves that file as it is.
 
 ## What's only tested
 

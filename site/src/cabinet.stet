@@ -15,6 +15,9 @@ var usual_town = Town.kota
 pub live is_ready = not @saved.is_loading and not @open_id.value.is_empty()
 pub live files = @saved.all.values().sorted_by(file => -(file.changed?.ms() else 0))
 
+// The ids of the saved files that can't be read, such as those from a newer version of the page.
+pub live unreadable = @saved.unreadable
+
 // A file isn't saved until it's changed, so looking at the example or at a blank form leaves
 // nothing.
 pub live open_file = @saved.all.get(@open_id.value) else unsaved(@open_id.value, @usual_town)
@@ -27,6 +30,14 @@ task open_latest_in_a_new_tab {
   run while not @saved.is_loading and @open_id.value.is_empty()
 
   open(@files.first()?.id else student_file.example_id)
+}
+
+// Otherwise a blank form would have that file's id, and be saved over it.
+task leave_an_unreadable_file_alone {
+  run while @unreadable.has(@open_id.value)
+
+  toasts.show("That student's file can't be read, so this is a new one.", kind: :warning)
+  open_new()
 }
 
 pub fn open(id: Str) { @open_id.set(id) }

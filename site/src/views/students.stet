@@ -58,6 +58,12 @@ view Students(on.close) {
 
   <dialog.Dialog class="students" aria-label="Saved students" on.close={on.close()}>
     <h2>"Saved students"</h2>
+    if not cabinet.unreadable.is_empty() {
+      left_out = cabinet.unreadable.size.with_noun("saved student", "saved students")
+      <p class="alert warning">
+        "This list leaves out {left_out} that can't be read. Nothing has been deleted."
+      </p>
+    }
     <data_table.Search table={@table} label="Find a student"/>
     <data_table.Table
       table={@table}

@@ -92,9 +92,12 @@ test "a saved student who can't be read is pointed out, and isn't written over" 
   tab = open_tab("/")
   enter_arjun(tab)
   wait(1s)
-  key = steps.open_key(tab)
+  (key, opened) = (steps.open_key(tab), tab.stored(:session, "open-student"))
   damaged = (tab.stored_file(key)?.text() else "").replace("rajasthan", "a_newer_state")
   tab.store_file(key, damaged.bytes)
+
+  // The page heard that write and moved on, so this makes it load with Arjun still open.
+  tab.store(:session, "open-student", opened, is_heard: false)
   tab.reload()
   tab.type("Name", "Zoya")
   wait(1s)
