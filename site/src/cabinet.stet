@@ -60,5 +60,11 @@ pub action delete(id: Text) {
   file = copy (@saved.all.get(id) else return)
   if id == @open_id.value { open_new() }
   @saved.remove(id)
-  if await toasts.show_with_button("Deleted {file.title()}.", "Undo") { @saved.set(id, file) }
+  if await toasts.show_with_button("Deleted {file.title()}.", "Undo") { restore(file) }
+}
+
+// Another student may have been saved under the id meanwhile, from the example or in another tab.
+fn restore(take file: StudentFile) {
+  if @saved.all.has(file.id) or @unreadable.has(file.id) { file.id = page.uuid() }
+  @saved.set(copy file.id, file)
 }
