@@ -1,4 +1,4 @@
-import test_tabs { css, open_tab, role }
+import test_tabs { css, open_tab, role, wait }
 
 with test_tabs
 
@@ -39,6 +39,17 @@ test "an entry that isn't a rank is pointed out, and the old rank isn't used" {
   expect not tab.has_text(css("table"), "Main OBC-NCL")
   tab.type("Main OBC-NCL rank", "9860")
   expect tab.count(role(:alert)) == 0 and tab.has_text(css("table"), "Main OBC-NCL")
+}
+
+test "an entry that isn't a rank gives way to a rank from another tab" {
+  (first, second) = (open_tab("/"), open_tab("/"))
+  first.type("Main OBC-NCL rank", "98.7")
+  first.focus("Name")
+  wait(1s)
+  second.type("Main OBC-NCL rank", "5000")
+  wait(1s)
+  expect first.has_text(css("table"), "Main OBC-NCL 5,000")
+  expect first.value("Main OBC-NCL rank") == "5,000" and first.count(role(:alert)) == 0
 }
 
 test "ranks that look swapped get a warning" {
