@@ -1,4 +1,5 @@
 import test_tabs { css, open_tab, role, wait }
+import ../numbers
 
 with test_tabs
 
@@ -50,6 +51,20 @@ test "an entry that isn't a rank gives way to a rank from another tab" {
   wait(1s)
   expect first.has_text(css("table"), "Main OBC-NCL 5,000")
   expect first.value("Main OBC-NCL rank") == "5,000" and first.count(role(:alert)) == 0
+}
+
+test "in both tabs, a field reads as the last rank that was entered in either" {
+  field = "Main OBC-NCL rank"
+  tabs = [open_tab("/"), open_tab("/")]
+  tabs[0].type(field, each("98.7", "", "4200"))
+  if each(false, true) { tabs[0].focus("Name") }
+  wait(1s)
+  last = each("5000", "x")
+  tabs[1].type(field, last)
+  wait(1s)
+  for tab in tabs {
+    expect numbers.read_rank(tab.value(field)) == numbers.read_rank(last)
+  }
 }
 
 test "ranks that look swapped get a warning" {
