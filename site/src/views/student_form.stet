@@ -94,9 +94,16 @@ view RankField(list: RankList) {
   // What's been typed is left as it is until the field is left, and after that if it isn't a rank.
   var typed: Text? = none
 
-  live saved = desk.student.ranks.get(list).map(rank => numbers.grouped(rank)) else ""
-  live is_unreadable =
-    @typed is some(text) and not text.is_blank() and numbers.read_rank(text) is none
+  live rank = desk.student.ranks.get(list)
+
+  // Another tab may have changed the rank since.
+  live shown = if @typed is some(text) and numbers.read_rank(text) == @rank {
+    text
+  } else {
+    @rank.map(number => numbers.grouped(number)) else ""
+  }
+
+  live is_unreadable = @rank is none and not @shown.is_blank()
   live is_unlikely = desk.student.has_unlikely_rank(list)
 
   // An entry that can't be read clears the rank, so that no result rests on half of it.
@@ -112,7 +119,7 @@ view RankField(list: RankList) {
       aria-invalid={@is_unreadable}
       inputmode="numeric"
       autocomplete="off"
-      value={@typed else @saved}
+      value={@shown}
       on.input={enter(value)}
       on.blur={if not @is_unreadable { @typed = none }}
     />
