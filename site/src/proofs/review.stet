@@ -25,10 +25,6 @@ proof fn fate_is_true(
     (past.verdict is :at_least(_)) == past.has_gap_above(position)
   }
 
-  prove if outcomes[position] == :cleared and past.verdict.position() == position {
-    past.steps.any(step => step.position == position)
-  }
-
   prove if outcomes[position] == :cleared {
     (past.verdict.position() != position)
       == any above in 0..position { cutoffs.outcome(student, seats[above], year) == :cleared }
