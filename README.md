@@ -15,6 +15,18 @@ It's written in Stet, whose pages are experimental, and has been tried only in C
     stet prove          # proves the claims
     stet release        # writes the site to site/dist
 
+## Open questions for the owner
+
+Each of these is allowed by the claims, and could mislead a family. Please settle the first four before a release.
+
+1. **Should a gap in one seat hide a miss in another?** It does, so a rank that wins nothing can improve an outlook. For a student from Rajasthan with a disability and a Main rank of 30,000, Computer Science at Sohini is borderline. A hopeless PwD rank of 29,000 makes it likely, since that seat has no data in the one year that was missed. The alternative is to say "likely" only if no year with any data was missed.
+2. **Should "The order holds up" show above a flagged choice?** It does if that choice is likely itself, or if no likely choice is above it. Remove the example's choices 7 and 5 to see it. The alternative is to say "Check the order" for every certain flag, which would take in every backup.
+3. **Should a blank category rank get a warning?** Only a program's details give one. Without her Main OBC-NCL rank, the example has 13 fewer likely programs, and a replay counts those seats as no offer. The alternative is to warn in the form, or to count those years as missing.
+4. **Is one year enough for "likely"?** It is, with a "Thin record" mark. For the example, AI and Data Science at Nand is likely from one year, and puts a borderline choice below it out of order. The alternative is to need three.
+5. **Should a near miss count in a year that's shown as missing?** It does, so a row can read "Borderline. All 5 years missing". If it didn't, entering another rank could worsen an outlook.
+6. **Should the warning about swapped ranks cover the PwD lists fully?** A rank is only checked against the common rank, so swapped EWS and EWS PwD ranks pass, and can make nearly everything likely. The alternative is to check each list against every wider one.
+7. **Should a new home state replace a town that was chosen by hand?** It does, if the town is in another state. The alternative is to replace only a town that was assumed.
+
 ## Where the brief left a choice
 
 - A year is **cleared** if any of the student's seats admitted their rank in any round. It's **missed** only if all of those seats have data. Otherwise it's **missing**.
@@ -35,7 +47,7 @@ The proofs hold for any student, any cutoffs and any list. They reach as far as 
 - **A replay never says "no seat", or names a seat for certain, where missing data leaves that open.** That goes for each round as well as the final seat. Whatever the missing figures turned out to be, no year that was called cleared or missed would change, and nor would a certain final seat, a "no seat", or a cell that names its round.
 - **Each row is about its own program.** The finder's listings have every program once. Each of them, and each choice, has that program's outlook and fee, and each year's own result.
 - **A year's figures are those of the seat that left the most room.** Every cleared or missed year has them, and they never contradict its result.
-- **A replay gives the highest choice that was cleared.** It shows a choice as held from a round exactly when the cutoffs first admitted the student to it in that round, and to no higher choice by then.
+- **A replay gives the highest choice that was cleared.** It shows a choice as held from a round exactly when the cutoffs on record first admitted the student to it in that round, and to no higher choice by then.
 - **A choice is flagged whenever a higher one was cleared in all five years,** and the flag names the first such choice. A flag comes only from the choices above. One that's flagged for certain is never the final seat in any year's replay.
 - **A choice is out of order exactly when it's borderline, distant or without data, and is below a likely one.** It then has a flag, and the place that it's offered is that of a likely choice above it.
 - **The filters let nothing past a limit on subject, fees or distance,** and only a search hides a program that's within them.
@@ -48,10 +60,10 @@ A saved student is checked as it's read. One with a program listed twice, or a r
 ## What's only tested
 
 - **All that the page draws:** the words, colors and charts for those results, so also that a missing year is drawn as missing, and the printed or copied list. A program's round-by-round table and chart make their own comparison with the rank.
-- **That the page gives the rules the open student,** with their list and town. That's in desk.stet.
-- Reading a typed rank, the warning about swapped ranks, the search, distances, the order of the finder's rows and of a program's seats, the "Thin record" mark, saving and the made-up data.
+- **That the page gives the rules the open student,** with their list and town, and applies their filters. That's in desk.stet.
+- Reading a typed rank, the warning about swapped ranks, the search, distances, the order of the finder's rows and of a program's seats, the "Thin record" mark, saving, Undo and the made-up data.
 
-The page tests read back counts, rows, charts and replays, and compare them with answers that were worked out separately. One enters ten students, of every category with and without a disability, and compares the page with a plain model that calls none of the rules (views/model.tests). Between them they reach every verdict and flag, and every kind of cell but "No seat", which has a test of its own.
+The page tests read back counts, rows, charts and replays, and compare them with answers that were worked out separately. One enters ten students, of every category with and without a disability, and compares the page with a plain model that calls none of the rules (views/model.tests). Between them they reach every verdict and flag, and every kind of cell but "No seat" and those that a choice's own gap leaves without a round, which have tests of their own. Another has two tabs enter, delete and restore students at random, and checks that none is lost (views/keeping.tests).
 
 ## The code
 
