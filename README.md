@@ -15,27 +15,17 @@ It's written in Stet, whose pages are experimental, and has been tried only in C
     stet prove          # proves the claims
     stet release        # writes the site to site/dist
 
-## Open questions for the owner
-
-Each of these is allowed by the claims, and could mislead a family. Please settle the first four before a release.
-
-1. **Should a gap in one seat hide a miss in another?** It does, so a rank that wins nothing can improve an outlook. For a student from Rajasthan with a disability and a Main rank of 30,000, Computer Science at Sohini is borderline. A hopeless PwD rank of 29,000 makes it likely, since that seat has no data in the one year that was missed. The alternative is to say "likely" only if no year with any data was missed.
-2. **Should "The order holds up" show above a flagged choice?** It does if that choice is likely itself, or if no likely choice is above it. Remove the example's choices 7 and 5 to see it. The alternative is to say "Check the order" for every certain flag, which would take in every backup.
-3. **Should a blank category rank get a warning?** Only a program's details give one. Without her Main OBC-NCL rank, the example has 13 fewer likely programs, and a replay counts those seats as no offer. The alternative is to warn in the form, or to count those years as missing.
-4. **Is one year enough for "likely"?** It is, with a "Thin record" mark. For the example, AI and Data Science at Nand is likely from one year, and puts a borderline choice below it out of order. The alternative is to need three.
-5. **Should a near miss count in a year that's shown as missing?** It does, so a row can read "Borderline. All 5 years missing". If it didn't, entering another rank could worsen an outlook.
-6. **Should the warning about swapped ranks cover the PwD lists fully?** A rank is only checked against the common rank, so swapped EWS and EWS PwD ranks pass, and can make nearly everything likely. The alternative is to check each list against every wider one.
-7. **Should a new home state replace a town that was chosen by hand?** It does, if the town is in another state. The alternative is to replace only a town that was assumed.
-
 ## Where the brief left a choice
 
 - A year is **cleared** if any of the student's seats admitted their rank in any round. It's **missed** only if all of those seats have data. Otherwise it's **missing**.
-- **Likely** is cleared in every year with data. **Borderline** is cleared in only some, or within 5% of a closing rank. **Distant** is never that close. An outlook from one or two years is marked as a thin record, and a program with none has no outlook.
+- **Likely** is cleared in every year with data. **Borderline** is cleared in only some, or within 5% of a closing rank. **Distant** is never that close. One year is enough for an outlook, even "likely". An outlook from one or two years is marked "Thin record".
+- A near miss in a missing year can make a program borderline, or else entering another rank could worsen an outlook. Apart from that, a program whose years are all missing has no outlook.
 - A blank or unreadable rank means that the student isn't on that list, so its seats aren't compared, and count as no offer in a replay.
 - "Would always have been offered first" means cleared in all five years, in any round. If the higher choice has missing years, the flag says that it can't be sure. A flagged choice may still have been held in an early round, and the replay shows that.
 - A replay's rounds come from the seats that have data. A choice with a gap of its own might have opened sooner, so unless it opened in round 1 the replay says "By round 4", and its cell names no round. Below a choice that has a gap for any of the student's seats, a round says "or higher", and a cell says "At least" or "Maybe".
 - A choice with no seat to compare says so, in place of any flag.
 - A regional institute has a home quota and an outside quota, and a student is in just one. A state college admits only from its own state. Distances are in a straight line.
+- A new home state replaces a town in another state, even one that was chosen by hand.
 
 ## The rules, and what's proved
 
