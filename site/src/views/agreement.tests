@@ -64,6 +64,19 @@ fn awkward_choices(rows: [Row], edit rng: Rng) -> List<Row> {
   choices
 }
 
+// A program for each way in which a year can have data for only some seats, if the student has one.
+fn partly_missing(rows: [Row]) -> List<Row?> {
+  found = rows.filter(row => row.years.any(year => year.has_gap and year.has_data))
+  [
+    found.first_where(row => row.outlook() == "Distant"),
+    found.first_where(row => row.outlook() == "No data"),
+    found.first_where(row => row.cleared() == 5),
+    found.first_where(row => row.outlook() == "Likely" and row.uncounted().size == 1),
+    found.first_where(row => row.uncounted().size == 2),
+    found.first_where(row => row.uncounted().any(sentence => sentence.contains(" and "))),
+  ]
+}
+
 fn enter(tab: BrowserTab, student: Student) {
   tab.click("New student")
   tab.type("Home state", student.home_state.name)
@@ -92,6 +105,7 @@ fn check_row_and_add_it(tab: BrowserTab, row: Row) {
     == row.years.map(year => if year.is_missing() { copy "?" } else { "" })
   expect tab.count(css("{found} .bar")) == known
   expect tab.count(css("{found} .is-cleared .bar")) == row.cleared()
+  expect tab.texts(css("{found} .uncounted")) == row.uncounted()
   tab.click("List {title}")
 }
 
@@ -101,6 +115,7 @@ fn check_choice(tab: BrowserTab, choices: [Row], position: Size) {
   expect tab.texts(css("{found} .outlook")) == [row.outlook()]
   expect tab.texts(css("{found} .fate"))
     == List.filled_by(5, at => model.cell(choices, position, at))
+  expect tab.texts(css("{found} .uncounted")) == row.uncounted()
   expect tab.count(css("{found} .blank")) == row.missing()
   expect tab.count(css("{found} .failed")) == 5 - row.missing() - row.cleared()
   expect (tab.count(css("{found} .misplaced")) == 1) == model.is_misplaced(choices, position)
@@ -117,7 +132,10 @@ fn check_message(tab: BrowserTab, choices: [Row]) {
     line = message.lines()[3 + position]
 
     // A line begins with the choice's number, its outlook and its tally.
-    note = line.split_text(". ").get(3)
+    sentences = line.replace(". ", ".\n").lines()[3..].map(said => copy said)
+    uncounted = choices[position].uncounted()
+    expect sentences.filter(said => said.ends_with("seats with data.")) == uncounted
+    note = sentences.get(uncounted.size)
     expect note.map(said => copy said.replace(",", ".").cut('.').0)
       == model.flag(choices[..position])
     expect line.ends_with("check the order.") == model.is_misplaced(choices, position)
@@ -167,4 +185,30 @@ test "those students reach every kind of cell, verdict and flag" {
   ]
 
   expect kinds.filter(kind => not said.any(text => text.contains(kind))) == []
+}
+
+test "the rows, the details and the message have just the model's uncounted misses" with test_tabs {
+  set_time_limit(2m)
+  Visit { student, rows, .. } = visit(each(5..student_count))
+  tab = open_tab("/")
+  enter(tab, student)
+  var choices = List<Row>()
+  for found in partly_missing(rows) {
+    row = found else continue
+    if choices.has(row) { continue }
+    check_row_and_add_it(tab, row)
+    tab.click("Cutoffs for {row.program.label()}")
+    expect tab.texts(css("dialog .uncounted")) == row.uncounted()
+    tab.click(css("dialog [aria-label=Close]"))
+    choices.push(row)
+  }
+
+  open_list(tab)
+  for position in 0..choices.size { check_choice(tab, choices, position) }
+  check_message(tab, choices)
+}
+
+test "those students reach every kind of year with data for only some seats" {
+  found = List.filled_by(5, at => partly_missing(visit(5 + at).rows))
+  for kind in 0..found[0].size { expect found.any(rows => rows[kind] is not none) }
 }

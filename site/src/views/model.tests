@@ -7,7 +7,7 @@ import ../rules/seats { Seat, Student }
 pub const years: List<Int> = [2022, 2023, 2024, 2025, 2026]
 
 // One year at one program, across all of the student's seats there.
-pub data Year { first_round: Int? = none, came_close: Bool = false, has_gap: Bool = false }
+pub data Year { first_round: Int? = none, came_close: Bool = false, has_gap: Bool = false, has_data: Bool = false }
 
 pub fn Year.is_cleared(self) -> Bool { @first_round is not none }
 
@@ -37,6 +37,7 @@ pub fn row(student: Student, program: Program) -> Row {
         continue
       }
 
+      past.has_data = true
       for before, closing in closings {
         if rank <= closing { past.first_round = min(past.first_round else 5, before + 1) }
         if rank * 20 <= closing * 21 { past.came_close = true }
@@ -56,6 +57,24 @@ pub fn Row.outlook(self) -> Text {
   if @cleared() > 0 and @cleared() + @missing() == 5 { return "Likely" }
   if @years.any(year => year.came_close) { return "Borderline" }
   if @missing() == 5 { "No data" } else { "Distant" }
+}
+
+// What's said of the missing years in which some seats have data.
+pub fn Row.uncounted(self) -> List<Text> {
+  var sentences = List<Text>()
+  if @outlook() == "Distant" { return sentences }
+  for (word, came_close) in [("Missed", false), ("Close", true)] {
+    var named = ""
+    for at, year in @years {
+      if not year.is_missing() or not year.has_data or year.came_close != came_close { continue }
+      if named != "" { named = named.replace(" and ", ", ") + " and " }
+      named.add("{years[at]}")
+    }
+
+    if named != "" { sentences.push("{word} in {named} on the seats with data.") }
+  }
+
+  sentences
 }
 
 // The choice that's held in each round of the year, by playing the rounds out.
