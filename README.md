@@ -18,7 +18,8 @@ It's written in Stet, whose pages are experimental, and has been tried only in C
 ## Where the brief left a choice
 
 - A year is **cleared** if any of the student's seats admitted their rank in any round. It's **missed** only if all of those seats have data. Otherwise it's **missing**.
-- **Likely** is cleared in every year with data. **Borderline** is cleared in only some, or within 5% of a closing rank. **Distant** is never that close. One year is enough for an outlook, even "likely". An outlook from one or two years is marked "Thin record".
+- So **a gap in one seat can make a program likely despite a miss in another.** Unless the program is distant, the page says "Missed in 2026 on the seats with data." of each missing year in which some of the student's seats have data, or "Close in" if one was within 5%. That's in the finder's row, the details, the choice's row, and the printed and copied list.
+- **Likely** is cleared in every year that isn't missing. **Borderline** is cleared in only some, or within 5% of a closing rank. **Distant** is never that close. One year is enough for an outlook, even "likely". An outlook from one or two years is marked "Thin record".
 - A near miss in a missing year can make a program borderline, or else entering another rank could worsen an outlook. Apart from that, a program whose years are all missing has no outlook.
 - A blank or unreadable rank means that the student isn't on that list, so its seats aren't compared, and count as no offer in a replay.
 - "Would always have been offered first" means cleared in all five years, in any round. If the higher choice has missing years, the flag says that it can't be sure. A flagged choice may still have been held in an early round, and the replay shows that.
@@ -34,6 +35,7 @@ The proofs hold for any student, any cutoffs and any list. They reach as far as 
 - **A rank is compared only with cutoffs from the same list, for a seat that the student qualifies for.** A year is cleared exactly when such a seat admitted that rank. Qualifying goes by category, disability, gender and home state, and no seat that's open to the student is left out, of a year's result or of a program's details. The form's lists are just those that the student can be on, and setting a rank changes no other.
 - **A better rank never gives a worse outlook,** in the order no seat, distant, no data, borderline, likely. It never loses a replay's final seat, or moves it down the list. Nor does entering another rank do any of that.
 - **A year without data is never a success or a failure.** Adding one to a record changes neither its outlook nor its count of years cleared and known. A year in which one seat has no data and another was just missed isn't counted either, but that near miss can still make a program borderline. A program's row has no closing rank for a missing year.
+- **No miss on record is hidden, unless the program is distant.** A year in which the student has seats with data, and cleared none, is either counted as a failure or named as an uncounted miss. Only such missing years are named, and as close exactly when a seat was within 5%.
 - **A replay never says "no seat", or names a seat for certain, where missing data leaves that open.** That goes for each round as well as the final seat. Whatever the missing figures turned out to be, no year that was called cleared or missed would change, and nor would a certain final seat, a "no seat", or a cell that names its round.
 - **Each row is about its own program.** The finder's listings have every program once. Each of them, and each choice, has that program's outlook and fee, and each year's own result.
 - **A year's figures are those of the seat that left the most room.** Every cleared or missed year has them, and they never contradict its result.

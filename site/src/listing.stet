@@ -7,8 +7,9 @@ import ./rules/margins { Comparison }
 import ./rules/outlook { Outlook }
 import ./rules/seats { Student }
 
-// `best` is none for a year that's missing, even if some of the student's seats have data.
-pub data PastYear { year: Int, outcome: Outcome, best: Comparison? }
+// `has_data` says whether any of the student's seats has data. Even if one does, `best` is none for
+// a year that's missing.
+pub data PastYear { year: Int, outcome: Outcome, has_data: Bool, best: Comparison? }
 
 pub data Listing {
   program: Program,
@@ -33,8 +34,9 @@ pub fn Listing.new(
   record = outlook.outcomes(student, histories)
   var past = List<PastYear>()
   for at, year in cutoffs.years {
-    best = if record[at].is_missing() { none } else { margins.best(student, histories, year) }
-    past.push(PastYear { year, outcome: record[at], best })
+    found = margins.best(student, histories, year)
+    best = if record[at].is_missing() { none } else { found }
+    past.push(PastYear { year, outcome: record[at], has_data: found is not none, best })
   }
 
   Listing {
@@ -66,6 +68,7 @@ spec fn PastYear.describes(self, year: Int, histories: [History], student: Stude
   has_no_result = cutoffs.has_gap(student, histories, year) and @outcome != :cleared
   @year == year
     and @outcome == cutoffs.outcome(student, histories, year)
+    and @has_data == cutoffs.has_data(student, histories, year)
     and @best == if has_no_result { none } else { margins.best(student, histories, year) }
 }
 
@@ -99,6 +102,47 @@ pub fn Listing.record(self) -> List<Outcome> {
   claim result.size == @past.size and every at, past in @past { result[at] == past.outcome }
 
   @past.map(year => year.outcome)
+}
+
+// The missing years in which the seats with data were missed, by whether one of them was close.
+pub data Uncounted { missed: List<Int>, close: List<Int> }
+
+// A distant program has none, since it gives no comfort to begin with.
+pub fn Listing.uncounted(self) -> Uncounted {
+  if @outlook == :distant { return Uncounted { missed: [], close: [] } }
+  Uncounted { missed: @years_with_data(:missing), close: @years_with_data(:near_but_missing) }
+}
+
+fn Listing.years_with_data(self, outcome: Outcome) -> List<Int> {
+  claim every year: Int {
+    result.has(year)
+      == @past.any(past => past.year == year and past.has_data and past.outcome == outcome)
+  }
+
+  @past.filter(past => past.has_data and past.outcome == outcome).map(past => past.year)
+}
+
+pub proof fn no_miss_on_record_is_hidden(
+  listing: Listing,
+  histories: [History],
+  student: Student,
+  year: Int,
+) {
+  require listing.describes(listing.program, histories, student) and 2022 <= year <= 2026
+
+  spec outcome = cutoffs.outcome(student, histories, year)
+  spec has_data = cutoffs.has_data(student, histories, year)
+  spec said = listing.uncounted()
+  spec is_due = listing.outlook != :distant and outcome.is_missing() and has_data
+  claim said.missed.has(year) == (is_due and not outcome.is_near())
+  claim said.close.has(year) == (is_due and outcome.is_near())
+
+  // A family who are given any hope hear of each year whose figures all went against them.
+  claim if listing.outlook != :distant
+      and has_data
+      and not cutoffs.is_admitted_by(student, histories, year, 5) {
+    listing.past[year - 2022].outcome.is_failure() or said.missed.has(year) or said.close.has(year)
+  }
 }
 
 pub fn Listing.latest(self) -> Comparison? {

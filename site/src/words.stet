@@ -1,4 +1,5 @@
 // The page's names for lists, seats and records.
+import ./listing { Uncounted }
 import ./rules/cutoffs { Outcome }
 import ./rules/outlook
 import ./rules/seats { RankList, Seat }
@@ -49,6 +50,23 @@ pub fn tally(record: [Outcome]) -> Text {
   cleared = "Cleared {outlook.cleared_years(record)} of {known.with_noun("year", "years")}"
   if missing == 0 { cleared } else { "{cleared}, {missing} missing" }
 }
+
+// Such as "Missed in 2023 and 2026 on the seats with data.", with a sentence for each kind of year.
+pub fn misses(uncounted: Uncounted) -> List<Text> {
+  var sentences = List<Text>()
+  for (word, years) in [("Missed", uncounted.missed), ("Close", uncounted.close)] {
+    if not years.is_empty() {
+      sentences.push("{word} in {series(years)} on the seats with data.")
+    }
+  }
+
+  sentences
+}
+
+expect misses(Uncounted { missed: [2023, 2024, 2025], close: [2022] }) == [
+  "Missed in 2023, 2024 and 2025 on the seats with data.",
+  "Close in 2022 on the seats with data.",
+]
 
 expect tally([:missing, :cleared, :near, :near_but_missing, :cleared])
   == "Cleared 2 of 3 years, 2 missing"

@@ -54,6 +54,15 @@ pub fn has_gap(student: Student, histories: [History], year: Int) -> Bool {
   histories.any(history => is_gap(student, history, year))
 }
 
+// Whether one of the student's seats has data that year.
+pub spec fn has_data(student: Student, histories: [History], year: Int) -> Bool {
+  any history in histories {
+    student.qualifies_for(history.seat)
+      and student.ranks.has(history.seat.list)
+      and history.closings.has(year)
+  }
+}
+
 // One seat that was cleared is enough for a success. A failure needs data for every seat that the
 // student could use, since one with none might have been cleared.
 pub fn outcome(student: Student, histories: [History], year: Int) -> Outcome {

@@ -8,7 +8,7 @@ import ../numbers
 import ../rules/cutoffs { History }
 import ../rules/margins
 import ../words
-import ./marks { ChoiceButton, OutlookBadge }
+import ./marks { ChoiceButton, OutlookBadge, UncountedMisses }
 import ./rounds { RoundChart, RoundTable }
 import ../rules/seats
 
@@ -42,6 +42,7 @@ pub view Details(program: Program) {
           <dt>"From {desk.file.town.label}"</dt><dd>"{numbers.grouped(@listing.km)} km"</dd>
         </div>
       </dl>
+      <UncountedMisses listing={@listing}/>
       <Seats usable={@usable}/>
       <Uncompared histories={@histories}/>
     </div>

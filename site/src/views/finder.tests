@@ -76,7 +76,8 @@ test "a row shows its program's figures, and the missing year as missing" {
 test "a year with a near miss on one seat and no data for another is drawn as missing" {
   tab = open_tab("/")
   steps.enter_student_with_a_near_miss_and_a_gap(tab)
-  expect tab.texts(css("tbody td"))[1] == "Borderline All 5 years missing"
+  expect tab.texts(css("tbody td"))[1]
+    == "Borderline All 5 years missing Close in 2026 on the seats with data."
   expect tab.texts(css("tbody .year")) == List<Text>.filled(5, "?")
   expect tab.attribute(css("tbody .year:last-child"), "aria-label")
     == "2026: no data for one seat, and just missed another"

@@ -19,7 +19,9 @@ view Help(on.close) {
         "The last rank admitted to a seat in one round. Each is on one ranking list, and is "
         "compared only with the student's rank on that list, for seats that they qualify for."
       </Term>
-      <Term name="Likely">"Cleared, in some round, in every year that has data."</Term>
+      <Term name="Likely">
+        "Cleared, in some round, in every year that isn't missing. One is enough."
+      </Term>
       <Term name="Borderline">
         "Cleared in some years but not others, or missed by {cutoffs.near_percent}% or less."
       </Term>
@@ -29,6 +31,11 @@ view Help(on.close) {
       <Term name="Missing years">
         "If a seat has no data and no other seat was cleared, that year is neither a success nor a "
         "failure. With fewer than {outlook.solid_years} years to go on, it's a thin record."
+      </Term>
+      <Term name="Seats with data">
+        "“Missed in 2026 on the seats with data” means that another of the student's seats has none, "
+        "so the year stays missing, and the program can still be likely. “Close in” means that one "
+        "was within {cutoffs.near_percent}%, which can make a program borderline. A distant program says neither."
       </Term>
       <Term name="The small bars">
         "There's one for each year. It rises if the seat closed after the student's rank, and falls "

@@ -47,6 +47,16 @@ pub view OutlookBadge(listing: Listing) {
   if 0 < @known < outlook.solid_years { <span class="thin">"Thin record"</span> }
 }
 
+pub view UncountedMisses(listing: Listing) {
+  live misses = words.misses(listing.uncounted())
+
+  if not @misses.is_empty() {
+    <p class="misses">
+      for miss in @misses { <span class="uncounted">{miss}</span> }
+    </p>
+  }
+}
+
 // A bar for each year, which rises if the seat closed after the student's rank and falls if before.
 pub view YearBars(listing: Listing) {
   <span class="bars">

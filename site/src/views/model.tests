@@ -7,7 +7,12 @@ import ../rules/seats { Seat, Student }
 pub const years: List<Int> = [2022, 2023, 2024, 2025, 2026]
 
 // One year at one program, across all of the student's seats there.
-pub data Year { first_round: Int? = none, came_close: Bool = false, has_gap: Bool = false, has_data: Bool = false }
+pub data Year {
+  first_round: Int? = none,
+  came_close: Bool = false,
+  has_gap: Bool = false,
+  has_data: Bool = false,
+}
 
 pub fn Year.is_cleared(self) -> Bool { @first_round is not none }
 

@@ -4,7 +4,7 @@ import ../desk
 import ../listing { Listing }
 import ../numbers
 import ../words
-import ./marks { ChoiceButton, OutlookBadge, ProgramName, YearBars }
+import ./marks { ChoiceButton, OutlookBadge, ProgramName, UncountedMisses, YearBars }
 
 const first_page = Query { page_size: 25 }
 
@@ -46,6 +46,7 @@ pub view Results(listings: List<Listing>) {
         "title" => <ProgramName program={listing.program}/>
         "outlook" => <div>
           <OutlookBadge listing={listing}/><small>{words.tally(listing.record())}</small>
+          <UncountedMisses listing={listing}/>
         </div>
         "years" => <YearBars listing={listing}/>
         "latest" => <Latest listing={listing}/>

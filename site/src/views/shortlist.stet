@@ -6,7 +6,7 @@ import ../numbers
 import ../review { Choice, Fate, Opening }
 import ../rules/cutoffs
 import ./advice { Advice, ChoiceNote }
-import ./marks { OutlookBadge, ProgramName }
+import ./marks { OutlookBadge, ProgramName, UncountedMisses }
 import ./replays { Replays }
 import ./take_home { TakeHomeButtons }
 
@@ -71,6 +71,7 @@ view ChoiceRow(choice: Choice) {
     >
       <Icon name={icons.x}/>
     </button>
+    <UncountedMisses listing={listing}/>
     <ChoiceNote choice={choice}/>
   </div>
 }

@@ -48,7 +48,7 @@ test "the copied text names each rank's list, and gives a missing year as missin
     "Preference list for Unnamed student (Ladakh, EWS, PwD)",
     "Ranks: Main common 19,456; Main EWS 2,773; Main PwD 512; Main EWS PwD 59",
     "",
-    "1. AI and Data Science at Sarang Regional Institute: Borderline. All 5 years missing.",
+    "1. AI and Data Science at Sarang Regional Institute: Borderline. All 5 years missing. Close in 2026 on the seats with data.",
   ]
 }
 
