@@ -93,3 +93,13 @@ test "a choice stays listed, with a note, when the student loses its seats" {
   expect (tab.copied() else "").lines()[9]
     == "7. Computer Science at Des State College: No seat. Nothing to compare."
 }
+
+test "the order doesn't hold up until the last flagged choice has gone" {
+  tab = open_tab("/")
+  open_list(tab)
+  for number in [7, 5] { remove_choice(tab, number) }
+  expect tab.texts(css(".advice p"))[0]
+    == "Check the backups. Choice 5 is flagged. It belongs there only if the student wants it less than those above it."
+  remove_choice(tab, 5)
+  expect headlines(tab)[0] == "The order holds up."
+}
