@@ -51,6 +51,12 @@ pub fn flag_note(choice: Choice) -> Text? {
   }
 }
 
+// A family hears that the order holds up exactly when no row warns them of anything about it.
+pub proof fn the_order_never_holds_up_beside_a_flag(review: Review) {
+  claim (review.order() == :holds_up)
+    == every choice in review.choices { flag_note(choice) is none and not choice.looks_misplaced() }
+}
+
 fn explain(flag: Flag) -> Text {
   match flag {
     :behind(blocker) => "Choice {blocker + 1} was cleared in all five years, so this would never have been the final seat."

@@ -220,6 +220,14 @@ pub fn Review.misplaced(self) -> List<Int> {
   @choices.filter(choice => choice.looks_misplaced()).map(choice => choice.position + 1)
 }
 
+// The advice on the order as a whole, with the numbers of the choices that it names.
+pub type Order = holds_up | check_order(List<Int>)
+
+pub fn Review.order(self) -> Order {
+  misplaced = @misplaced()
+  if misplaced.is_empty() { :holds_up } else { :check_order(misplaced) }
+}
+
 pub fn Review.years_with(self, verdict: Verdict) -> List<Int> {
   claim every year: Int {
     result.has(year) == @years.any(past => past.year == year and past.verdict == verdict)

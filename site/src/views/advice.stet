@@ -6,21 +6,19 @@ import ../review { Choice }
 import ../words
 
 pub view Advice() {
-  live misplaced = desk.reviewed.misplaced()
   live without_seat = desk.reviewed.years_with(:no_offer)
   live unknown = desk.reviewed.years_with(:unknown)
 
   <div class="advice" role="status">
-    if @misplaced.is_empty() {
-      <Point tone="success" title="The order holds up.">
+    match desk.reviewed.order() {
+      :holds_up => <Point tone="success" title="The order holds up.">
         "No borderline or distant choice is below a likely one."
       </Point>
-    } else {
-      <Point tone="warning" title="Check the order.">
-        if @misplaced.size == 1 {
-          "Choice {words.series(@misplaced)} is below a likely choice, but isn't likely itself."
+      :check_order(numbers) => <Point tone="warning" title="Check the order.">
+        if numbers.size == 1 {
+          "Choice {words.series(numbers)} is below a likely choice, but isn't likely itself."
         } else {
-          "Choices {words.series(@misplaced)} are below a likely choice, but aren't likely themselves."
+          "Choices {words.series(numbers)} are below a likely choice, but aren't likely themselves."
         }
       </Point>
     }
