@@ -25,6 +25,7 @@ It's written in Stet, whose pages are experimental, and has been tried only in C
 - "Would always have been offered first" means cleared in all five years, in any round. If the higher choice has missing years, the flag says that it can't be sure. A flagged choice may still have been held in an early round, and the replay shows that.
 - A replay's rounds come from the seats that have data. A choice with a gap of its own might have opened sooner, so unless it opened in round 1 the replay says "By round 4", and its cell names no round. Below a choice that has a gap for any of the student's seats, a round says "or higher", and a cell says "At least" or "Maybe".
 - A choice with no seat to compare says so, in place of any flag.
+- "Check the order" names the choices that are out of order. If there are none, "Check the backups" names those that show a flag, even one that can't be sure.
 - A regional institute has a home quota and an outside quota, and a student is in just one. A state college admits only from its own state. Distances are in a straight line.
 - A new home state replaces a town in another state, even one that was chosen by hand.
 
@@ -42,6 +43,7 @@ The proofs hold for any student, any cutoffs and any list. They reach as far as 
 - **A replay gives the highest choice that was cleared.** It shows a choice as held from a round exactly when the cutoffs on record first admitted the student to it in that round, and to no higher choice by then.
 - **A choice is flagged whenever a higher one was cleared in all five years,** and the flag names the first such choice. A flag comes only from the choices above. One that's flagged for certain is never the final seat in any year's replay.
 - **A choice is out of order exactly when it's borderline, distant or without data, and is below a likely one.** It then has a flag, and the place that it's offered is that of a likely choice above it.
+- **The order never holds up while a choice shows a flag.** It holds up exactly when none does, and none is out of order. Otherwise the advice names just the choices that are out of order, or if there are none, just those that show a flag.
 - **The filters let nothing past a limit on subject, fees or distance,** and only a search hides a program that's within them.
 - **No program is listed twice,** and moving or removing one leaves the others in order.
 

@@ -43,12 +43,8 @@ fn line(choice: Choice) -> Text {
 
 // What a choice's flag says, on the page and in the message alike.
 pub fn flag_note(choice: Choice) -> Text? {
-  flag = try choice.flag
-  match choice.listing.outlook {
-    :no_seat => none
-    :likely => "{explain(flag)} It's still a good backup."
-    else => explain(flag)
-  }
+  why = explain(try choice.shown_flag())
+  if choice.listing.outlook == :likely { "{why} It's still a good backup." } else { why }
 }
 
 // A family hears that the order holds up exactly when no row warns them of anything about it.

@@ -205,6 +205,11 @@ pub fn Choice.looks_misplaced(self) -> Bool {
   @first_likely is not none and @listing.outlook is :borderline | :distant | :unknown
 }
 
+// A choice with no seat to compare says that in place of its flag.
+pub fn Choice.shown_flag(self) -> Flag? {
+  if @listing.outlook == :no_seat { none } else { @flag }
+}
+
 // The position that this choice could move up to, to get past the one that's in its way.
 pub fn Choice.way_up(self) -> Size? {
   if @flag is some(:behind(blocker)) { blocker } else { @first_likely }
@@ -221,11 +226,27 @@ pub fn Review.misplaced(self) -> List<Int> {
 }
 
 // The advice on the order as a whole, with the numbers of the choices that it names.
-pub type Order = holds_up | check_order(List<Int>)
+pub type Order = holds_up | check_order(List<Int>) | check_backups(List<Int>)
 
 pub fn Review.order(self) -> Order {
+  claim (result is :check_order(_)) == @choices.any(choice => choice.looks_misplaced())
+  claim if result is :check_order(numbers) { numbers == @misplaced() }
+  claim if result is :check_backups(numbers) {
+    every number: Int {
+      numbers.has(number) == any choice in @choices {
+        choice.position + 1 == number
+          and choice.flag is not none
+          and choice.listing.outlook != :no_seat
+      }
+    }
+  }
+
   misplaced = @misplaced()
-  if misplaced.is_empty() { :holds_up } else { :check_order(misplaced) }
+  if not misplaced.is_empty() { return :check_order(misplaced) }
+
+  flagged = @choices.filter(choice => choice.shown_flag() is not none)
+  if flagged.is_empty() { return :holds_up }
+  :check_backups(flagged.map(choice => choice.position + 1))
 }
 
 pub fn Review.years_with(self, verdict: Verdict) -> List<Int> {

@@ -21,6 +21,14 @@ pub view Advice() {
           "Choices {words.series(numbers)} are below a likely choice, but aren't likely themselves."
         }
       </Point>
+      :check_backups(numbers) => <Point tone="warning" title="Check the backups.">
+        if numbers.size == 1 {
+          "Choice {words.series(numbers)} is flagged. It "
+        } else {
+          "Choices {words.series(numbers)} are flagged. Each "
+        }
+        "belongs there only if the student wants it less than those above it."
+      </Point>
     }
     if not @without_seat.is_empty() {
       <Point tone="danger" title="No seat in {words.series(@without_seat)}.">

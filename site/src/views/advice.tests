@@ -32,14 +32,15 @@ test "a flag's button moves the choice above the one that blocks it" {
   open_list(tab)
   tab.click("Move choice 6 above choice 5")
   expect listed(tab) == ["Marwa", "Kedar", "Sarang", "Bihag", "Maand", "Marwa", "Des"]
-  expect headlines(tab)[0] == "The order holds up." and not tab.is_visible("1 to check")
+  expect headlines(tab)[0] == "Check the backups." and not tab.is_visible("1 to check")
 }
 
 test "a distant choice below a likely one is out of order, and so is one with no data" {
   tab = open_tab("/")
   open_list(tab)
   remove_choice(tab, 6)
-  expect headlines(tab)[0] == "The order holds up."
+  expect tab.texts(css(".advice p"))[0]
+    == "Check the backups. Choices 5 and 6 are flagged. Each belongs there only if the student wants it less than those above it."
 
   // The first choice is distant, and is sent to the end.
   tab.press_in(css(".choices > li:first-child > button"), "space")
@@ -78,6 +79,7 @@ test "a blocker with missing years isn't said to block for certain" {
   expect notes(tab, 2) == [
     "Choice 1 was cleared in every year that it has data for. The missing years leave this open. {backup}",
   ]
+  expect headlines(tab)[0] == "Check the backups."
   remove_choice(tab, 2)
   expect headlines(tab)[1] == "Not known for 2024 and 2026."
 }
@@ -101,5 +103,15 @@ test "the order doesn't hold up until the last flagged choice has gone" {
   expect tab.texts(css(".advice p"))[0]
     == "Check the backups. Choice 5 is flagged. It belongs there only if the student wants it less than those above it."
   remove_choice(tab, 5)
+  expect headlines(tab)[0] == "The order holds up."
+}
+
+test "a choice with no seat shows no flag, so it isn't a backup to check" {
+  tab = open_tab("/")
+  open_list(tab)
+  for number in [6, 4, 3, 2, 1] { remove_choice(tab, number) }
+  expect headlines(tab)[0] == "Check the backups."
+  tab.type("Home state", "kerala")
+  expect tab.texts(css(".choice-row .outlook")) == ["Likely", "No seat"]
   expect headlines(tab)[0] == "The order holds up."
 }

@@ -160,8 +160,7 @@ test "the page agrees with a plain model" with test_tabs {
     expect tab.texts(css(".replays li:nth-child({at + 1}) .story span")) == model.story(choices, at)
   }
 
-  misplaced = List.filled_by(choices.size, position => model.is_misplaced(choices, position))
-  expect tab.is_visible("The order holds up.") == not misplaced.has(true)
+  expect tab.texts(css(".advice b"))[0] == model.heading(choices)
   expect tab.is_visible("A seat in all five years.")
     == verdicts(tab).all(said => said.starts_with("Choice"))
 }

@@ -49,7 +49,9 @@ view Help(on.close) {
         "lacks data, and might have opened sooner."
       </Term>
       <Term name="The order">
-        "An ambitious choice at the top costs nothing. Below a safe one, it never gets its turn."
+        "An ambitious choice at the top costs nothing. Below a safe one, it never gets its turn. "
+        "“Check the order” names each choice that isn't likely, but is below one that is. If there are "
+        "none, “Check the backups” names the flagged choices. The order holds up only if no choice shows a flag."
       </Term>
     </dl>
     <footer><button on.click={on.close()}>"Close"</button></footer>
