@@ -34,8 +34,27 @@ pub fn quota_name(seat: Seat) -> Text {
 }
 
 // Such as "2, 3 and 5".
-pub fn series(numbers: [Int]) -> Text {
-  written = numbers.map(number => "{number}")
+pub fn series(numbers: [Int]) -> Text { joined(numbers.map(number => "{number}")) }
+
+// Such as "2, 3 and 5–7", where three or more numbers in a row become a range.
+pub fn ranges(numbers: [Int]) -> Text {
+  var written = List<Text>(), run = List<Int>()
+  for at, number in numbers {
+    run.push(number)
+    if numbers.get(at + 1) == number + 1 { continue }
+    if run.size >= 3 {
+      written.push("{run[0]}–{number}")
+    } else {
+      for alone in run { written.push("{alone}") }
+    }
+
+    run.clear()
+  }
+
+  joined(written)
+}
+
+fn joined(written: [Text]) -> Text {
   if written.size < 2 { return written.join("") }
   "{written[..written.size - 1].join(", ")} and {written[written.size - 1]}"
 }
@@ -73,3 +92,5 @@ expect tally([:missing, :cleared, :near, :near_but_missing, :cleared])
 
 expect tally([:missing, :missing]) == "All 2 years missing"
 expect series([2]) == "2" and series([2, 3, 5]) == "2, 3 and 5"
+expect ranges([5]) == "5" and ranges([5, 6]) == "5 and 6" and ranges([5, 6, 7]) == "5–7"
+expect ranges([1, 2, 3, 4, 6, 7, 9, 10, 11, 13]) == "1–4, 6, 7, 9–11 and 13"

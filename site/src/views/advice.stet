@@ -16,16 +16,16 @@ pub view Advice() {
       </Point>
       :check_order(numbers) => <Point tone="warning" title="Check the order.">
         if numbers.size == 1 {
-          "Choice {words.series(numbers)} is below a likely choice, but isn't likely itself."
+          "Choice {words.ranges(numbers)} is below a likely choice, but isn't likely itself."
         } else {
-          "Choices {words.series(numbers)} are below a likely choice, but aren't likely themselves."
+          "Choices {words.ranges(numbers)} are below a likely choice, but aren't likely themselves."
         }
       </Point>
       :check_backups(numbers) => <Point tone="warning" title="Check the backups.">
         if numbers.size == 1 {
-          "Choice {words.series(numbers)} is flagged. It "
+          "Choice {words.ranges(numbers)} is flagged. It "
         } else {
-          "Choices {words.series(numbers)} are flagged. Each "
+          "Choices {words.ranges(numbers)} are flagged. Each "
         }
         "belongs there only if the student wants it less than those above it."
       </Point>

@@ -115,3 +115,19 @@ test "a choice with no seat shows no flag, so it isn't a backup to check" {
   expect tab.texts(css(".choice-row .outlook")) == ["Likely", "No seat"]
   expect headlines(tab)[0] == "The order holds up."
 }
+
+test "three or more choices in a row are named as a range, under both headings" {
+  tab = open_tab("/")
+  tab.type("Search", "bhairavi")
+  for subject in ["Computer Science", "Electrical", "Mechanical"] {
+    tab.click("List {subject} at Bhairavi Institute of Technology")
+  }
+
+  open_list(tab)
+  expect tab.texts(css(".advice p"))[0]
+    == "Check the order. Choices 6 and 8–10 are below a likely choice, but aren't likely themselves."
+
+  // With the top ranks, every choice is likely.
+  for exam in ["Main", "Advanced"] { tab.type("{exam} OBC-NCL rank", "1") }
+  expect tab.texts(css(".advice p"))[0].starts_with("Check the backups. Choices 2–10 are flagged.")
+}
