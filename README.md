@@ -23,7 +23,7 @@ It's written in Stet, whose pages are experimental, and has been tried only in C
 - A near miss in a missing year can make a program borderline, or else entering another rank could worsen an outlook. Apart from that, a program whose years are all missing has no outlook.
 - A blank or unreadable rank means that the student isn't on that list, so its seats aren't compared, and count as no offer in a replay.
 - "Would always have been offered first" means cleared in all five years, in any round. If the higher choice has missing years, the flag says that it can't be sure. A flagged choice may still have been held in an early round, and the replay shows that.
-- A replay's rounds come from the seats that have data. A choice with a gap of its own might have opened sooner, so unless it opened in round 1 the replay says "By round 4", and its cell names no round. Below a choice that has a gap for any of the student's seats, a round says "or higher", and a cell says "At least" or "Maybe".
+- A replay's rounds come from the seats that have data. A choice with a gap of its own might have opened sooner, so unless it opened in round 1 the replay says "By round 4", and its cell names no round. Below a choice that has a gap for any of the student's seats, a round says "or higher", and a cell says "At least" or "Maybe held".
 - A choice with no seat to compare says so, in place of any flag.
 - "Check the order" names the choices that are out of order. If there are none, "Check the backups" names those that show a flag, even one that can't be sure. Under both, three or more numbers in a row become a range.
 - A regional institute has a home quota and an outside quota, and a student is in just one. A state college admits only from its own state. Distances are in a straight line.

@@ -23,6 +23,7 @@ test "nothing runs off the side of a phone, a tablet or a small laptop" {
     tab.click("Close")
     open_list(tab)
     expect not tab.overflows_horizontally(css("html"))
+    expect not tab.overflows_horizontally(css(".fate", text: "Maybe held"))
     tab.close()
   }
 }

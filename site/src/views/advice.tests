@@ -126,6 +126,7 @@ test "three or more choices in a row are named as a range, under both headings" 
   open_list(tab)
   expect tab.texts(css(".advice p"))[0]
     == "Check the order. Choices 6 and 8–10 are below a likely choice, but aren't likely themselves."
+  expect tab.texts(css("li:nth-child(5) .fate"))[2] == "Maybe held"
 
   // With the top ranks, every choice is likely.
   for exam in ["Main", "Advanced"] { tab.type("{exam} OBC-NCL rank", "1") }

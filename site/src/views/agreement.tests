@@ -178,7 +178,7 @@ test "those students reach every kind of cell, verdict and flag" {
   }
 
   kinds = [
-    "Seat, R", "At least", "Held, R", "Maybe", "Cleared", "Close", "Missed", "No data",
+    "Seat, R", "At least", "Held, R", "Maybe held", "Cleared", "Close", "Missed", "No data",
     "or higher", "Not known", "No seat", "all five years", "Each year", "it has data for",
     "No flag",
   ]

@@ -44,7 +44,7 @@ view Help(on.close) {
       <Term name="The replay">
         "In each round, the student holds the highest choice that has opened to them. “Held, R1” "
         "was theirs from round 1 until a higher one opened, and “Seat, R4” is where they'd have ended up. "
-        "“At least” and “Maybe” mean that a higher choice lacks data, and might have been held instead. "
+        "“At least” and “Maybe held” mean that a higher choice lacks data, and might have been held instead. "
         "“By round 4”, or a “Seat” or “Held” with no round, means that one of the choice's own seats "
         "lacks data, and might have opened sooner."
       </Term>

@@ -140,7 +140,7 @@ pub fn cell(rows: [Row], position: Size, at: Size) -> Text {
     (true, false) => "Seat{round}"
     (true, true) => "At least"
     (false, false) => "Held{round}"
-    (false, true) => "Maybe"
+    (false, true) => "Maybe held"
   }
 }
 

@@ -24,9 +24,9 @@ header .years { margin-right: 3.55rem; color: var(--muted-foreground); font-size
 .about small { color: var(--muted-foreground); }
 
 .years { display: grid; grid-template-columns: repeat(5, 4.6rem); gap: 0.25rem; text-align: center; }
-.fate { padding: 0.45rem 0; border: 1px solid transparent; border-radius: 5px; font-size: 0.8rem; white-space: nowrap; }
+.fate { align-content: center; padding: 0.45rem 0; border: 1px solid transparent; border-radius: 5px; font-size: 0.8rem; white-space: nowrap; }
 .won { background: var(--success); color: var(--background); font-weight: 700; }
-.held { border-color: var(--success-mark); background: var(--success-soft); color: var(--success); }
+.held { border-color: var(--success-mark); background: var(--success-soft); color: var(--success); white-space: normal; }
 .passed-over { background: var(--success-soft); color: var(--success); }
 .failed { background: var(--destructive-soft); color: var(--destructive); }
 .blank { border: 1px dashed var(--input); color: var(--muted-foreground); }
@@ -45,7 +45,7 @@ header .years { margin-right: 3.55rem; color: var(--muted-foreground); font-size
   .remove { grid-area: 1 / 3; }
   .about { display: flex; flex-wrap: wrap; grid-column: 1 / -1; align-items: baseline; gap: 0.5rem; }
   .choice-row .years { grid-column: 1 / -1; grid-template-columns: repeat(5, minmax(0, 1fr)); gap: 2px; }
-  .fate { padding: 0.2rem 0; font-size: 0.72rem; }
+  .fate { align-content: start; padding: 0.2rem 0; font-size: 0.72rem; }
   .fate::before { content: attr(data-year); display: block; font-weight: 400; }
 }
 

@@ -98,7 +98,7 @@ fn summary(fate: Fate) -> Text {
     :at_least(_) => "At least"
     :held(:exactly(round)) => "Held, R{round}"
     :held(:at_latest(_)) => "Held"
-    :perhaps_held(_) => "Maybe"
+    :perhaps_held(_) => "Maybe held"
     :passed_over => "Cleared"
     :not_cleared(:near) => "Close"
     :not_cleared(:no_seat) => "No seat"

@@ -56,7 +56,7 @@ test "no round names its seat for certain, below a choice that has no data" {
   tab = open_tab("/")
   open_list(tab)
   expect tab.texts(css("li:nth-child(5) .fate"))
-    == ["Held, R1", "Held, R1", "Maybe", "Held, R1", "Cleared"]
+    == ["Held, R1", "Held, R1", "Maybe held", "Held, R1", "Cleared"]
   expect tab.attribute(css("li:nth-child(5) .fate:nth-child(3)"), "data-tip")
     == "2024: held from round 1, unless a higher choice with no data opened first"
   expect tab.texts(css(".replays li:nth-child(3) .story span"))
