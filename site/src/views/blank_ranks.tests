@@ -27,3 +27,44 @@ test "a forgotten rank is named on both screens, on paper and in the message, un
   tab.type("Main SC rank", "3500")
   expect tab.texts(css(".group.is-likely b")) == ["85"] and not tab.screen().contains("Not entered")
 }
+
+// The example keeps her OBC-NCL ranks on changing category, and they mustn't count as entered.
+test "every mix of entered ranks is warned of alike, in the form, on the screen and in the message" {
+  set_time_limit(2m)
+  fields: List<Text> = ["Main common rank", "Main ST rank", "Main PwD rank", "Main ST PwD rank"]
+  tab = open_tab("/")
+  for button in ["ST", "Disability (PwD)"] { tab.click(button) }
+  tab.type("Advanced common rank", "")
+  open_list(tab)
+
+  // Changing one field at a time, this goes through all 16 mixes.
+  var is_entered = [true, false, false, false]
+  for step, at in [0, 1, 0, 2, 0, 1, 0, 3, 0, 1, 0, 2, 0, 1, 0, 3] {
+    is_entered[at] = not is_entered[at]
+    tab.type(fields[at], if is_entered[at] { "500" } else if step % 3 == 0 { "98.7" } else { "" })
+
+    var blank = List<Text>()
+    for other, field in fields {
+      is_due = is_entered.has(true) and not is_entered[other]
+      expect tab.is_visible(css(`.not-entered [aria-label="` + field + `"]`)) == is_due
+      if is_due { blank.push(field) }
+    }
+
+    shown = tab.texts(css(".blank-ranks"))
+    expected = "Not entered: {blank.join(", ")}. Those seats aren't counted."
+    expect shown.join("").replace(" and ", ", ") == if blank.is_empty() { "" } else { expected }
+    tab.click("Copy as text")
+    expect (tab.copied() else "").lines()[2] == shown.join("")
+  }
+}
+
+test "the blank ranks of several exams share a sentence, in the form's order" {
+  tab = open_tab("/")
+  tab.type("Architecture OBC-NCL rank", "40")
+  tab.type("Advanced OBC-NCL rank", "")
+  tab.type("Main common rank", "")
+  expect tab.texts(css(".blank-ranks")) == [
+    "Not entered: Main common rank, Advanced OBC-NCL rank and Architecture common rank. Those seats aren't counted.",
+  ]
+  expect tab.texts(css(".not-entered small")) == List<Text>.filled(3, "Not entered.")
+}
