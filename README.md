@@ -21,7 +21,7 @@ It's written in Stet, whose pages are experimental, and has been tried only in C
 - So **a gap in one seat can make a program likely despite a miss in another.** Unless the program is distant, the page says "Missed in 2026 on the seats with data." of each missing year in which some of the student's seats have data, or "Close in" if one was within 5%. That's in the finder's row, the details, the choice's row, and the printed and copied list.
 - **Likely** is cleared in every year that isn't missing. **Borderline** is cleared in only some, or within 5% of a closing rank. **Distant** is never that close. One year is enough for an outlook, even "likely". An outlook from one or two years is marked "Thin record".
 - A near miss in a missing year can make a program borderline, or else entering another rank could worsen an outlook. Apart from that, a program whose years are all missing has no outlook.
-- A blank or unreadable rank means that the student isn't on that list, so its seats aren't compared, and count as no offer in a replay.
+- A blank or unreadable rank means that the student isn't on that list, so its seats aren't compared, and count as no offer in a replay. If its exam has another of the student's ranks, its field is marked, and "Not entered" names it on both screens and in the printed and copied list. That blocks nothing.
 - "Would always have been offered first" means cleared in all five years, in any round. If the higher choice has missing years, the flag says that it can't be sure. A flagged choice may still have been held in an early round, and the replay shows that.
 - A replay's rounds come from the seats that have data. A choice with a gap of its own might have opened sooner, so unless it opened in round 1 the replay says "By round 4", and its cell names no round. Below a choice that has a gap for any of the student's seats, a round says "or higher", and a cell says "At least" or "Maybe held".
 - A choice with no seat to compare says so, in place of any flag.
@@ -34,6 +34,7 @@ It's written in Stet, whose pages are experimental, and has been tried only in C
 The proofs hold for any student, any cutoffs and any list. They reach as far as `listing.all`, `Listing.new` and `Review.new`, whose results are what the page draws.
 
 - **A rank is compared only with cutoffs from the same list, for a seat that the student qualifies for.** A year is cleared exactly when such a seat admitted that rank. Qualifying goes by category, disability, gender and home state, and no seat that's open to the student is left out, of a year's result or of a program's details. The form's lists are just those that the student can be on, and setting a rank changes no other.
+- **A rank is called not entered exactly when** the student could be on its list, has no rank there, and has one on another of their lists in that exam.
 - **A better rank never gives a worse outlook,** in the order no seat, distant, no data, borderline, likely. It never loses a replay's final seat, or moves it down the list. Nor does entering another rank do any of that.
 - **A year without data is never a success or a failure.** Adding one to a record changes neither its outlook nor its count of years cleared and known. A year in which one seat has no data and another was just missed isn't counted either, but that near miss can still make a program borderline. A program's row has no closing rank for a missing year.
 - **No miss on record is hidden, unless the program is distant.** A year in which the student has seats with data, and cleared none, is either counted as a failure or named as an uncounted miss. Only such missing years are named, and as close exactly when a seat was within 5%.

@@ -5,6 +5,7 @@ import widgets/toasts
 import widgets/tooltips
 import ./cabinet
 import ./desk
+import ./views/advice { BlankRanks }
 import ./views/details { Details }
 import ./views/finder { Finder }
 import ./views/help { HelpButton }
@@ -59,6 +60,7 @@ view Screens() {
       }
     </tabs.Tabs>
     <tabs.Panel id="screens">
+      <BlankRanks/>
       // The finder is only hidden, so that it keeps its tab, its order and its page.
       <div hidden={@screen != :finder}><Finder/></div>
       if @screen == :shortlist { <Shortlist on.find={@screen = :finder}/> }

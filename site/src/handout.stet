@@ -2,7 +2,7 @@
 import ./numbers
 import ./review { Choice, Review }
 import ./rules/flags { Flag }
-import ./rules/seats { Exam, Student }
+import ./rules/seats { Student }
 import ./student_file { StudentFile }
 import ./words
 
@@ -19,17 +19,25 @@ pub fn profile(student: Student) -> Text {
 
 // Such as "Main common 31,240", for each rank that's in use.
 pub fn ranks(student: Student) -> List<Text> {
-  lists = Exam.all.flat_map(exam => student.lists_in(exam))
-  lists.filter_map(
+  student.lists().filter_map(
     list => "{words.full_list_name(list)} {numbers.grouped(try student.ranks.get(list))}"
   )
 }
 
+// The warning about ranks that may have been forgotten, on the page and in the message alike.
+pub fn blank_ranks_note(student: Student) -> Text? {
+  names = student.blank_lists().map(list => "{words.full_list_name(list)} rank")
+  if names.is_empty() { return none }
+  "Not entered: {words.joined(names)}. Those seats aren't counted."
+}
+
 // The whole list as plain text, to paste into a message.
 pub fn message(file: StudentFile, review: Review) -> Text {
-  heading = "Preference list for {file.title()} ({profile(file.student)})"
+  var heading = "Preference list for {file.title()} ({profile(file.student)})"
+  heading.add("\nRanks: {ranks(file.student).join("; ")}")
+  if blank_ranks_note(file.student) is some(note) { heading.add("\n{note}") }
   choices = review.choices.map(choice => line(choice)).join("\n")
-  "{heading}\nRanks: {ranks(file.student).join("; ")}\n\n{choices}\n\n{caution}"
+  "{heading}\n\n{choices}\n\n{caution}"
 }
 
 fn line(choice: Choice) -> Text {

@@ -54,7 +54,7 @@ pub fn ranges(numbers: [Int]) -> Text {
   joined(written)
 }
 
-fn joined(written: [Text]) -> Text {
+pub fn joined(written: [Text]) -> Text {
   if written.size < 2 { return written.join("") }
   "{written[..written.size - 1].join(", ")} and {written[written.size - 1]}"
 }

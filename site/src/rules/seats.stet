@@ -62,6 +62,26 @@ pub fn Student.lists_in(self, exam: Exam) -> List<RankList> {
   lists
 }
 
+pub fn Student.lists(self) -> List<RankList> { Exam.all.flat_map(exam => @lists_in(exam)) }
+
+// The lists that lack a rank in an exam where the student has another, in the form's order.
+pub fn Student.blank_lists(self) -> List<RankList> {
+  // Of an exam that the student took, no seat is left out for want of a rank without a warning.
+  claim every list: RankList {
+    result.has(list)
+      == (@qualifies_for(Seat { list }) and not @ranks.has(list) and @took(list.exam))
+  }
+
+  @lists().filter(list => not @ranks.has(list) and @took(list.exam))
+}
+
+// A rank from a category that the student has left doesn't count.
+fn Student.took(self, exam: Exam) -> Bool {
+  claim result == any list: RankList { list.exam == exam and @rank_for(Seat { list }) is not none }
+
+  @lists_in(exam).any(list => @ranks.has(list))
+}
+
 // Everyone ahead of a student on a narrower list is ahead of them on the common list too. So a
 // larger rank there is a slip, such as two ranks that were swapped.
 pub fn Student.has_unlikely_rank(self, list: RankList) -> Bool {

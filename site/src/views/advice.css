@@ -1,5 +1,6 @@
 .advice { display: grid; grid-template-columns: repeat(auto-fit, minmax(min(20rem, 100%), 1fr)); gap: 0.6rem; }
 p { margin: 0; }
+.blank-ranks { margin-bottom: 1rem; }
 
 .note {
   display: flex;

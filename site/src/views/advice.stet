@@ -1,4 +1,4 @@
-// What the counselor should say about a preference list, as a whole and row by row.
+// What the counselor should say about blank ranks, and about a list as a whole and row by row.
 import icons { Icon }
 import ../desk
 import ../handout
@@ -42,6 +42,16 @@ pub view Advice() {
       <Point tone="success" title="A seat in all five years.">
         "Past cutoffs are a guide, and not a promise."
       </Point>
+    }
+  </div>
+}
+
+pub view BlankRanks() {
+  <div role="status">
+    if handout.blank_ranks_note(desk.student) is some(note) {
+      <p class="alert warning blank-ranks">
+        <Icon name={icons.triangle_alert}/><span>{note}</span>
+      </p>
     }
   </div>
 }

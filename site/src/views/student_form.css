@@ -20,3 +20,4 @@ select, input:not([type="checkbox"]) { width: 100%; min-width: 0; }
 .rank span { color: var(--muted-foreground); font-size: 0.8rem; }
 .rank span::first-letter { text-transform: uppercase; }
 .rank input { font-size: 1.05rem; font-weight: 600; font-variant-numeric: tabular-nums; }
+.not-entered input:not([aria-invalid="true"]) { border-color: var(--warning-mark); }

@@ -104,6 +104,7 @@ view RankField(list: RankList) {
   }
 
   live is_unreadable = @rank is none and not @shown.is_blank()
+  live is_not_entered = desk.student.blank_lists().has(list)
   live is_unlikely = desk.student.has_unlikely_rank(list)
 
   // An entry that can't be read clears the rank, so that no result rests on half of it.
@@ -112,7 +113,7 @@ view RankField(list: RankList) {
     desk.set_rank(list, numbers.read_rank(text))
   }
 
-  <label class="rank">
+  <label class="rank" class.not-entered={@is_not_entered}>
     <span>"{words.list_name(list)} rank"</span>
     <input
       aria-label="{words.full_list_name(list)} rank"
@@ -129,6 +130,8 @@ view RankField(list: RankList) {
       <small class="warning" role="alert">
         "This is past the common rank. Are the two swapped?"
       </small>
+    } else if @is_not_entered {
+      <small class="warning">"Not entered."</small>
     }
   </label>
 }
