@@ -1,5 +1,6 @@
 import test_tabs { css, open_tab, role, wait }
 import ../numbers
+import ./steps
 
 with test_tabs
 
@@ -73,6 +74,26 @@ test "ranks that look swapped get a warning" {
   expect tab.count(role(:alert)) == 0
   tab.type("Main common rank", "9860")
   expect tab.texts(role(:alert)) == ["This is past the common rank. Are the two swapped?"]
+}
+
+test "a category's PwD rank is checked against each wider list, and is still used" {
+  warning = css(`.rank:has([aria-label="Main EWS PwD rank"]) [role=alert]`)
+  tab = open_tab("/")
+  steps.enter_student_with_a_near_miss_and_a_gap(tab)
+  tab.type("Search", "")
+  expect tab.texts(css(".group.is-likely b")) == ["125"]
+  tab.type("Main EWS rank", "59")
+  tab.type("Main EWS PwD rank", "2773")
+  expect tab.texts(warning) == ["This is past the EWS rank. Are the two swapped?"]
+  expect tab.count(role(:alert)) == 1 and tab.texts(css(".group.is-likely b")) == ["150"]
+
+  tab.type("Main EWS rank", "2773")
+  tab.type("Main EWS PwD rank", "19457")
+  expect tab.texts(warning) == ["This is past the common rank. Are the two swapped?"]
+  tab.type("Main EWS PwD rank", "513")
+  expect tab.texts(warning) == ["This is past the PwD rank. Are the two swapped?"]
+  tab.type("Main EWS PwD rank", "512")
+  expect tab.count(role(:alert)) == 0
 }
 
 test "a new home state brings a town in that state" {
