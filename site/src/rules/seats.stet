@@ -24,6 +24,14 @@ pub table Category | label: Str {
 // persons with disabilities (PwD). A rank on one list says nothing about a rank on another.
 pub data RankList { exam: Exam, category: Category = :open, is_pwd: Bool = false }
 
+// Whoever can be on `other` can be on this list too, and not the other way round.
+spec fn RankList.is_wider_than(self, other: RankList) -> Bool {
+  self != other
+    and @exam == other.exam
+    and (@category == :open or @category == other.category)
+    and (other.is_pwd or not @is_pwd)
+}
+
 // A college either admits from all of India, or splits its seats between its own state and the
 // rest.
 pub type Quota = all_india | home(State) | outside(State)
@@ -85,8 +93,17 @@ fn Student.took(self, exam: Exam) -> Bool {
 // Everyone ahead of a student on a narrower list is ahead of them on the common list too. So a
 // larger rank there is a slip, such as two ranks that were swapped.
 pub fn Student.has_unlikely_rank(self, list: RankList) -> Bool {
+  claim result == any wider: RankList { @is_past(list, wider) }
+
   rank = @ranks.get(list) else return false
   @ranks.get(RankList { exam: list.exam }) is some(common) and rank > common
+}
+
+spec fn Student.is_past(self, list: RankList, wider: RankList) -> Bool {
+  wider.is_wider_than(list)
+    and @ranks.get(list) is some(rank)
+    and @ranks.get(wider) is some(other)
+    and rank > other
 }
 
 pub fn Student.qualifies_for(self, seat: Seat) -> Bool {
