@@ -22,6 +22,7 @@ It's written in Stet, whose pages are experimental, and has been tried only in C
 - **Likely** is cleared in every year that isn't missing. **Borderline** is cleared in only some, or within 5% of a closing rank. **Distant** is never that close. One year is enough for an outlook, even "likely". An outlook from one or two years is marked "Thin record".
 - A near miss in a missing year can make a program borderline, or else entering another rank could worsen an outlook. Apart from that, a program whose years are all missing has no outlook.
 - A blank or unreadable rank means that the student isn't on that list, so its seats aren't compared, and count as no offer in a replay. If its exam has another of the student's ranks, its field is marked, and "Not entered" names it on both screens and in the printed and copied list. That blocks nothing.
+- A rank that looks swapped gets a warning, and is still used.
 - "Would always have been offered first" means cleared in all five years, in any round. If the higher choice has missing years, the flag says that it can't be sure. A flagged choice may still have been held in an early round, and the replay shows that.
 - A replay's rounds come from the seats that have data. A choice with a gap of its own might have opened sooner, so unless it opened in round 1 the replay says "By round 4", and its cell names no round. Below a choice that has a gap for any of the student's seats, a round says "or higher", and a cell says "At least" or "Maybe held".
 - A choice with no seat to compare says so, in place of any flag.
@@ -35,6 +36,7 @@ The proofs hold for any student, any cutoffs and any list. They reach as far as 
 
 - **A rank is compared only with cutoffs from the same list, for a seat that the student qualifies for.** A year is cleared exactly when such a seat admitted that rank. Qualifying goes by category, disability, gender and home state, and no seat that's open to the student is left out, of a year's result or of a program's details. The form's lists are just those that the student can be on, and setting a rank changes no other.
 - **A rank is called not entered exactly when** the student could be on its list, has no rank there, and has one on another of their lists in that exam.
+- **A rank looks swapped exactly when it's past one on a wider list of its exam.** The list that's named is the first such of common, category and PwD. Equal ranks are fine.
 - **A better rank never gives a worse outlook,** in the order no seat, distant, no data, borderline, likely. It never loses a replay's final seat, or moves it down the list. Nor does entering another rank do any of that.
 - **A year without data is never a success or a failure.** Adding one to a record changes neither its outlook nor its count of years cleared and known. A year in which one seat has no data and another was just missed isn't counted either, but that near miss can still make a program borderline. A program's row has no closing rank for a missing year.
 - **No miss on record is hidden, unless the program is distant.** A year in which the student has seats with data, and cleared none, is either counted as a failure or named as an uncounted miss. Only such missing years are named, and as close exactly when a seat was within 5%.
@@ -56,7 +58,7 @@ A saved student is checked as it's read. One with a program listed twice, or a r
 
 - **All that the page draws:** the words, colors and charts for those results, so also that a missing year is drawn as missing, and the printed or copied list. A program's round-by-round table and chart make their own comparison with the rank.
 - **That the page gives the rules the open student,** with their list and town, and applies their filters. That's in desk.stet.
-- Reading a typed rank, the warning about swapped ranks, the search, distances, the order of the finder's rows and of a program's seats, the "Thin record" mark, saving, Undo and the made-up data.
+- Reading a typed rank, the search, distances, the order of the finder's rows and of a program's seats, the "Thin record" mark, saving, Undo and the made-up data.
 
 The page tests read back counts, rows, charts and replays, and compare them with answers that were worked out separately. One enters ten students, of every category with and without a disability, and compares the page with a plain model that calls none of the rules (views/model.tests). Between them they reach every verdict and flag, and every kind of cell but "No seat" and those that a choice's own gap leaves without a round, which have tests of their own. Another has two tabs enter, delete and restore students at random, and checks that none is lost (views/keeping.tests).
 

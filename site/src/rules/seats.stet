@@ -90,13 +90,29 @@ fn Student.took(self, exam: Exam) -> Bool {
   @lists_in(exam).any(list => @ranks.has(list))
 }
 
-// Everyone ahead of a student on a narrower list is ahead of them on the common list too. So a
-// larger rank there is a slip, such as two ranks that were swapped.
-pub fn Student.has_unlikely_rank(self, list: RankList) -> Bool {
-  claim result == any wider: RankList { @is_past(list, wider) }
+// Everyone ahead of a student on a narrower list is ahead of them on a wider one too. So a larger
+// rank there is a slip, such as two ranks that were swapped. This gives the list that it's past.
+pub fn Student.swapped_with(self, list: RankList) -> RankList? {
+  claim (result is not none) == any wider: RankList { @is_past(list, wider) }
+  claim if result is some(named) { @is_past(list, named) }
 
-  rank = @ranks.get(list) else return false
-  @ranks.get(RankList { exam: list.exam }) is some(common) and rank > common
+  // The common list is named first, and the PwD list last.
+  claim every wider: RankList {
+    if @is_past(list, wider) and not wider.is_pwd {
+      result == wider or result == RankList { exam: list.exam }
+    }
+  }
+
+  rank = try @ranks.get(list)
+
+  // One of these may be `list` itself, which a rank is never past.
+  wider_lists = [
+    RankList { exam: list.exam },
+    RankList { ..list, is_pwd: false },
+    RankList { ..list, category: :open },
+  ]
+
+  wider_lists.first_where(wider => @ranks.get(wider) is some(other) and rank > other)
 }
 
 spec fn Student.is_past(self, list: RankList, wider: RankList) -> Bool {

@@ -105,7 +105,6 @@ view RankField(list: RankList) {
 
   live is_unreadable = @rank is none and not @shown.is_blank()
   live is_not_entered = desk.student.blank_lists().has(list)
-  live is_unlikely = desk.student.has_unlikely_rank(list)
 
   // An entry that can't be read clears the rank, so that no result rests on half of it.
   fn enter(text: Str) {
@@ -126,9 +125,9 @@ view RankField(list: RankList) {
     />
     if @is_unreadable {
       <small class="danger" role="alert">"Enter a whole rank, such as 12,450."</small>
-    } else if @is_unlikely {
+    } else if desk.student.swapped_with(list) is some(wider) {
       <small class="warning" role="alert">
-        "This is past the common rank. Are the two swapped?"
+        "This is past the {words.list_name(wider)} rank. Are the two swapped?"
       </small>
     } else if @is_not_entered {
       <small class="warning">"Not entered."</small>
