@@ -46,6 +46,21 @@ test "several subjects can be chosen" {
   expect counts(tab) == ["65", "54", "6", "5", "0"]
 }
 
+test "a search takes punctuation as a space, and needs only the start of each word" {
+  tab = open_tab("/")
+  for search in ["civil, jaipur", "civ jai"] {
+    tab.type("Search", search)
+    expect tab.texts(css("tbody .program")) == ["Civil Marwa Regional Institute, Jaipur"]
+  }
+}
+
+test "a search doesn't match the middle of a word" {
+  tab = open_tab("/")
+  tab.type("Search", "ai")
+  expect counts(tab)[0] == "25"
+  expect tab.texts(css("tbody .program strong")) == List<Text>.filled(25, "AI and Data Science")
+}
+
 test "a search that finds nothing says so" {
   tab = open_tab("/")
   tab.type("Search", "hogwarts")
