@@ -28,6 +28,7 @@ It's written in Stet, whose pages are experimental, and has been tried only in C
 - A choice with no seat to compare says so, in place of any flag.
 - "Check the order" names the choices that are out of order. If there are none, "Check the backups" names those that show a flag, even one that can't be sure. Under both, three or more numbers in a row become a range.
 - A regional institute has a home quota and an outside quota, and a student is in just one. A state college admits only from its own state. Distances are in a straight line.
+- A search takes punctuation as a space. Each typed word must be the start of a word in the program's subject, college, town or state.
 - A new home state replaces a town in another state, even one that was chosen by hand.
 
 ## The rules, and what's proved

@@ -1,5 +1,6 @@
 // What a family is looking for.
 import text_search
+import unicode
 import ./catalog/programs { Subject }
 import ./listing { Listing }
 import ./rules/seats
@@ -30,8 +31,15 @@ fn has_every_word(listing: Listing, search: Str) -> Bool {
   if search.is_blank() { return true }
 
   town = listing.program.college.town
-  text = "{listing.title}, {town.label}, {town.state.label}"
-  search.split(' ').list().all(word => text_search.contains(text, word))
+  known = words_in("{listing.title}, {town.label}, {town.state.label}")
+  words_in(search).all(typed => known.any(word => word.starts_with(typed)))
+}
+
+// In lower case and without accents. Punctuation parts words, as a space does.
+fn words_in(text: Str) -> List<Text> {
+  folded = text_search.fold(text)
+  parts = unicode.split_where(folded, letter => not unicode.is_word_char(letter))
+  parts.filter(word => not word.is_empty()).map(word => copy word)
 }
 
 test "a limit includes a program that's exactly at it" {
