@@ -33,7 +33,7 @@ It's written in Stet, whose pages are experimental, and has been tried only in C
 
 ## The rules, and what's proved
 
-The proofs hold for any student, any cutoffs and any list. They reach as far as `listing.all`, `Listing.new` and `Review.new`, whose results are what the page draws.
+The proofs hold for any student, any cutoffs and any list. They reach as far as `listing.all`, `Listing.new` and `Review.new`, and the functions that pick the warnings, whose results are what the page draws.
 
 - **A rank is compared only with cutoffs from the same list, for a seat that the student qualifies for.** A year is cleared exactly when such a seat admitted that rank. Qualifying goes by category, disability, gender and home state, and no seat that's open to the student is left out, of a year's result or of a program's details. The form's lists are just those that the student can be on, and setting a rank changes no other.
 - **A rank is called not entered exactly when** the student could be on its list, has no rank there, and has one on another of their lists in that exam.
@@ -57,9 +57,9 @@ A saved student is checked as it's read. One with a program listed twice, or a r
 
 ## What's only tested
 
-- **All that the page draws:** the words, colors and charts for those results, so also that a missing year is drawn as missing, and the printed or copied list. A program's round-by-round table and chart make their own comparison with the rank.
+- **All that the page draws:** the words, colors and charts for those results, so also that a missing year is drawn as missing, and that the printed and copied list have the screen's warnings. A program's round-by-round table and chart make their own comparison with the rank.
 - **That the page gives the rules the open student,** with their list and town, and applies their filters. That's in desk.stet.
-- Reading a typed rank, the search, distances, the order of the finder's rows and of a program's seats, the "Thin record" mark, saving, Undo and the made-up data.
+- Reading a typed rank, the order in which a warning names its ranks, years or choices, the search, distances, the order of the finder's rows and of a program's seats, the "Thin record" mark, saving, Undo and the made-up data.
 
 The page tests read back counts, rows, charts and replays, and compare them with answers that were worked out separately. One enters ten students, of every category with and without a disability, and compares the page with a plain model that calls none of the rules (views/model.tests). Between them they reach every verdict and flag, and every kind of cell but "No seat" and those that a choice's own gap leaves without a round, which have tests of their own. Another has two tabs enter, delete and restore students at random, and checks that none is lost (views/keeping.tests).
 

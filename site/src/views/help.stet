@@ -37,6 +37,10 @@ view Help(on.close) {
         "so the year stays missing, and the program can still be likely. “Close in” means that one "
         "was within {cutoffs.near_percent}%, which can make a program borderline. A distant program says neither."
       </Term>
+      <Term name="Not entered">
+        "An exam has some of the student's ranks, but not this one, so its seats aren't counted. "
+        "Leave it blank only if the student isn't on that list."
+      </Term>
       <Term name="The small bars">
         "There's one for each year. It rises if the seat closed after the student's rank, and falls "
         "if it closed before. A question mark is a missing year."
@@ -50,7 +54,7 @@ view Help(on.close) {
       </Term>
       <Term name="The order">
         "An ambitious choice at the top costs nothing. Below a safe one, it never gets its turn. "
-        "“Check the order” names each choice that isn't likely, but is below one that is. If there are "
+        "“Check the order” names the harder choices that are below a likely one. If there are "
         "none, “Check the backups” names the flagged choices. The order holds up only if no choice shows a flag."
       </Term>
     </dl>
