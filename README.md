@@ -31,6 +31,17 @@ It's written in Stet, whose pages are experimental, and has been tried only in C
 - A search takes punctuation as a space. Each typed word must be the start of a word in the program's subject, college, town or state.
 - A new home state replaces a town in another state, even one that was chosen by hand.
 
+## Building a long list
+
+- **Add all** and **Remove all** go by the finder's outlook tab and filters, on every page. New likely choices go at the end. The others go just above the first likely choice, or at the end if there's none. A single Add always goes at the end.
+- New choices go distant, no data, borderline, then likely. Within an outlook, those with no dot on the chart lead, and then the one with the least usual room. Ties go by name, whatever its capitals.
+- **Type over a choice's number** and press Enter to move it there. A number past the end means last. Anything but digits that make 1 or more moves nothing, and leaving the field puts the number back.
+- After a move, that choice is in view and has the focus. After Remove, the next row has the focus, or else the one before.
+- **Keep here** says that the student wants a choice less than the likely ones now above it. It covers just those programs, so under any other likely choice it's out of order again. Keeping it again replaces what's covered. A keep is saved with the student, and ends when its choice is removed.
+- While only its keep stops a choice being out of order, it says "Kept here on purpose.", on paper and in the copied list too. Its flag stays.
+- **Fix the order** moves each choice that's out of order to just above the first likely choice that its keep doesn't cover. Those that land together keep their order, and the first that moved gets the focus. It names the years whose replay now ends at another program.
+- **Undo** takes back each change to the list or its keeps, latest first, and says what it undid. It leaves ranks and filters alone. Its history ends on a reload, on opening another student, or when another tab changes this list or its keeps.
+
 ## The rules, and what's proved
 
 The proofs hold for any student, any cutoffs and any list. They reach as far as `listing.all`, `Listing.new` and `Review.new`, and the functions that pick the warnings, whose results are what the page draws.
