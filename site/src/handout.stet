@@ -66,6 +66,6 @@ fn explain(flag: Flag) -> Text {
     :behind(blocker) => "Choice {blocker + 1} was cleared in all five years, so this would never have been the final seat."
     :behind_several =>
       "Each year a higher choice was cleared, so this would never have been the final seat."
-    :perhaps_behind(blocker) => "Choice {blocker + 1} was cleared in every year that it has data for. The missing years leave this open."
+    :perhaps_behind(blocker) => "Choice {blocker + 1} was cleared in every year that isn't missing. The missing years leave this open."
   }
 }

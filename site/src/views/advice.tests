@@ -77,7 +77,7 @@ test "a blocker with missing years isn't said to block for certain" {
   tab.click("List AI and Data Science at Bihag Regional Institute")
   open_list(tab)
   expect notes(tab, 2) == [
-    "Choice 1 was cleared in every year that it has data for. The missing years leave this open. {backup}",
+    "Choice 1 was cleared in every year that isn't missing. The missing years leave this open. {backup}",
   ]
   expect headlines(tab)[0] == "Check the backups."
   remove_choice(tab, 2)

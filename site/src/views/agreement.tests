@@ -179,7 +179,7 @@ test "those students reach every kind of cell, verdict and flag" {
 
   kinds = [
     "Seat, R", "At least", "Held, R", "Maybe held", "Cleared", "Close", "Missed", "No data",
-    "or higher", "Not known", "No seat", "all five years", "Each year", "it has data for",
+    "or higher", "Not known", "No seat", "all five years", "Each year", "isn't missing",
     "No flag",
   ]
 

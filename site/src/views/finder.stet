@@ -13,7 +13,7 @@ import ./spread { Spread }
 const groups: List<Outlook?> = [none, :likely, :borderline, :distant, :unknown]
 
 table meaning(group: Outlook?) -> Str {
-  some(:likely)     => "Every year with data"
+  some(:likely)     => "Every year that isn't missing"
   some(:borderline) => "Some years, or nearly"
   some(:distant)    => "Never came close"
   some(_)           => "No year to judge by"

@@ -16,6 +16,10 @@ test "the programs are counted by outlook, and the counts follow the ranks" {
   expect counts(tab) == ["236", "178", "10", "43", "5"]
 }
 
+test "the Likely tab says which years it goes by" {
+  expect open_tab("/").texts(css(".group.is-likely small")) == ["Every year that isn't missing"]
+}
+
 test "an outlook's tab lists just those programs" {
   tab = open_tab("/")
   tab.click(css(".group.is-borderline"))

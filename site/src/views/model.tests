@@ -155,7 +155,7 @@ pub fn flag(above: [Row]) -> Text? {
   }
 
   blocker = try above.find_where(row => row.outlook() == "Likely")
-  "Choice {blocker + 1} was cleared in every year that it has data for"
+  "Choice {blocker + 1} was cleared in every year that isn't missing"
 }
 
 pub fn is_misplaced(rows: [Row], position: Size) -> Bool {
