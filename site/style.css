@@ -50,7 +50,8 @@
 
 .desk > main { padding: 0.75rem 1.75rem 3rem; }
 
-.screens { margin-bottom: 1rem; }
+.toolbar { display: flex; align-items: center; gap: 1rem; margin-bottom: 1rem; }
+.screens { flex: 1; }
 .screens [role="tab"] { font-size: 1.05rem; }
 
 /* On the right, a toast would cover the rows' buttons. */
@@ -74,6 +75,18 @@
 .masthead .row > button:hover { background: #ffffff20; }
 .masthead .row > button.primary { border-color: var(--marigold); background: var(--marigold); color: #1f2759; }
 
+/* Undo is always in view, so whatever is scrolled to has to stop short of it. */
+@media screen and (width >= 64rem) {
+  :root { scroll-padding-top: 4rem; }
+  .toolbar { position: sticky; top: 0; z-index: 5; padding-block: 0.25rem; background: var(--background); }
+}
+
+@media screen and (width < 64rem) {
+  :root { scroll-padding-bottom: 4.5rem; }
+  .desk { padding-bottom: 2rem; }
+  .toasts { --toasts-inset: auto auto 4.25rem 1rem; }
+}
+
 @media (width < 64rem) {
   .desk { grid-template: auto auto 1fr / minmax(0, 1fr); }
   .desk > aside { position: static; max-height: none; border-right: 0; border-bottom: 1px solid var(--border); }
@@ -84,5 +97,5 @@
   :root { print-color-adjust: exact; font-size: 14px; }
   .desk { display: block; }
   .desk > main { padding: 0; }
-  .masthead, .desk > aside, .screens, .screen-only { display: none !important; }
+  .masthead, .desk > aside, .screen-only { display: none !important; }
 }

@@ -13,11 +13,12 @@ import ./views/shortlist { Shortlist }
 import ./views/student_form { StudentForm }
 import ./views/students { StudentButtons }
 import ./views/take_home { Letterhead }
+import ./views/undo_button { UndoButton }
 
 const config = site.Config { base: "./" }
 
 view Page() {
-  <div class="desk">
+  <div class="desk" on.keydown={if not event.in_text_field { undo_button.undo_on_shortcut(event) }}>
     <header class="masthead">
       <Icon name={icons.graduation_cap}/>
       <h1>"Colleges Within Your Rank"</h1>
@@ -44,21 +45,24 @@ view Screens() {
 
   <main>
     <Letterhead/>
-    <tabs.Tabs
-      id="screens"
-      class="screens"
-      aria-label="Screens"
-      items={Screen.all}
-      selected={@screen}
-      on.select={@screen = value}
-    >
-      view label(item) {
-        match item {
-          :finder => "Find programs"
-          :shortlist => <ShortlistLabel/>
+    <div class="toolbar screen-only">
+      <tabs.Tabs
+        id="screens"
+        class="screens"
+        aria-label="Screens"
+        items={Screen.all}
+        selected={@screen}
+        on.select={@screen = value}
+      >
+        view label(item) {
+          match item {
+            :finder => "Find programs"
+            :shortlist => <ShortlistLabel/>
+          }
         }
-      }
-    </tabs.Tabs>
+      </tabs.Tabs>
+      <UndoButton/>
+    </div>
     <tabs.Panel id="screens">
       <BlankRanks/>
       // The finder is only hidden, so that it keeps its tab, its order and its page.

@@ -1,4 +1,5 @@
 // What follows from the open student's file, and the changes that the page can make to it.
+import extra/undo
 import widgets/toasts
 import ./cabinet
 import ./catalog/archive
@@ -6,6 +7,7 @@ import ./catalog/programs { Program }
 import ./listing { Listing }
 import ./review { Review }
 import ./rules/cutoffs { History }
+import ./rules/preferences { Preferences }
 import ./rules/seats { Rank, RankList }
 import ./student_file { StudentFile }
 
@@ -36,29 +38,55 @@ pub live choices = @file.preferences.choices
 
 pub live reviewed = Review(@choices, @histories, @student, @home)
 
-pub fn add_choice(program: Program) { change(it => it.preferences.add(program)) }
+// `what` finishes a sentence that begins "Undid".
+data ListChange { before: Preferences, what: Text }
 
-pub fn place_choice(program: Program, position: Size) {
-  change(it => it.preferences.place(program, position))
+var changes = undo.History<ListChange>.new(max_steps: Size.largest())
+
+// The list as this tab last left it.
+var own_list: Preferences? = none
+
+pub live can_undo = @changes.can_undo()
+
+// Every change to the list comes through here, so that each is one press of Undo.
+fn change_list(what: Str, make_change: pure fn(edit Preferences)) {
+  var list = copy @file.preferences
+  make_change(edit list)
+  if list == @file.preferences { return }
+  @changes.record(ListChange { before: @file.preferences, what })
+  save_list(list)
 }
 
-// The choices that can still be put back, with their positions. A position is only right once the
-// later removals have been undone, so the toast offers the latest first.
-var removed = List<(Program, Size)>()
+fn save_list(list: Preferences) {
+  @own_list = list
+  change(it => it.preferences = list)
+}
 
-pub action remove_choice(program: Program) {
-  restart if running
+pub fn undo_change() {
+  var latest = ListChange { before: @file.preferences, what: "" }
+  if not @changes.undo(edit latest) { return }
+  save_list(latest.before)
+  toasts.show("Undid {latest.what}.")
+}
 
-  position = @choices.find(program) else return
-  change(it => it.preferences.remove(program))
-  @removed.push((program, position))
-  while @removed.last() is some((latest, place)) {
-    if not await toasts.show_with_button("Removed {latest.label()}.", "Undo") { break }
-    _ = @removed.pop()
-    place_choice(latest, place)
-  }
+// Undo would erase what another tab has done to the list, or bring back one that it has deleted.
+task leave_another_tabs_work_alone {
+  restart on @file.preferences, @file.changed
 
-  @removed.clear()
+  if @own_list != @file.preferences or @file.changed is none { @changes.clear() }
+}
+
+pub fn add_choice(program: Program) {
+  change_list("adding {program.label()}", it => it.add(program))
+}
+
+pub fn place_choice(program: Program, position: Size) {
+  change_list("moving {program.label()}", it => it.place(program, position))
+}
+
+pub fn remove_choice(program: Program) {
+  change_list("removing {program.label()}", it => it.remove(program))
+  toasts.show("Removed {program.label()}.")
 }
 
 // The program whose cutoffs are open.
@@ -66,11 +94,10 @@ pub var inspected: Program? = none
 
 pub fn inspect(program: Program?) { @inspected = program }
 
-// An Undo that outlived its student would put the choice on the next student's list.
+// An Undo that outlived its student would give the next student their list.
 task leave_the_last_student_behind {
   restart on @file.id
 
-  remove_choice.stop()
-  @removed.clear()
+  @changes.clear()
   @inspected = none
 }

@@ -42,7 +42,7 @@ test "a student is only ever lost by being deleted" {
         deleted = (tab, name)
       }
       :undo => if deleted.take() is some((deleter, restored)) {
-        deleter.click("Undo")
+        steps.undo_deletion(deleter)
         kept.push(restored)
       }
       :damage if not is_free => {

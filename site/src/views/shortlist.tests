@@ -116,9 +116,9 @@ test "removing a second choice doesn't take away the first one's Undo" {
   for number in [2, 3] { remove_choice(tab, number) }
   tab.click("Undo")
   expect listed(tab) == ["Marwa", "Sarang", "Bihag", "Marwa", "Maand", "Des"]
-  expect tab.is_visible("Removed Electrical at Kedar Institute of Technology.")
   tab.click("Undo")
-  expect listed(tab) == before and not tab.is_visible("Undo")
+  expect tab.is_visible("Undid removing Electrical at Kedar Institute of Technology.")
+  expect listed(tab) == before and tab.is_disabled("Undo")
 }
 
 test "each Undo brings back the list as it was before the latest removal that still stands" {
@@ -136,18 +136,19 @@ test "each Undo brings back the list as it was before the latest removal that st
       expect listed(tab) == earlier.pop()
     }
 
-    expect tab.is_visible("Undo") == not earlier.is_empty()
+    expect tab.is_disabled("Undo") == earlier.is_empty()
   }
 }
 
-test "a removal whose toast has gone isn't offered again" {
+test "a removal can still be undone once its toast has gone" {
   tab = open_tab("/")
   open_list(tab)
   remove_choice(tab, 2)
+  expect tab.is_visible("Removed Electrical at Kedar Institute of Technology.")
   wait(11s)
-  remove_choice(tab, 2)
+  expect tab.count(css(".toast")) == 0
   tab.click("Undo")
-  expect listed(tab).size == 6 and not tab.is_visible("Undo")
+  expect listed(tab).size == 7
 }
 
 test "a program is added at the end, and a second press takes it off" {

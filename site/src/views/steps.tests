@@ -42,3 +42,6 @@ pub fn enter_student_with_a_near_miss_and_a_gap(tab: BrowserTab) {
   tab.type("Main EWS PwD rank", "59")
   tab.type("Search", "sarang data")
 }
+
+// A deleted student's toast has an Undo of its own.
+pub fn undo_deletion(tab: BrowserTab) { tab.click(css(".toast button", text: "Undo")) }

@@ -1,5 +1,5 @@
 import test_tabs { BrowserTab, css, open_tab, wait }
-import ./steps { listed, open_list, remove_choice, saved_names }
+import ./steps { listed, open_list, remove_choice, saved_names, undo_deletion }
 
 with test_tabs
 
@@ -57,7 +57,7 @@ test "deleting the open student clears the form, and can be undone" {
   tab.click("Delete Arjun")
   tab.click("Close")
   expect tab.value("Name") == "" and saved_names(tab).is_empty()
-  tab.click("Undo")
+  undo_deletion(tab)
   expect saved_names(tab) == ["Arjun"]
 }
 
@@ -68,7 +68,7 @@ test "undoing a deletion keeps a student who has since been typed over the examp
   tab.click("Delete Arjun")
   tab.click("Open the example")
   tab.type("Name", "Zoya")
-  tab.click("Undo")
+  undo_deletion(tab)
   expect saved_names(tab).sorted() == ["Arjun", "Zoya"] and tab.value("Name") == "Zoya"
 }
 
@@ -83,7 +83,7 @@ test "undoing a deletion keeps a student whom another tab has since entered on t
   wait(1s)
   second.type("Name", "Zoya")
   wait(1s)
-  first.click("Undo")
+  undo_deletion(first)
   wait(1s)
   expect saved_names(first).sorted() == ["Arjun", "Zoya"] and second.value("Name") == "Zoya"
 }
@@ -112,16 +112,16 @@ test "one student's removed choice can't be put on the next one's list" {
   tab = open_tab("/")
   open_list(tab)
   remove_choice(tab, 1)
-  expect tab.is_visible("Undo")
+  expect tab.is_enabled("Undo")
   tab.click("New student")
-  expect not tab.is_visible("Undo")
+  expect tab.is_disabled("Undo")
 
   // Nor does it come up behind one of the next student's own.
   tab.type("Main common rank", "4200")
   tab.type("Search", "marwa civil")
   for _ in 1..=2 { tab.click("List Civil at Marwa Regional Institute") }
-  tab.click("Undo")
-  expect not tab.is_visible("Undo")
+  for _ in 1..=2 { tab.click("Undo") }
+  expect tab.is_disabled("Undo") and tab.texts(css(".screens .badge")) == ["0"]
 }
 
 test "two tabs can each work on their own student" {
