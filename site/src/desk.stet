@@ -18,6 +18,7 @@ pub live student = @file.student
 live home = @file.town
 
 pub live listings = listing.all(@histories, @student, @home)
+live outlooks = listing.outlooks(@listings)
 
 // The programs at which the student has a seat to compare, and those of them that the filters
 // allow.
@@ -78,6 +79,23 @@ task leave_another_tabs_work_alone {
 
 pub fn add_choice(program: Program) {
   change_list("adding {program.label()}", it => it.add(program))
+}
+
+// None of these is listed yet.
+pub fn add_choices(listings: [Listing]) {
+  added = listing.hardest_first(listings).map(listing => listing.program)
+  judged = @outlooks
+  counted = added.size.with_noun("choice", "choices")
+  change_list("adding {counted}", it => it.add_all(added, judged))
+  toasts.show("Added {counted}.")
+}
+
+// All of these are listed.
+pub fn remove_choices(listings: [Listing]) {
+  removed = listings.map(listing => listing.program)
+  counted = removed.size.with_noun("choice", "choices")
+  change_list("removing {counted}", it => it.remove_all(removed))
+  toasts.show("Removed {counted}.")
 }
 
 pub fn place_choice(program: Program, position: Size) {

@@ -5,6 +5,7 @@ import ./catalog/towns { Town }
 import ./rules/cutoffs { History, Outcome }
 import ./rules/margins { Comparison }
 import ./rules/outlook { Outlook }
+import ./rules/preferences { Outlooks }
 import ./rules/seats { Student }
 
 // `has_data` says whether any of the student's seats has data. Even if one does, `best` is none for
@@ -172,4 +173,22 @@ pub fn in_order(listings: [Listing]) -> List<Listing> {
 
 fn gap(listing: Listing) -> Int {
   ((listing.usual_room() else 0.0).abs() * 1000.0).to_int() else panic("a room is finite")
+}
+
+// The order in which Add all lists them. A program with no room to measure leads its outlook.
+pub fn hardest_first(listings: [Listing]) -> List<Listing> {
+  claim is_permutation(result, listings)
+  claim every at in 1..result.size { Int(result[at - 1].outlook) <= Int(result[at].outlook) }
+
+  listings.sorted_by(
+    listing => (
+      Int(listing.outlook),
+      (listing.usual_room() else -F64.infinity()).ordered_bits(),
+      listing.title.lower_ascii(),
+    )
+  )
+}
+
+pub fn outlooks(listings: [Listing]) -> Outlooks {
+  Map.of(listings, listing => (listing.program, listing.outlook))
 }

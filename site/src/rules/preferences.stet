@@ -1,6 +1,10 @@
 // A student's choices, from the most wanted down.
 import json { Json }
 import ../catalog/programs { Program }
+import ./outlook { Outlook }
+
+// The student's outlook at each program. One that's left out has no seat.
+pub type Outlooks = Map<Program, Outlook>
 
 // No program is listed twice.
 pub type Preferences { pub readonly choices: List<Program> = [] }
@@ -19,6 +23,26 @@ pub fn Preferences.add(edit self, program: Program) {
     == if (old @choices).has(program) { old @choices } else { old @choices + [program] }
 
   if not @choices.has(program) { @choices.push(program) }
+}
+
+// Adds those that aren't listed, in the order given. The likely ones go at the end, and the others
+// just above the first likely choice, or at the end if there's none.
+pub fn Preferences.add_all(edit self, programs: [Program], outlooks: Outlooks) {
+  for program in programs {
+    if @choices.has(program) { continue }
+    first_likely = @choices.find_where(choice => outlooks.get(choice) == :likely)
+    if outlooks.get(program) != :likely and first_likely is some(position) {
+      @choices.insert(position, program)
+    } else {
+      @choices.push(program)
+    }
+  }
+}
+
+pub fn Preferences.remove_all(edit self, programs: [Program]) {
+  claim @choices == (old @choices).filter(choice => not programs.has(choice))
+
+  @choices.retain(choice => not programs.has(choice))
 }
 
 pub fn Preferences.remove(edit self, program: Program) {

@@ -44,5 +44,7 @@
   box-shadow: inset 0 0 0 1px var(--tone);
 }
 
+.all { justify-content: end; margin-block: 0.6rem; outline: none; }
+
 footer { display: grid; gap: 0.25rem; color: var(--muted-foreground); font-size: 0.85rem; }
 footer p { margin: 0; }

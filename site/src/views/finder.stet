@@ -64,6 +64,7 @@ view Groups() {
   </tabs.Tabs>
   <tabs.Panel id="groups">
     if not desk.matching.is_empty() { <Spread listings={desk.matching} highlighted={@chosen}/> }
+    <AllButtons listings={@shown}/>
     if @shown.is_empty() {
       <div class="empty">
         <h2>"No programs here"</h2>
@@ -75,6 +76,37 @@ view Groups() {
       <Results key={@chosen?.name else "all"} listings={@shown}/>
     }
   </tabs.Panel>
+}
+
+// A press disables its button, which then can't hold the focus, so that goes to the pair.
+view AllButtons(listings: List<Listing>) {
+  live listed = listings.filter(listing => desk.choices.has(listing.program))
+  live unlisted = listings.filter(listing => not desk.choices.has(listing.program))
+
+  <div id="all" class="row all screen-only" role="group" aria-label="The programs below" tabindex="-1">
+    <button
+      class="small"
+      disabled={@unlisted.is_empty()}
+      on.click={
+        desk.add_choices(@unlisted)
+        Window.focus("all")
+      }
+    >
+      <Icon name={icons.list_plus}/>
+      "Add all {@unlisted.size}"
+    </button>
+    <button
+      class="small"
+      disabled={@listed.is_empty()}
+      on.click={
+        desk.remove_choices(@listed)
+        Window.focus("all")
+      }
+    >
+      <Icon name={icons.list_x}/>
+      "Remove all {@listed.size}"
+    </button>
+  </div>
 }
 
 // Accounts for every program that isn't in the table.

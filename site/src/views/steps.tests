@@ -45,3 +45,12 @@ pub fn enter_student_with_a_near_miss_and_a_gap(tab: BrowserTab) {
 
 // A deleted student's toast has an Undo of its own.
 pub fn undo_deletion(tab: BrowserTab) { tab.click(css(".toast button", text: "Undo")) }
+
+// Each choice's subject and the first word of its college, such as "Civil at Marwa".
+pub fn names(tab: BrowserTab) -> List<Text> {
+  (subjects, colleges) = (tab.texts(css(".choice-row .program strong")), listed(tab))
+  List.filled_by(subjects.size, at => "{subjects[at]} at {colleges[at]}")
+}
+
+// The first piece of advice, which is about the order.
+pub fn order_advice(tab: BrowserTab) -> Text { tab.texts(css(".advice p > span"))[0] }
