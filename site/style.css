@@ -82,8 +82,9 @@
 }
 
 @media screen and (width < 64rem) {
-  :root { scroll-padding-bottom: 4.5rem; }
-  .desk { padding-bottom: 2rem; }
+  /* These leave room for a toast too, which would otherwise cover the row. */
+  :root { scroll-padding-bottom: 10rem; }
+  .desk { padding-bottom: 7rem; }
   .toasts { --toasts-inset: auto auto 4.25rem 1rem; }
 }
 

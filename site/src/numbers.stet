@@ -23,6 +23,17 @@ pub fn read_rank(typed: Str) -> Rank? {
   Rank.of(try typed.replace(",", "").replace(" ", "").parse_digits(10))
 }
 
+// The position that a choice's number stands for. One that's too large to hold is still past the
+// end of any list.
+pub fn read_position(typed: Str) -> Size? { Size.of((try typed.trim().parse_size_clamped()) - 1) }
+
+expect read_position("1") == 0 and read_position(" 07 ") == 6
+expect read_position("9".repeat(30)) == Size.largest() - 1
+
+expect ["", "0", "-1", "+1", "2.5", "2,5", "1 2", "1e1", "x"].all(
+  typed => read_position(typed) is none
+)
+
 expect [0, 999, 1000, 99_999, 100_000, 1_234_567].map(n => grouped(n))
   == ["0", "999", "1,000", "99,999", "1,00,000", "12,34,567"]
 

@@ -4,6 +4,7 @@ import ../desk
 import ../handout
 import ../review { Choice }
 import ../words
+import ./moving
 
 pub view Advice() {
   live without_seat = desk.reviewed.years_with(:no_offer)
@@ -76,7 +77,7 @@ pub view ChoiceNote(choice: Choice) {
         <button
           class="link screen-only"
           aria-label="Move choice {choice.position + 1} above choice {blocker + 1}"
-          on.click={desk.place_choice(choice.listing.program, blocker)}
+          on.click={moving.move_choice(choice.listing.program, blocker)}
         >
           "Move above choice {blocker + 1}"
         </button>

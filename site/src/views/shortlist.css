@@ -13,13 +13,15 @@ header .years { margin-right: 3.55rem; color: var(--muted-foreground); font-size
 .choice-row {
   display: grid;
   flex: 1;
-  grid-template-columns: 1.6rem minmax(0, 1fr) 11rem auto 2.25rem;
+  grid-template-columns: 2.6rem minmax(0, 1fr) 11rem auto 2.25rem;
   gap: 0.4rem 0.75rem;
   align-items: center;
   min-width: 0;
+  scroll-margin-block: 0.75rem;
 }
 
-.place { color: var(--primary-text); font: 700 1.35rem var(--font-heading); font-variant-numeric: lining-nums; text-align: center; }
+/* On paper this stands in for the number's field. */
+.place { display: none; color: var(--primary-text); font: 700 1.35rem var(--font-heading); font-variant-numeric: lining-nums; text-align: center; }
 .about { display: grid; gap: 0.15rem; }
 .about small { color: var(--muted-foreground); }
 
@@ -32,7 +34,7 @@ header .years { margin-right: 3.55rem; color: var(--muted-foreground); font-size
 .blank { border: 1px dashed var(--input); color: var(--muted-foreground); }
 
 @container (width < 60rem) {
-  .choice-row { grid-template-columns: 1.6rem minmax(0, 1fr) 8.5rem auto 2.25rem; column-gap: 0.4rem; }
+  .choice-row { grid-template-columns: 2.6rem minmax(0, 1fr) 8.5rem auto 2.25rem; column-gap: 0.4rem; }
   .years { grid-template-columns: repeat(5, 3.6rem); gap: 2px; }
   header .years { margin-right: 3.2rem; }
   .fate { font-size: 0.72rem; }
@@ -41,7 +43,7 @@ header .years { margin-right: 3.55rem; color: var(--muted-foreground); font-size
 /* With less room still, the years go on a line of their own, and each names itself. */
 @container (width < 42rem) {
   header .years { display: none; }
-  .choice-row { grid-template-columns: 1.6rem minmax(0, 1fr) 2.25rem; gap: 0.4rem; }
+  .choice-row { grid-template-columns: 2.6rem minmax(0, 1fr) 2.25rem; gap: 0.4rem; }
   .remove { grid-area: 1 / 3; }
   .about { display: flex; flex-wrap: wrap; grid-column: 1 / -1; align-items: baseline; gap: 0.5rem; }
   .choice-row .years { grid-column: 1 / -1; grid-template-columns: repeat(5, minmax(0, 1fr)); gap: 2px; }
@@ -50,6 +52,7 @@ header .years { margin-right: 3.55rem; color: var(--muted-foreground); font-size
 }
 
 @media print {
+  .place { display: block; }
   .choices > :global(li) { break-inside: avoid; }
   .choices > :global(li > button) { display: none; }
 }

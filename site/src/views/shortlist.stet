@@ -7,6 +7,7 @@ import ../review { Choice, Fate, Opening }
 import ../rules/cutoffs
 import ./advice { Advice, ChoiceNote }
 import ./marks { OutlookBadge, ProgramName, UncountedMisses }
+import ./moving { NumberField }
 import ./replays { Replays }
 import ./take_home { TakeHomeButtons }
 
@@ -19,7 +20,9 @@ pub view Shortlist(on.find) {
         <p>
           "Add a few programs, and see what the list would have won in each of the last five years."
         </p>
-        <button class="primary" on.click={on.find()}>"Look for programs"</button>
+        <button id="look-for-programs" class="primary" on.click={on.find()}>
+          "Look for programs"
+        </button>
       </div>
     } else {
       <Advice/>
@@ -34,7 +37,9 @@ pub view Shortlist(on.find) {
 
 view Choices() {
   <header>
-    <h2>"Most wanted first " <small class="screen-only">"Drag a row to move it."</small></h2>
+    <h2>
+      "Most wanted first " <small class="screen-only">"Drag a row, or type over its number."</small>
+    </h2>
     <div class="years" aria-hidden="true">
       for year in cutoffs.years { <span>"{year}"</span> }
     </div>
@@ -45,7 +50,7 @@ view Choices() {
     id={choice => choice.listing.program}
     name={choice => choice.listing.title}
     label="Choices"
-    on.move={desk.place_choice(value.id, value.to.index)}
+    on.move={moving.move_choice(value.id, value.to.index)}
   >
     view row(choice) { <ChoiceRow choice={choice}/> }
   </Sortable>
@@ -54,7 +59,12 @@ view Choices() {
 view ChoiceRow(choice: Choice) {
   listing = choice.listing
 
-  <div class="choice-row" class.misplaced={choice.looks_misplaced()}>
+  <div
+    id="choice-{listing.program.id()}"
+    class="choice-row"
+    class.misplaced={choice.looks_misplaced()}
+  >
+    <NumberField program={listing.program} position={choice.position}/>
     <span class="place">"{choice.position + 1}"</span>
     <ProgramName program={listing.program}/>
     <div class="about">
@@ -65,9 +75,10 @@ view ChoiceRow(choice: Choice) {
       for at, fate in choice.fates key at { <FateCell year={cutoffs.years[at]} fate={fate}/> }
     </div>
     <button
+      id="remove-{listing.program.id()}"
       class="icon ghost remove screen-only"
       aria-label="Remove {listing.title}"
-      on.click={desk.remove_choice(listing.program)}
+      on.click={moving.remove_choice(listing.program)}
     >
       <Icon name={icons.x}/>
     </button>

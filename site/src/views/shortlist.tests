@@ -86,7 +86,7 @@ test "moving a choice changes the replay" {
 test "a row can be dragged to the top" {
   tab = open_tab("/")
   open_list(tab)
-  tab.drag(css(".choices > li:nth-child(3) .place"), css(".choices > li:nth-child(1) .place"))
+  tab.drag(css(".choices > li:nth-child(3) .about"), css(".choices > li:nth-child(1) .about"))
   expect listed(tab) == ["Sarang", "Marwa", "Kedar", "Bihag", "Marwa", "Maand", "Des"]
 }
 

@@ -54,3 +54,10 @@ pub fn names(tab: BrowserTab) -> List<Text> {
 
 // The first piece of advice, which is about the order.
 pub fn order_advice(tab: BrowserTab) -> Text { tab.texts(css(".advice p > span"))[0] }
+
+pub fn number_field(number: Int) -> Text { css(".choices > li:nth-child({number}) input") }
+
+pub fn type_over(tab: BrowserTab, number: Int, typed: Str) {
+  tab.type(number_field(number), typed)
+  tab.press("enter")
+}
