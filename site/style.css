@@ -79,6 +79,7 @@
 @media screen and (width >= 64rem) {
   :root { scroll-padding-top: 4rem; }
   .toolbar { position: sticky; top: 0; z-index: 5; padding-block: 0.25rem; background: var(--background); }
+  .toolbar * { scroll-margin-top: -4rem; }
 }
 
 @media screen and (width < 64rem) {

@@ -43,6 +43,12 @@ type Screen = finder | shortlist
 view Screens() {
   var screen = Screen.finder
 
+  // The tabs can be pressed from far down the other screen.
+  fn show(chosen: Screen) {
+    @screen = chosen
+    Window.scroll_into_view("screen-top")
+  }
+
   <main>
     <Letterhead/>
     <div class="toolbar screen-only">
@@ -52,7 +58,7 @@ view Screens() {
         aria-label="Screens"
         items={Screen.all}
         selected={@screen}
-        on.select={@screen = value}
+        on.select={show(value)}
       >
         view label(item) {
           match item {
@@ -64,10 +70,11 @@ view Screens() {
       <UndoButton/>
     </div>
     <tabs.Panel id="screens">
+      <div id="screen-top"></div>
       <BlankRanks/>
       // The finder is only hidden, so that it keeps its tab, its order and its page.
       <div hidden={@screen != :finder}><Finder/></div>
-      if @screen == :shortlist { <Shortlist on.find={@screen = :finder}/> }
+      if @screen == :shortlist { <Shortlist on.find={show(:finder)}/> }
     </tabs.Panel>
   </main>
 }

@@ -144,3 +144,14 @@ test "Undo is in view at the top and the bottom of both screens, and isn't print
   tab.set_printing(true)
   expect not tab.is_visible("Undo")
 }
+
+test "far down a screen, Undo doesn't scroll the page, and the other screen opens at its top" {
+  tab = open_tab("/")
+  tab.click(css("tbody tr:last-child .choice"))
+  before = tab.bounding_box(css("thead")).y
+  tab.click("Undo")
+  expect before < 0.0 and tab.bounding_box(css("thead")).y == before
+  open_list(tab)
+  toolbar = tab.bounding_box(css(".toolbar"))
+  expect tab.bounding_box(css(".advice")).y >= toolbar.y + toolbar.height
+}
