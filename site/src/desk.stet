@@ -37,7 +37,9 @@ pub fn listing_of(program: Program) -> Listing {
 
 pub live choices = @file.preferences.choices
 
-pub live reviewed = Review(@choices, @histories, @student, @home)
+live keeps = @file.preferences.keeps
+
+pub live reviewed = Review(@choices, @keeps, @histories, @student, @home)
 
 // `what` finishes a sentence that begins "Undid".
 data ListChange { before: Preferences, what: Text }
@@ -105,6 +107,15 @@ pub fn place_choice(program: Program, position: Size) {
 pub fn remove_choice(program: Program) {
   change_list("removing {program.label()}", it => it.remove(program))
   toasts.show("Removed {program.label()}.")
+}
+
+pub fn keep_choice(program: Program) {
+  judged = @outlooks
+  change_list("keeping {program.label()}", it => it.keep(program, judged))
+}
+
+pub fn stop_keeping(program: Program) {
+  change_list("ending the keep on {program.label()}", it => it.stop_keeping(program))
 }
 
 // The program whose cutoffs are open.

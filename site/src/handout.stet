@@ -9,6 +9,8 @@ import ./words
 pub const caution =
   "These colleges and cutoffs are made up. Past cutoffs are a guide, and not a promise."
 
+pub const kept_note = "Kept here on purpose."
+
 // Such as "Rajasthan, OBC-NCL, female".
 pub fn profile(student: Student) -> Text {
   var said = "{student.home_state.label}, {student.category.label}"
@@ -46,6 +48,7 @@ fn line(choice: Choice) -> Text {
   for miss in words.misses(listing.uncounted()) { said.add(" {miss}") }
   if flag_note(choice) is some(note) { said.add(" {note}") }
   if choice.looks_misplaced() { said.add(" It's below a likely choice, so check the order.") }
+  if choice.is_kept() { said.add(" {kept_note}") }
   said
 }
 

@@ -6,6 +6,7 @@ import ./rules/cutoffs { History, Outcome }
 import ./rules/flags { Flag, Record }
 import ./rules/harms
 import ./rules/outlook
+import ./rules/preferences { Keeps }
 import ./rules/replay { Step, Verdict }
 import ./rules/seats { Student }
 
@@ -37,19 +38,27 @@ pub type Fate =
   | passed_over            // It was cleared, but never before a higher choice was.
   | not_cleared(Outcome)
 
-// `first_likely` is the position of the first likely choice above this one.
+// `first_likely` is the position of the first likely choice above this one, and `first_uncovered`
+// that of the first which its keep, if any, doesn't cover.
 pub data Choice {
   position: Size,
   listing: Listing,
   fates: List<Fate>,
   flag: Flag?,
   first_likely: Size?,
+  first_uncovered: Size?,
 }
 
 pub data Review { years: List<YearReplay>, choices: List<Choice> }
 
 // `programs` are the student's choices, in order.
-pub fn Review.new(programs: [Program], archive: Archive, student: Student, home: Town) -> Review {
+pub fn Review.new(
+  programs: [Program],
+  keeps: Keeps,
+  archive: Archive,
+  student: Student,
+  home: Town,
+) -> Review {
   spec seats = programs.map(program => listing.seats_of(archive, program))
   claim result.years.size == 5 and result.choices.size == programs.size
   claim every at, past in result.years { past.replays(2022 + at, student, seats) }
@@ -66,16 +75,28 @@ pub fn Review.new(programs: [Program], archive: Archive, student: Student, home:
     result.choices[position].has_true_fates(student, seats)
   }
 
-  // Nobody hears that the order holds up while a harder choice is below a likely one.
+  // A harder choice below a likely one is out of order, unless it was kept below that very program.
   claim every position, choice in result.choices {
     choice.looks_misplaced()
+      == (choice.listing.outlook is :borderline | :distant | :unknown and any above in 0..position {
+        result.choices[above].listing.outlook == :likely
+          and not preferences.covers(keeps, programs[position], programs[above])
+      })
+  }
+
+  // So a harder choice below a likely one is always either out of order, or said to be kept.
+  claim every position, choice in result.choices {
+    choice.is_kept()
       == (choice.listing.outlook is :borderline | :distant | :unknown
+        and not choice.looks_misplaced()
         and any above in 0..position { result.choices[above].listing.outlook == :likely })
   }
 
-  // A choice that's called out of order has a flag that says why, and a way up.
+  // Either way it has a flag that says why, and a way up.
   claim every choice in result.choices {
-    if choice.looks_misplaced() { choice.flag is not none and choice.way_up() is not none }
+    if choice.looks_misplaced() or choice.is_kept() {
+      choice.shown_flag() is not none and choice.way_up() is not none
+    }
   }
 
   // Moving up always gets a choice past a likely one, and past the one that its flag names.
@@ -133,7 +154,12 @@ pub fn Review.new(programs: [Program], archive: Archive, student: Student, home:
     fates = List.filled_by(years.size, at => years[at].fate(position, records[position][at]))
     flag = flags.flag(records[..position])
     first_likely = listings[..position].find_where(above => above.outlook == :likely)
-    choice = Choice { position, listing, fates, flag, first_likely }
+    first_uncovered = listings[..position].find_where(
+      above => above.outlook == :likely
+        and not preferences.covers(keeps, listing.program, above.program)
+    )
+
+    choice = Choice { position, listing, fates, flag, first_likely, first_uncovered }
     proof flag_is_right(choice, listings, records, student, histories)
     prove every at in 0..5 {
       is_true(choice.fates[at], student, histories, 2022 + at, position)
@@ -198,11 +224,16 @@ fn YearReplay.fate(self, position: Size, outcome: Outcome) -> Fate {
 }
 
 // A likely choice below another is just a backup. One that isn't likely was probably meant to be
-// higher.
+// higher, unless the student has said otherwise.
 pub fn Choice.looks_misplaced(self) -> Bool {
-  claim result == (@first_likely is not none and @listing.outlook is not :likely | :no_seat)
+  claim result == (@first_uncovered is not none and @listing.outlook is not :likely | :no_seat)
 
-  @first_likely is not none and @listing.outlook is :borderline | :distant | :unknown
+  @first_uncovered is not none and @listing.outlook.is_harder()
+}
+
+// Only its keep stops it being out of order.
+pub fn Choice.is_kept(self) -> Bool {
+  @first_likely is not none and @first_uncovered is none and @listing.outlook.is_harder()
 }
 
 // A choice with no seat to compare says that in place of its flag.
@@ -260,6 +291,7 @@ pub fn Review.years_with(self, verdict: Verdict) -> List<Int> {
 // If the missing figures turned up, no cell that names its round for certain would change.
 pub proof fn found_data_never_overturns_a_round(
   programs: [Program],
+  keeps: Keeps,
   fuller: Archive,
   archive: Archive,
   student: Student,
@@ -272,16 +304,16 @@ pub proof fn found_data_never_overturns_a_round(
     harms.fills_gaps(listing.seats_of(fuller, program), listing.seats_of(archive, program))
   }
 
-  claim if Review.new(programs, archive, student, home) returns said {
-    if Review.new(programs, fuller, student, home) returns truth {
+  claim if Review.new(programs, keeps, archive, student, home) returns said {
+    if Review.new(programs, keeps, fuller, student, home) returns truth {
       if said.choices[position].fates[at] is :seat(:exactly(_)) | :held(:exactly(_)) {
         truth.choices[position].fates[at] == said.choices[position].fates[at]
       }
     }
   }
 
-  if Review.new(programs, archive, student, home) returns said {
-    if Review.new(programs, fuller, student, home) returns truth {
+  if Review.new(programs, keeps, archive, student, home) returns said {
+    if Review.new(programs, keeps, fuller, student, home) returns truth {
       an_exact_round_stands(
         said.choices[position].fates[at],
         truth.choices[position].fates[at],

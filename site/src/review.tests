@@ -4,7 +4,7 @@ fn review_of(histories: [List<History>]) -> Review {
   choices = programs.all()[..histories.size]
   var archive = Archive()
   for at, program in choices { archive[program] = histories[at] }
-  Review(choices, archive, obc_student(1000), :kota)
+  Review(choices, Map(), archive, obc_student(1000), :kota)
 }
 
 test "a seat is held until a higher choice opens" {
@@ -56,7 +56,7 @@ test "a saved choice that the catalog no longer has keeps its place, and blocks 
   [gone, kept] = programs.all()[..2] else panic("there are two programs")
   var archive = Archive()
   archive[kept] = [history(common, [5000; 5])]
-  review = Review([gone, kept], archive, obc_student(1000), :kota)
+  review = Review([gone, kept], Map(), archive, obc_student(1000), :kota)
   expect review.choices.map(choice => choice.listing.outlook) == [:no_seat, :likely]
   expect review.years_with(:offered(1)) == [2022, 2023, 2024, 2025, 2026]
 }

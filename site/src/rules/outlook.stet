@@ -14,6 +14,9 @@ pub table Outlook | label: Str {
   likely          | "Likely"
 }
 
+// There's a seat to compare, but it isn't likely.
+pub fn Outlook.is_harder(self) -> Bool { self is :borderline | :distant | :unknown }
+
 // How each of the five years would have gone, from the earliest.
 pub fn outcomes(student: Student, histories: [History]) -> List<Outcome> {
   claim result.size == 5

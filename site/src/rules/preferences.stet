@@ -6,12 +6,23 @@ import ./outlook { Outlook }
 // The student's outlook at each program. One that's left out has no seat.
 pub type Outlooks = Map<Program, Outlook>
 
-// No program is listed twice.
-pub type Preferences { pub readonly choices: List<Program> = [] }
+// For each choice that's kept where it is, the likely programs that the student wants more.
+pub type Keeps = Map<Program, Set<Program>>
+
+pub fn covers(keeps: Keeps, kept: Program, likely: Program) -> Bool {
+  keeps.get(kept) is some(covered) and covered.has(likely)
+}
+
+// No program is listed twice, and no keep outlasts its choice.
+pub type Preferences {
+  pub readonly choices: List<Program> = [],
+  pub readonly keeps: Keeps = Map(),
+}
   // allow(slow-guard): the catalog has only a few hundred programs.
   claim every later in 0..@choices.size {
     every earlier in 0..later { @choices[earlier] != @choices[later] }
   }
+  claim every kept, _ in @keeps { @choices.has(kept) }
 
 pub Preferences is Json
 
@@ -43,12 +54,13 @@ pub fn Preferences.remove_all(edit self, programs: [Program]) {
   claim @choices == (old @choices).filter(choice => not programs.has(choice))
 
   @choices.retain(choice => not programs.has(choice))
+  @keeps.retain((kept, _) => not programs.has(kept))
 }
 
 pub fn Preferences.remove(edit self, program: Program) {
   claim @choices == without(old @choices, program)
 
-  @choices.retain(choice => choice != program)
+  @remove_all([program])
 }
 
 // Puts the program at `position`, or last if the list is shorter, whether or not it was listed.
@@ -57,9 +69,17 @@ pub fn Preferences.place(edit self, program: Program, position: Size) {
   spec at = min(position, others.size)
   claim @choices == others[..at] + [program] + others[at..]
 
-  @remove(program)
+  @choices.retain(choice => choice != program)
   @choices.insert(min(position, @choices.size), program)
 }
+
+// The student wants this choice less than the likely ones that are above it now.
+pub fn Preferences.keep(edit self, program: Program, outlooks: Outlooks) {
+  position = @choices.find(program) else return
+  @keeps[program] = Set.of(@choices[..position].filter(above => outlooks.get(above) == :likely))
+}
+
+pub fn Preferences.stop_keeping(edit self, program: Program) { _ = @keeps.swap_remove(program) }
 
 spec fn without(choices: [Program], program: Program) -> [Program] {
   choices.filter(choice => choice != program)

@@ -17,4 +17,6 @@ p { margin: 0; }
 
 .note span { flex: 1 1 9rem; }
 .note button { font-size: inherit; }
+.kept { color: var(--foreground); }
+.keep { margin-right: 0.5rem; }
 .urgent { background: var(--warning-soft); color: var(--warning); font-weight: 600; }

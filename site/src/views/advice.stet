@@ -73,6 +73,8 @@ pub view ChoiceNote(choice: Choice) {
     <p class="note" class.urgent={choice.looks_misplaced()}>
       <Icon name={icons.flag}/>
       <span>{note}</span>
+      if choice.is_kept() { <b class="kept">{handout.kept_note}</b> }
+      if choice.looks_misplaced() or choice.is_kept() { <KeepButton choice={choice}/> }
       if choice.way_up() is some(blocker) {
         <button
           class="link screen-only"
@@ -84,4 +86,18 @@ pub view ChoiceNote(choice: Choice) {
       }
     </p>
   }
+}
+
+// It's one button for both, so that it still has the focus after a press.
+view KeepButton(choice: Choice) {
+  live program = choice.listing.program
+  live label: Text = if choice.is_kept() { "Stop keeping" } else { "Keep here" }
+
+  <button
+    class="link keep screen-only"
+    aria-label="{@label}: choice {choice.position + 1}"
+    on.click={if choice.is_kept() { desk.stop_keeping(@program) } else { desk.keep_choice(@program) }}
+  >
+    {@label}
+  </button>
 }

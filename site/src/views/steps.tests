@@ -61,3 +61,8 @@ pub fn type_over(tab: BrowserTab, number: Int, typed: Str) {
   tab.type(number_field(number), typed)
   tab.press("enter")
 }
+
+// The first word of the college of each choice that says it's kept.
+pub fn kept(tab: BrowserTab) -> List<Text> {
+  tab.texts(css(".choice-row:has(.kept) .program small")).map(college => copy college.cut(' ').0)
+}
