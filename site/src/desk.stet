@@ -10,6 +10,7 @@ import ./rules/cutoffs { History }
 import ./rules/preferences { Preferences }
 import ./rules/seats { Rank, RankList }
 import ./student_file { StudentFile }
+import ./words
 
 live histories = Map.of(programs.all(), program => (program, archive.histories(program)))
 
@@ -116,6 +117,14 @@ pub fn keep_choice(program: Program) {
 
 pub fn stop_keeping(program: Program) {
   change_list("ending the keep on {program.label()}", it => it.stop_keeping(program))
+}
+
+pub fn fix_order() {
+  before = copy @reviewed
+  judged = @outlooks
+  change_list("fixing the order", it => it.fix_order(judged))
+  report = words.fixed(before.misplaced().size, @reviewed.years_changed_from(before))
+  toasts.show(report, duration: 10s)
 }
 
 // The program whose cutoffs are open.

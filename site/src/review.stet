@@ -288,6 +288,16 @@ pub fn Review.years_with(self, verdict: Verdict) -> List<Int> {
   @years.filter(past => past.verdict == verdict).map(past => past.year)
 }
 
+// The years whose replay names another program than it did in `before`.
+pub fn Review.years_changed_from(self, before: Review) -> List<Int> {
+  @years.map(past => past.year).filter(year => @seat_in(year) != before.seat_in(year))
+}
+
+fn Review.seat_in(self, year: Int) -> Program? {
+  past = try @years.first_where(past => past.year == year)
+  @choices[try past.verdict.position()].listing.program
+}
+
 // If the missing figures turned up, no cell that names its round for certain would change.
 pub proof fn found_data_never_overturns_a_round(
   programs: [Program],

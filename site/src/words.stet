@@ -82,6 +82,13 @@ pub fn misses(uncounted: Uncounted) -> List<Text> {
   sentences
 }
 
+// What Fix the order reports.
+pub fn fixed(moved: Int, changed_years: [Int]) -> Text {
+  said = "Moved {moved.with_noun("choice", "choices")}."
+  if changed_years.is_empty() { return said }
+  "{said} The replayed seat changes in {series(changed_years)}."
+}
+
 expect misses(Uncounted { missed: [2023, 2024, 2025], close: [2022] }) == [
   "Missed in 2023, 2024 and 2025 on the seats with data.",
   "Close in 2022 on the seats with data.",

@@ -81,6 +81,26 @@ pub fn Preferences.keep(edit self, program: Program, outlooks: Outlooks) {
 
 pub fn Preferences.stop_keeping(edit self, program: Program) { _ = @keeps.swap_remove(program) }
 
+// Moves each choice that's out of order to just above the first likely one that its keep doesn't
+// cover. Going from the top means that those which land together keep their order.
+pub fn Preferences.fix_order(edit self, outlooks: Outlooks) {
+  for position in 0..@choices.size {
+    program = @choices[position]
+    if @choices[..position].find_where(above => blocks(above, program, @keeps, outlooks)) is some(to) {
+      @choices.remove(position)
+      @choices.insert(to, program)
+    }
+  }
+}
+
+// Whether `lower` is out of order if it's anywhere below `above`.
+fn blocks(above: Program, lower: Program, keeps: Keeps, outlooks: Outlooks) -> Bool {
+  outlooks.get(lower) is some(outlook)
+    and outlook.is_harder()
+    and outlooks.get(above) == :likely
+    and not covers(keeps, lower, above)
+}
+
 spec fn without(choices: [Program], program: Program) -> [Program] {
   choices.filter(choice => choice != program)
 }

@@ -21,6 +21,8 @@ pub view Advice() {
         } else {
           "Choices {words.ranges(numbers)} are below a likely choice, but aren't likely themselves."
         }
+        " "
+        <button class="small fix screen-only" on.click={moving.fix_order()}>"Fix the order"</button>
       </Point>
       :check_backups(numbers) => <Point tone="warning" title="Check the backups.">
         if numbers.size == 1 {
@@ -96,7 +98,9 @@ view KeepButton(choice: Choice) {
   <button
     class="link keep screen-only"
     aria-label="{@label}: choice {choice.position + 1}"
-    on.click={if choice.is_kept() { desk.stop_keeping(@program) } else { desk.keep_choice(@program) }}
+    on.click={
+      if choice.is_kept() { desk.stop_keeping(@program) } else { desk.keep_choice(@program) }
+    }
   >
     {@label}
   </button>

@@ -23,7 +23,7 @@ test "choices below a sure one are flagged, and the harder of them is singled ou
   expect notes(tab, 7) == ["Choice 5 was cleared in all five years, {never_the_seat} {backup}"]
   expect tab.count(css(".urgent")) == 1
   expect tab.texts(css(".advice p"))[0]
-    == "Check the order. Choice 6 is below a likely choice, but isn't likely itself."
+    == "Check the order. Choice 6 is below a likely choice, but isn't likely itself. Fix the order"
   expect headlines(tab)[1] == "A seat in all five years."
 }
 
@@ -55,7 +55,7 @@ test "a distant choice below a likely one is out of order, and so is one with no
   open_list(tab)
   expect tab.texts(css(".misplaced .outlook")) == ["Distant", "No data"]
   expect tab.texts(css(".advice p"))[0]
-    == "Check the order. Choices 6 and 7 are below a likely choice, but aren't likely themselves."
+    == "Check the order. Choices 6 and 7 are below a likely choice, but aren't likely themselves. Fix the order"
   expect tab.count(css(".urgent")) == 2 and tab.is_visible("2 to check")
 }
 
@@ -125,7 +125,7 @@ test "three or more choices in a row are named as a range, under both headings" 
 
   open_list(tab)
   expect tab.texts(css(".advice p"))[0]
-    == "Check the order. Choices 6 and 8–10 are below a likely choice, but aren't likely themselves."
+    == "Check the order. Choices 6 and 8–10 are below a likely choice, but aren't likely themselves. Fix the order"
   expect tab.texts(css("li:nth-child(5) .fate"))[2] == "Maybe held"
 
   // With the top ranks, every choice is likely.

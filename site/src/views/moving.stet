@@ -10,8 +10,16 @@ pub fn move_choice(program: Program, position: Size) {
   show_choice(program)
 }
 
+// Its button goes once it's pressed, so the focus follows the first choice that moved.
+pub fn fix_order() {
+  first = desk.reviewed.choices.first_where(choice => choice.looks_misplaced())
+  program = first?.listing.program else return
+  desk.fix_order()
+  show_choice(program)
+}
+
 // The focus goes to the row's handle, since its number would bring up a phone's keyboard.
-pub fn show_choice(program: Program) {
+fn show_choice(program: Program) {
   Window.focus_match(".choices > li > button", desk.choices.find(program) else return)
   Window.scroll_into_view("choice-{program.id()}")
 }
