@@ -6,12 +6,14 @@ import ../rules/seats { Seat, Student }
 
 pub const years: List<Int> = [2022, 2023, 2024, 2025, 2026]
 
-// One year at one program, across all of the student's seats there.
+// One year at one program, across all of the student's seats there. `most_room` is the largest
+// closing rank, as a multiple of the student's.
 pub data Year {
   first_round: Int? = none,
   came_close: Bool = false,
   has_gap: Bool = false,
   has_data: Bool = false,
+  most_room: F64 = 0.0,
 }
 
 pub fn Year.is_cleared(self) -> Bool { @first_round is not none }
@@ -46,6 +48,7 @@ pub fn row(student: Student, program: Program) -> Row {
       for before, closing in closings {
         if rank <= closing { past.first_round = min(past.first_round else 5, before + 1) }
         if rank * 20 <= closing * 21 { past.came_close = true }
+        past.most_room = max(past.most_room, F64(closing) / F64(rank))
       }
     }
   }
@@ -62,6 +65,13 @@ pub fn Row.outlook(self) -> Text {
   if @cleared() > 0 and @cleared() + @missing() == 5 { return "Likely" }
   if @years.any(year => year.came_close) { return "Borderline" }
   if @missing() == 5 { "No data" } else { "Distant" }
+}
+
+// The geometric mean over the years that aren't missing, or 0 if they all are.
+pub fn Row.usual_room(self) -> F64 {
+  known = @years.filter(year => not year.is_missing())
+  if known.is_empty() { return 0.0 }
+  (known.sum(year => year.most_room.ln()) / F64(known.size)).exp()
 }
 
 // What's said of the missing years in which some seats have data.
