@@ -190,5 +190,10 @@ pub fn hardest_first(listings: [Listing]) -> List<Listing> {
 }
 
 pub fn outlooks(listings: [Listing]) -> Outlooks {
+  claim every listing in listings { result.has(listing.program) }
+  claim every program, found in result {
+    listings.any(listing => listing.program == program and listing.outlook == found)
+  }
+
   Map.of(listings, listing => (listing.program, listing.outlook))
 }

@@ -6,7 +6,7 @@ import ./rules/cutoffs { History, Outcome }
 import ./rules/flags { Flag, Record }
 import ./rules/harms
 import ./rules/outlook
-import ./rules/preferences { Keeps }
+import ./rules/preferences { Keeps, Preferences }
 import ./rules/replay { Step, Verdict }
 import ./rules/seats { Student }
 
@@ -62,6 +62,7 @@ pub fn Review.new(
   spec seats = programs.map(program => listing.seats_of(archive, program))
   claim result.years.size == 5 and result.choices.size == programs.size
   claim every at, past in result.years { past.replays(2022 + at, student, seats) }
+  claim every at, past in result.years { past == YearReplay(2022 + at, student, seats) }
   claim every position, choice in result.choices {
     choice.position == position
       and choice.listing.describes(programs[position], seats[position], student)
@@ -296,6 +297,65 @@ pub fn Review.years_changed_from(self, before: Review) -> List<Int> {
 fn Review.seat_in(self, year: Int) -> Program? {
   past = try @years.first_where(past => past.year == year)
   @choices[try past.verdict.position()].listing.program
+}
+
+// Add all, Keep here and Fix the order mean just what the page does by "out of order".
+pub proof fn changes_go_by_what_is_shown(
+  list: Preferences,
+  archive: Archive,
+  student: Student,
+  home: Town,
+  position: Size,
+) {
+  require position < list.choices.size
+
+  claim if listing.all(archive, student, home) returns listings {
+    if Review.new(list.choices, list.keeps, archive, student, home) returns shown {
+      shown.choices[position].looks_misplaced()
+        == list.is_out_of_order(list.choices[position], listing.outlooks(listings))
+    }
+  }
+
+  if listing.all(archive, student, home) returns listings {
+    if Review.new(list.choices, list.keeps, archive, student, home) returns shown {
+      spec outlooks = listing.outlooks(listings)
+      prove every at, program in list.choices {
+        shown.choices[at].listing.outlook == (outlooks.get(program) else :no_seat)
+      }
+    }
+  }
+}
+
+// A family who keep a choice are told all that they would have been of what it could win.
+pub proof fn a_keep_changes_no_flag_outlook_or_replay(
+  programs: [Program],
+  keeps: Keeps,
+  other_keeps: Keeps,
+  archive: Archive,
+  student: Student,
+  home: Town,
+) {
+  claim if Review.new(programs, keeps, archive, student, home) returns one {
+    if Review.new(programs, other_keeps, archive, student, home) returns other {
+      one.years == other.years and every position, choice in one.choices {
+        choice.flag == other.choices[position].flag
+          and choice.listing.outlook == other.choices[position].listing.outlook
+          and choice.fates == other.choices[position].fates
+      }
+    }
+  }
+
+  spec seats = programs.map(program => listing.seats_of(archive, program))
+  if Review.new(programs, keeps, archive, student, home) returns one {
+    if Review.new(programs, other_keeps, archive, student, home) returns other {
+      prove every position, choice in one.choices {
+        choice.flag == other.choices[position].flag
+          and choice.fates == other.choices[position].fates
+      } by {
+        the_cutoffs_settle_a_row(choice, other.choices[position], student, seats)
+      }
+    }
+  }
 }
 
 // If the missing figures turned up, no cell that names its round for certain would change.

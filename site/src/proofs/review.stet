@@ -146,3 +146,33 @@ proof fn an_exact_round_stands(
     prove is_held_from(student, fuller, year, position, round)
   }
 }
+
+proof fn the_cutoffs_settle_a_row(
+  one: Choice,
+  other: Choice,
+  student: Student,
+  seats: [List<History>],
+) {
+  require one.position == other.position and one.position < seats.size
+  require one.is_flagged_rightly(student, seats) and one.has_true_fates(student, seats)
+  require other.is_flagged_rightly(student, seats) and other.has_true_fates(student, seats)
+  claim one.flag == other.flag and one.fates == other.fates
+
+  prove every at in 0..5 { one.fates[at] == other.fates[at] } by {
+    only_one_fate_is_true(one.fates[at], other.fates[at], student, seats, 2022 + at, one.position)
+  }
+}
+
+proof fn only_one_fate_is_true(
+  one: Fate,
+  other: Fate,
+  student: Student,
+  seats: [List<History>],
+  year: Int,
+  position: Size,
+) {
+  require position < seats.size
+  require is_true(one, student, seats, year, position)
+  require is_true(other, student, seats, year, position)
+  claim one == other
+}

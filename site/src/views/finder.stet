@@ -83,7 +83,13 @@ view AllButtons(listings: List<Listing>) {
   live listed = listings.filter(listing => desk.choices.has(listing.program))
   live unlisted = listings.filter(listing => not desk.choices.has(listing.program))
 
-  <div id="all" class="row all screen-only" role="group" aria-label="The programs below" tabindex="-1">
+  <div
+    id="all"
+    class="row all screen-only"
+    role="group"
+    aria-label="The programs below"
+    tabindex="-1"
+  >
     <button
       class="small"
       disabled={@unlisted.is_empty()}

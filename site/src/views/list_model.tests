@@ -13,7 +13,9 @@ fn row_of(rows: Rows, program: Program) -> Row { rows.get(program) else panic("e
 fn is_likely(rows: Rows, program: Program) -> Bool { row_of(rows, program).outlook() == "Likely" }
 
 fn Shortlist.likely_above(self, program: Program, rows: Rows) -> List<Program> {
-  @choices[..@choices.find(program) else panic("it's listed")].filter(above => is_likely(rows, above))
+  @choices[..@choices.find(program) else panic("it's listed")].filter(
+    above => is_likely(rows, above)
+  )
 }
 
 // The likely choice that this one should be just above, if it's out of order.
@@ -88,5 +90,8 @@ pub fn Shortlist.fix_order(edit self, rows: Rows) -> Text {
 }
 
 fn Shortlist.seats(self, rows: Rows) -> List<Program?> {
-  List.filled_by(5, at => @choices.first_where(program => row_of(rows, program).years[at].is_cleared()))
+  List.filled_by(
+    5,
+    at => @choices.first_where(program => row_of(rows, program).years[at].is_cleared()),
+  )
 }
