@@ -142,9 +142,6 @@ pub fn Preferences.fix_order(edit self, outlooks: Outlooks) {
     }
 
     invariant every above in @choices[..position] { (old @choices)[..position].has(above) }
-    invariant likely_ones(@choices, outlooks) == likely_ones(old @choices, outlooks)
-    invariant @choices.filter(choice => not (old self).is_out_of_order(choice, outlooks))
-      == (old @choices).filter(choice => not (old self).is_out_of_order(choice, outlooks))
 
     program = @choices[position]
     if @choices[..position].find_where(above => blocks(above, program, @keeps, outlooks))

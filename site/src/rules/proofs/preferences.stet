@@ -15,8 +15,6 @@ proof fn moving_one_leaves_the_rest(
   spec (top, passed, moved, rest) =
     (before[..to], before[to..from], [before[from]], before[from + 1..])
   prove before == top + passed + moved + rest
-  filter_join(top + passed + moved, rest, is_counted)
-  filter_join(top + passed, moved, is_counted)
   filter_join(top, passed, is_counted)
   filter_join(top + moved + passed, rest, is_counted)
   filter_join(top + moved, passed, is_counted)
