@@ -3,8 +3,8 @@
 A college finder for a counselor who sees dozens of families a day. It sorts 289 programs into likely, borderline and distant from five years of closing ranks, and checks the order of a student's preference list. **Every college and cutoff is made up.**
 
 1. Press **New student**, and enter their home state, categories and ranks. A first visit opens on an example.
-2. Under **Find programs**, filter by subject, fees and distance. Press a program's name for its closing ranks, round by round, and **Add** to list it.
-3. Under **Preference list**, drag the choices into order. The page replays the list against each year, and flags a choice that those above it would have blocked. Print it, or copy it as a message.
+2. Under **Find programs**, filter by subject, fees and distance. Press a program's name for its closing ranks, round by round, and **Add** to list it, or **Add all**.
+3. Under **Preference list**, drag the choices into order, type over their numbers, or press **Fix the order**. The page replays the list against each year, and flags a choice that those above it would have blocked. Print it, or copy it as a message.
 
 Students are saved in the browser as you type, and **Students** finds them again. Nothing is sent anywhere.
 
@@ -35,16 +35,16 @@ It's written in Stet, whose pages are experimental, and has been tried only in C
 
 - **Add all** and **Remove all** go by the finder's outlook tab and filters, on every page. New likely choices go at the end. The others go just above the first likely choice, or at the end if there's none. A single Add always goes at the end.
 - New choices go distant, no data, borderline, then likely. Within an outlook, those with no dot on the chart lead, and then the one with the least usual room. Ties go by name, whatever its capitals.
-- **Type over a choice's number** and press Enter to move it there. A number past the end means last. Anything but digits that make 1 or more moves nothing, and leaving the field puts the number back.
+- **Type over a choice's number** and press Enter to move it there. A number past the end means last. Anything but digits that make 1 or more moves nothing, and Escape or leaving the field puts the number back. A Move button stands in for Enter, which some phones' number pads lack.
 - After a move, that choice is in view and has the focus. After Remove, the next row has the focus, or else the one before.
 - **Keep here** says that the student wants a choice less than the likely ones now above it. It covers just those programs, so under any other likely choice it's out of order again. Keeping it again replaces what's covered. A keep is saved with the student, and ends when its choice is removed.
 - While only its keep stops a choice being out of order, it says "Kept here on purpose.", on paper and in the copied list too. Its flag stays.
 - **Fix the order** moves each choice that's out of order to just above the first likely choice that its keep doesn't cover. Those that land together keep their order, and the first that moved gets the focus. It names the years whose replay now ends at another program.
-- **Undo** takes back each change to the list or its keeps, latest first, and says what it undid. It leaves ranks and filters alone. Its history ends on a reload, on opening another student, or when another tab changes this list or its keeps.
+- **Undo** takes back each change to the list or its keeps, latest first, and says what it undid. Ctrl+Z or ⌘Z does the same, outside a dialog and the fields that are being typed in. It leaves ranks and filters alone. Its history ends on a reload, on opening another student, or when another tab changes this list or its keeps.
 
 ## The rules, and what's proved
 
-The proofs hold for any student, any cutoffs and any list. They reach as far as `listing.all`, `Listing.new` and `Review.new`, and the functions that pick the warnings, whose results are what the page draws.
+The proofs hold for any student, any cutoffs and any list. They reach as far as `listing.all`, `Listing.new` and `Review.new`, and the functions that pick the warnings, whose results are what the page draws. They also cover the changes to a list, in rules/preferences.stet.
 
 - **A rank is compared only with cutoffs from the same list, for a seat that the student qualifies for.** A year is cleared exactly when such a seat admitted that rank. Qualifying goes by category, disability, gender and home state, and no seat that's open to the student is left out, of a year's result or of a program's details. The form's lists are just those that the student can be on, and setting a rank changes no other.
 - **A rank is called not entered exactly when** the student could be on its list, has no rank there, and has one on another of their lists in that exam.
@@ -57,34 +57,36 @@ The proofs hold for any student, any cutoffs and any list. They reach as far as 
 - **A year's figures are those of the seat that left the most room.** Every cleared or missed year has them, and they never contradict its result.
 - **A replay gives the highest choice that was cleared.** It shows a choice as held from a round exactly when the cutoffs on record first admitted the student to it in that round, and to no higher choice by then.
 - **A choice is flagged whenever a higher one was cleared in all five years,** and the flag names the first such choice. A flag comes only from the choices above. One that's flagged for certain is never the final seat in any year's replay.
-- **A choice is out of order exactly when it's borderline, distant or without data, and is below a likely one.** It then has a flag, and the place that it's offered is that of a likely choice above it.
+- **A choice is out of order exactly when it's borderline, distant or without data, and is below a likely one that its keep doesn't cover.** It's called kept exactly when only its keep stops that. Either way it has a flag, and the place that it's offered is that of a likely choice above it.
 - **The order never holds up while a choice shows a flag.** It holds up exactly when none does, and none is out of order. Otherwise the advice names just the choices that are out of order, or if there are none, just those that show a flag.
 - **The filters let nothing past a limit on subject, fees or distance,** and only a search hides a program that's within them.
-- **No program is listed twice,** and moving or removing one leaves the others in order.
+- **No program is listed twice,** and moving or removing one leaves the others in order. So does Remove all, which takes off just the programs that it's given.
+- **After Fix the order, no choice is out of order, the list has the same programs, and its likely choices are in the same order.** So are all the choices that weren't out of order. Just where each moved one lands is only tested.
+- **Add all never reorders the old choices, or puts any choice out of order.** It adds just the programs that it's given. Their order among the rest is only tested.
+- **A keep never changes a flag, an outlook or a replay.** It covers just the likely programs that were above its choice when it was made. Adding and moving leave every keep as it is, and removing a choice ends its keep and no other.
 
 ## What's checked at run time
 
-A saved student is checked as it's read. One with a program listed twice, or a rank that's out of range, isn't loaded. The page says so, and leaves that file as it is.
+A saved student is checked as it's read. One with a program listed twice, a keep on a program that isn't listed, or a rank that's out of range, isn't loaded. The page says so, and leaves that file as it is.
 
 ## What's only tested
 
 - **All that the page draws:** the words, colors and charts for those results, so also that a missing year is drawn as missing, and that the printed and copied list have the screen's warnings. A program's round-by-round table and chart make their own comparison with the rank.
-- **That the page gives the rules the open student,** with their list and town, and applies their filters. That's in desk.stet.
-- Reading a typed rank, the order in which a warning names its ranks, years or choices, the search, distances, the order of the finder's rows and of a program's seats, the "Thin record" mark, saving, Undo and the made-up data.
+- **That the page gives the rules the open student,** with their list, keeps and town, and applies their filters. That's in desk.stet. The finder picks the programs for Add all and Remove all.
+- Reading a typed rank or number, where the focus goes, what Fix the order reports, the order in which a warning names its ranks, years or choices, the search, distances, the order of the finder's rows and of a program's seats, the "Thin record" mark, saving, Undo and the made-up data.
 
-The page tests read back counts, rows, charts and replays, and compare them with answers that were worked out separately. One enters ten students, of every category with and without a disability, and compares the page with a plain model that calls none of the rules (views/model.tests). Between them they reach every verdict and flag, and every kind of cell but "No seat" and those that a choice's own gap leaves without a round, which have tests of their own. Another has two tabs enter, delete and restore students at random, and checks that none is lost (views/keeping.tests).
+The page tests read back counts, rows, charts and replays, and compare them with answers that were worked out separately. One enters ten students, of every category with and without a disability, and compares the page with a plain model that calls none of the rules (views/model.tests). Between them they reach every verdict and flag, and every kind of cell but "No seat" and those that a choice's own gap leaves without a round, which have tests of their own. Another has two tabs enter, delete and restore students at random, and checks that none is lost (views/keeping.tests). A third builds lists at random with every kind of change, new ranks and Undo, and compares each step with a plain model (views/sitting.tests).
 
 ## The code
 
-In site/src/, rules/ has the proved rules, catalog/ makes up the colleges and cutoffs, and views/ draws. cabinet.stet and desk.stet hold the state. The other files are plain functions that prepare what's drawn, and the claims in listing.stet and review.stet tie that to the rules. rules/harms.stet says what must never happen, and proofs/ has the review's lemmas.
+In site/src/, rules/ has the proved rules, catalog/ makes up the colleges and cutoffs, and views/ draws. cabinet.stet and desk.stet hold the state. The other files are plain functions that prepare what's drawn, and the claims in listing.stet and review.stet tie that to the rules. rules/harms.stet says what must never happen, and the proofs/ folders have lemmas.
 
-The page uses Stet's look, data table, sortable list, tabs, dialogs, toasts, tooltips, MultiSelect and icons. It leaves out these parts:
+The page uses Stet's look, data table, sortable list, tabs, dialogs, toasts, tooltips, MultiSelect, undo, shortcuts and icons. It leaves out these parts:
 
 - **The sortable list stands in for a data table** on the preference list, since a table's rows can't be dragged.
 - **The data table's own filters,** since the same filters also feed the counts and the chart, and are saved with the student.
 - **range_slider,** since fees and distance have only an upper limit.
 - **The combobox, for states and towns,** since a plain select copes with lists of this size.
-- **undo,** since only removing loses anything, and a toast undoes that, from the latest removal back.
 - **panes,** since the form has no use for more room.
 
 The charts are drawn by hand, as Stet has no part for them here.

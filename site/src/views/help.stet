@@ -54,8 +54,24 @@ view Help(on.close) {
       </Term>
       <Term name="The order">
         "An ambitious choice at the top costs nothing. Below a safe one, it never gets its turn. "
-        "“Check the order” names the harder choices that are below a likely one. If there are "
+        "“Check the order” names the harder choices that are below a likely one, unless they're kept there. If there are "
         "none, “Check the backups” names the flagged choices. The order holds up only if no choice shows a flag."
+      </Term>
+      <Term name="Add all">
+        "It adds every program under the tab and the filters, on every page, hardest first. Likely "
+        "ones go at the end, and the rest above the first likely choice. “Remove all” takes them off."
+      </Term>
+      <Term name="Moving">
+        "Drag a row, or type over its number and press Enter. “Fix the order” moves each choice "
+        "that's out of order to just above the first likely one that it isn't kept below."
+      </Term>
+      <Term name="Keep here">
+        "The student truly wants this choice less than the likely ones now above it. Its flag stays. "
+        "Below any other likely choice, it's out of order again."
+      </Term>
+      <Term name="Undo">
+        "It takes back each change to the list or its keeps, and so does Ctrl+Z or ⌘Z. It leaves ranks and "
+        "filters alone. It starts afresh after a reload, on another student, or if another tab changes this list."
       </Term>
     </dl>
     <footer><button on.click={on.close()}>"Close"</button></footer>
