@@ -35,7 +35,7 @@ It's written in Stet, whose pages are experimental, and has been tried only in C
 
 - **Add all** and **Remove all** go by the finder's outlook tab and filters, on every page. New likely choices go at the end. The others go just above the first likely choice, or at the end if there's none. A single Add always goes at the end.
 - New choices go distant, no data, borderline, then likely. Within an outlook, those with no dot on the chart lead, and then the one with the least usual room. Ties go by name, whatever its capitals.
-- **Type over a choice's number** and press Enter to move it there. A number past the end means last. Anything but digits that make 1 or more moves nothing, and Escape or leaving the field puts the number back. A Move button stands in for Enter, which some phones' number pads lack.
+- **Type over a choice's number** and press Enter to move it there. A number past the end means last. Anything but digits that make 1 or more moves nothing, and Escape or leaving the field puts the number back. On a touch screen a Move button stands in for Enter, which some phones' number pads lack.
 - After a move, that choice is in view and has the focus. After Remove, the next row has the focus, or else the one before.
 - **Keep here** says that the student wants a choice less than the likely ones now above it. It covers just those programs, so under any other likely choice it's out of order again. Keeping it again replaces what's covered. A keep is saved with the student, and ends when its choice is removed.
 - While only its keep stops a choice being out of order, it says "Kept here on purpose.", on paper and in the copied list too. Its flag stays.

@@ -20,3 +20,7 @@ p { margin: 0; }
 .kept { color: var(--foreground); }
 .keep { margin-right: 0.5rem; }
 .urgent { background: var(--warning-soft); color: var(--warning); font-weight: 600; }
+
+@media (pointer: coarse) {
+  .note button { padding-block: 0.4rem; }
+}

@@ -48,6 +48,7 @@ test "a number that's left, given up or unchanged moves nothing, and isn't a ste
   tab = open_tab("/")
   open_list(tab)
   tab.type(number_field(2), "5")
+  expect not tab.is_visible(css("button", text: "Move"))
   tab.press("tab")
   expect tab.value(number_field(2)) == "2"
   type_over(tab, 2, "x")
