@@ -22,7 +22,9 @@ pub view Advice() {
           "Choices {words.ranges(numbers)} are below a likely choice, but aren't likely themselves."
         }
         " "
-        <button class="small primary screen-only" on.click={moving.fix_order()}>"Fix the order"</button>
+        <button class="small primary screen-only" on.click={moving.fix_order()}>
+          "Fix the order"
+        </button>
       </Point>
       :check_backups(numbers) => <Point tone="warning" title="Check the backups.">
         if numbers.size == 1 {
