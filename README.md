@@ -15,6 +15,15 @@ It's written in Stet, whose pages are experimental, and has been tried only in C
     stet prove          # proves the claims
     stet release        # writes the site to site/dist
 
+## Safe programs
+
+- **Safe** is one step better than likely. It's a likely program that was cleared in at least three years, with room to spare in each of them. That's a closing rank at least 20% past the student's, so 12,000 or more for a rank of 10,000, on the seat that left the most room that year.
+- **A missing year stops a program being safe only if some seat that the student qualifies for has figures for it.** So one that says "Missed in 2026 on the seats with data." is at best likely. That goes too for a seat whose rank isn't entered. A year with no such figures makes no difference.
+- It says "Safe" in place of "Likely", on a stronger green, in the finder's row, the details, the choice's row, and the printed and copied list. In all else it's a likely program, and that's what "likely" means below.
+- If a list has a seat in all five years but no choice is safe, that advice is a warning, and ends "But no choice is safe. Add one to fall back on."
+
+**A question for the owner:** the second rule isn't in the ticket. Without it, a better rank could give a worse outlook, which SPEC.md forbids. For the example student, Civil at Kambhoji would be safe at a Main OBC-NCL rank of 7,600, where 2022 is missing, and only likely at 7,500, which just clears 2022. The other way out is to call it safe at both, despite that narrow year. The page takes the cautious one. Is that the one you want?
+
 ## Where the brief left a choice
 
 - A year is **cleared** if any of the student's seats admitted their rank in any round. It's **missed** only if all of those seats have data. Otherwise it's **missing**.
@@ -37,6 +46,7 @@ It's written in Stet, whose pages are experimental, and has been tried only in C
 - New choices go distant, no data, borderline, then likely. Within an outlook, those with no dot on the chart lead, and then the one with the least usual room. Ties go by name, whatever its capitals.
 - **Type over a choice's number** and press Enter to move it there. A number past the end means last. Anything but digits that make 1 or more moves nothing, and Escape or leaving the field puts the number back. On a touch screen a Move button stands in for Enter, which some phones' number pads lack.
 - After a move, that choice is in view and has the focus. After Remove, the next row has the focus, or else the one before.
+- The years stay in view over the rows' cells, and don't cover the row that has the focus. In a narrow window each cell names its own year.
 - **Keep here** says that the student wants a choice less than the likely ones now above it. It covers just those programs, so under any other likely choice it's out of order again. Keeping it again replaces what's covered. A keep is saved with the student, and ends when its choice is removed.
 - While only its keep stops a choice being out of order, it says "Kept here on purpose.", on paper and in the copied list too. Its flag stays.
 - **Fix the order** moves each choice that's out of order to just above the first likely choice that its keep doesn't cover. Those that land together keep their order, and the first that moved gets the focus. It names the years whose replay now ends at another program.
