@@ -2,6 +2,7 @@
 import ./cutoffs { History, Outcome }
 import ./outlook
 import ./replay
+import ./safety
 import ./seats { Student }
 
 // The same seats, with all that `histories` has, and any closing ranks at all in some of its gaps.
@@ -64,5 +65,22 @@ pub proof fn better_rank_never_worsens_a_replay(
 
   if before.position() is some(position) {
     cutoffs.better_rank_never_worsens_a_year(better, student, choices[position], year)
+  }
+}
+
+// A family who count on a safe program have three years or more to go on. In every year with
+// figures they'd have got in, even with a rank that was a fifth worse.
+pub proof fn a_safe_program_was_never_narrow(student: Student, histories: [History], year: Int) {
+  require safety.is_safe(student, histories) and 2022 <= year <= 2026
+
+  spec record = outlook.outcomes(student, histories)
+  claim outlook.judge(record) == :likely and outlook.known_years(record) >= outlook.solid_years
+  claim if cutoffs.has_data(student, histories, year) {
+    any history in histories {
+      student.qualifies_for(history.seat)
+        and student.ranks.get(history.seat.list) is some(rank)
+        and history.closings.get(year) is some(closings)
+        and closings.any(closing => rank * 6 <= closing * 5)
+    }
   }
 }
