@@ -44,7 +44,7 @@ pub fn message(file: StudentFile, review: Review) -> Text {
 
 fn line(choice: Choice) -> Text {
   listing = choice.listing
-  var said = "{choice.position + 1}. {listing.title}: {listing.outlook.label}. {words.tally(listing.record())}."
+  var said = "{choice.position + 1}. {listing.title}: {listing.outlook_label()}. {words.tally(listing.record())}."
   for miss in words.misses(listing.uncounted()) { said.add(" {miss}") }
   if flag_note(choice) is some(note) { said.add(" {note}") }
   if choice.looks_misplaced() { said.add(" It's below a likely choice, so check the order.") }

@@ -6,18 +6,21 @@ import ./rules/cutoffs { History, Outcome }
 import ./rules/margins { Comparison }
 import ./rules/outlook { Outlook }
 import ./rules/preferences { Outlooks }
+import ./rules/safety
 import ./rules/seats { Student }
 
 // `has_data` says whether any of the student's seats has data. Even if one does, `best` is none for
 // a year that's missing.
 pub data PastYear { year: Int, outcome: Outcome, has_data: Bool, best: Comparison? }
 
+// A safe program's outlook is still `likely`, so it's counted, sorted and flagged as one.
 pub data Listing {
   program: Program,
   title: Text,
   fee: Int,
   km: Int,
   outlook: Outlook,
+  is_safe: Bool,
   past: List<PastYear>,
 }
 
@@ -46,6 +49,7 @@ pub fn Listing.new(
     fee: program.college.fee,
     km: home.km_to(program.college.town),
     outlook: outlook.judge(record),
+    is_safe: safety.is_safe(student, histories),
     past,
   }
 }
@@ -61,6 +65,7 @@ pub spec fn Listing.describes(
     and @title == program.label()
     and @fee == program.college.fee
     and @outlook == outlook.judge(outlook.outcomes(student, histories))
+    and @is_safe == safety.is_safe(student, histories)
     and @past.size == 5
     and every at in 0..5 { @past[at].describes(2022 + at, histories, student) }
 }
@@ -98,6 +103,8 @@ pub fn all(archive: Archive, student: Student, home: Town) -> List<Listing> {
 
   in_order(archive.map((program, histories) => Listing(program, histories, student, home)))
 }
+
+pub fn Listing.outlook_label(self) -> Text { if @is_safe { "Safe" } else { @outlook.label } }
 
 pub fn Listing.record(self) -> List<Outcome> {
   claim result.size == @past.size and every at, past in @past { result[at] == past.outcome }

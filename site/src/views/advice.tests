@@ -112,7 +112,7 @@ test "a choice with no seat shows no flag, so it isn't a backup to check" {
   for number in [6, 4, 3, 2, 1] { remove_choice(tab, number) }
   expect headlines(tab)[0] == "Check the backups."
   tab.type("Home state", "kerala")
-  expect tab.texts(css(".choice-row .outlook")) == ["Likely", "No seat"]
+  expect tab.texts(css(".choice-row .outlook")) == ["Safe", "No seat"]
   expect headlines(tab)[0] == "The order holds up."
 }
 

@@ -1,7 +1,9 @@
 // Enters made-up students through the form, and compares what the page says with model.tests.
 import random { Rng }
 import test_tabs { BrowserTab, css, open_tab }
+import ../catalog/archive
 import ../catalog/programs
+import ../listing { Listing }
 import ../rules/seats { Category, Exam, Rank, RankList, Student }
 import ../rules/states { State }
 import ./model { Row }
@@ -99,7 +101,7 @@ fn check_row_and_add_it(tab: BrowserTab, row: Row) {
   tab.type("Search", title)
   found = `tr:has([aria-label="List ` + title + `"])`
   known = 5 - row.missing()
-  expect tab.texts(css("{found} .outlook")) == [row.outlook()]
+  expect tab.texts(css("{found} .outlook")) == [row.badge()]
   expect tab.count(css("{found} .thin")) == if known is 1 | 2 { 1 } else { 0 }
   expect tab.texts(css("{found} .year"))
     == row.years.map(year => if year.is_missing() { copy "?" } else { "" })
@@ -112,7 +114,7 @@ fn check_row_and_add_it(tab: BrowserTab, row: Row) {
 fn check_choice(tab: BrowserTab, choices: [Row], position: Size) {
   row = choices[position]
   found = ".choices > li:nth-child({position + 1})"
-  expect tab.texts(css("{found} .outlook")) == [row.outlook()]
+  expect tab.texts(css("{found} .outlook")) == [row.badge()]
   expect tab.texts(css("{found} .fate"))
     == List.filled_by(5, at => model.cell(choices, position, at))
   expect tab.texts(css("{found} .uncounted")) == row.uncounted()
@@ -133,6 +135,7 @@ fn check_message(tab: BrowserTab, choices: [Row]) {
 
     // A line begins with the choice's number, its outlook and its tally.
     sentences = line.replace(". ", ".\n").lines()[3..].map(said => copy said)
+    expect line.contains(": {choices[position].badge()}. ")
     uncounted = choices[position].uncounted()
     expect sentences.filter(said => said.ends_with("seats with data.")) == uncounted
     note = sentences.get(uncounted.size)
@@ -210,4 +213,14 @@ test "the rows, the details and the message have just the model's uncounted miss
 test "those students reach every kind of year with data for only some seats" {
   found = List.filled_by(5, at => partly_missing(visit(5 + at).rows))
   for kind in 0..found[0].size { expect found.any(rows => rows[kind] is not none) }
+}
+
+test "every program has the model's badge for those students, with all their ranks or one fewer" {
+  set_time_limit(2m)
+  var student = visit(each(0..student_count)).student
+  if each(false, true) { _ = student.ranks.swap_remove(RankList { exam: :main }) }
+  for program in programs.all() {
+    expect Listing(program, archive.histories(program), student, :kota).outlook_label()
+      == model.row(student, program).badge()
+  }
 }

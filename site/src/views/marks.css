@@ -8,6 +8,7 @@
 }
 
 .outlook { background: var(--tone-soft); color: var(--tone-text); }
+.safe { background: var(--success); color: var(--background); }
 .thin { margin-left: 0.3rem; border: 1px dashed var(--input); color: var(--muted-foreground); font-weight: 400; }
 
 .misses { grid-column: 1 / -1; margin: 0; color: var(--warning); font-size: 0.85rem; }

@@ -43,7 +43,9 @@ pub view ChoiceButton(program: Program) {
 pub view OutlookBadge(listing: Listing) {
   live known = outlook.known_years(listing.record())
 
-  <span class="outlook is-{listing.outlook.name}">{listing.outlook.label}</span>
+  <span class="outlook is-{listing.outlook.name}" class.safe={listing.is_safe}>
+    {listing.outlook_label()}
+  </span>
   if 0 < @known < outlook.solid_years { <span class="thin">"Thin record"</span> }
 }
 

@@ -20,8 +20,9 @@ pub fn Year.is_cleared(self) -> Bool { @first_round is not none }
 
 pub fn Year.is_missing(self) -> Bool { @has_gap and not @is_cleared() }
 
-// `years` is empty if the student has no seat to compare.
-pub data Row { program: Program, years: List<Year> }
+// `years` is empty if the student has no seat to compare. `recorded` has the years with figures for
+// any seat that they may take, with a rank or without.
+pub data Row { program: Program, years: List<Year>, recorded: Set<Int> = Set() }
 
 fn may_take(student: Student, seat: Seat) -> Bool {
   if seat.list.category != :open and seat.list.category != student.category { return false }
@@ -32,9 +33,10 @@ fn may_take(student: Student, seat: Seat) -> Bool {
 }
 
 pub fn row(student: Student, program: Program) -> Row {
-  var found = List<Year>()
+  var found = List<Year>(), recorded = Set<Int>()
   for history in archive.histories(program) {
     if not may_take(student, history.seat) { continue }
+    for year, _ in history.closings { recorded.add(year) }
     rank = student.ranks.get(history.seat.list) else continue
     if found.is_empty() { found = List.filled(5, Year {}) }
     for at, year in years {
@@ -53,7 +55,7 @@ pub fn row(student: Student, program: Program) -> Row {
     }
   }
 
-  Row { program, years: found }
+  Row { program, years: found, recorded }
 }
 
 pub fn Row.cleared(self) -> Int { @years.count(year => year.is_cleared()) }
@@ -65,6 +67,21 @@ pub fn Row.outlook(self) -> Text {
   if @cleared() > 0 and @cleared() + @missing() == 5 { return "Likely" }
   if @years.any(year => year.came_close) { return "Borderline" }
   if @missing() == 5 { "No data" } else { "Distant" }
+}
+
+// What the ticket asks of a safe program.
+pub fn Row.has_room_to_spare(self) -> Bool {
+  @outlook() == "Likely"
+    and @cleared() >= 3
+    and @years.all(year => not year.is_cleared() or year.most_room >= 1.2)
+}
+
+pub fn Row.badge(self) -> Text {
+  for at, year in @years {
+    if year.is_missing() and @recorded.has(years[at]) { return @outlook() }
+  }
+
+  if @has_room_to_spare() { "Safe" } else { @outlook() }
 }
 
 // The geometric mean over the years that aren't missing, or 0 if they all are.

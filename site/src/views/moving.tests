@@ -86,7 +86,9 @@ test "a choice that's moved far is in view and has the focus, however it was mov
   }
 
   tab.click(css(".choices > li:last-child .note button"))
-  first_likely = tab.texts(css(".choice-row .outlook")).find("Likely") else panic("one is likely")
+  first_likely = tab.texts(css(".choice-row .outlook"))
+      .find_where(said => said is "Likely" | "Safe")
+    else panic("one is likely")
   expect tab.is_focused(handle(first_likely + 1)) and is_in_view(tab, first_likely + 1, 700.0)
 
   tab.press_in(handle(1), "space")

@@ -13,7 +13,7 @@ test "the copied text has the student, the choices in order and the warning" {
     Ranks: Main common 31,240; Main OBC-NCL 9,860; Advanced common 14,900; Advanced OBC-NCL 3,720
 
     1. Electronics at Sarang Regional Institute: Borderline. Cleared 3 of 4 years, 1 missing.
-    2. Mechanical at Marwa Regional Institute: Likely. Cleared 5 of 5 years.
+    2. Mechanical at Marwa Regional Institute: Safe. Cleared 5 of 5 years.
     3. Mathematics and Computing at Maand Institute of Technology: Borderline. Cleared 3 of 5 years. Choice 2 was cleared in all five years, so this would never have been the final seat. It's below a likely choice, so check the order.
 
     These colleges and cutoffs are made up. Past cutoffs are a guide, and not a promise.
@@ -57,7 +57,7 @@ test "the copied text flags a choice that's blocked, even if it's likely or noth
   open_list(tab)
   tab.click("Copy as text")
   expect (tab.copied() else "").lines()[9]
-    == "7. Computer Science at Des State College: Likely. Cleared 5 of 5 years. Choice 5 was cleared in all five years, so this would never have been the final seat. It's still a good backup."
+    == "7. Computer Science at Des State College: Safe. Cleared 5 of 5 years. Choice 5 was cleared in all five years, so this would never have been the final seat. It's still a good backup."
 
   for number in [7, 5] { remove_choice(tab, number) }
   tab.click("Copy as text")

@@ -1,0 +1,80 @@
+import test_tabs { BrowserTab, css, open_tab }
+import ./steps { open_list, order_advice }
+
+with test_tabs
+
+// The badges of the programs that this search finds.
+fn badges(tab: BrowserTab, search: Str) -> List<Text> {
+  tab.type("Search", search)
+  tab.texts(css("tbody :is(.outlook, .thin)"))
+}
+
+test "a safe choice says so in the finder, its details, its row, the message and on paper" {
+  tab = open_tab("/")
+  for title in ["Mechanical at Marwa Regional Institute", "Computer Science at Des State College"] {
+    expect badges(tab, title) == ["Safe"]
+    tab.click("Cutoffs for {title}")
+    expect tab.texts(css("dialog .outlook")) == ["Safe"]
+    tab.click(css("dialog [aria-label=Close]"))
+  }
+
+  open_list(tab)
+  said: List<Text> = [
+    "Distant", "Borderline", "Borderline", "Borderline", "Safe", "Borderline", "Safe",
+  ]
+  expect tab.texts(css(".choice-row .outlook")) == said
+  expect order_advice(tab).starts_with("Check the order. Choice 6 is below a likely choice")
+  tab.click("Copy as text")
+  expect (tab.copied() else "").lines()[7]
+    .starts_with("5. Mechanical at Marwa Regional Institute: Safe. Cleared 5 of 5 years.")
+
+  tab.set_printing(true)
+  expect tab.texts(css(".choice-row .outlook")) == said
+  expect tab.texts(css(".choice-row .safe")) == ["Safe", "Safe"]
+}
+
+test "safe programs are under the Likely tab and in its count, even with a year missing" {
+  tab = open_tab("/")
+  tab.click(css(".group.is-likely"))
+  expect tab.texts(css(".group.is-likely b")) == ["137"]
+  expect badges(tab, "jaipur") == ["Safe", "Safe", "Safe"]
+  expect tab.texts(css(".group.is-likely b")) == ["3"]
+  expect tab.texts(css("tbody .program strong")).sorted() == ["Civil", "Mechanical", "Metallurgy"]
+  expect badges(tab, "jaipur metallurgy") == ["Safe"]
+  expect tab.attribute(css(".year.is-missing"), "aria-label") == "2025: no data"
+}
+
+// It closed at 11,265 in 2025 and 11,317 in 2026, against 9,860.
+test "a program that was cleared every year, but sometimes narrowly, is only likely" {
+  tab = open_tab("/")
+  expect badges(tab, "bihag electronics") == ["Likely"]
+  expect tab.is_visible("Cleared 5 of 5 years") and tab.count(css("tbody .safe")) == 0
+}
+
+// Its narrowest year closed at 12,834.
+test "one place in the ranks can be the difference between safe and likely" {
+  tab = open_tab("/")
+  tab.type("Main OBC-NCL rank", "10695")
+  expect badges(tab, "saveri civil") == ["Safe"]
+  tab.type("Main OBC-NCL rank", "10696")
+  expect badges(tab, "saveri civil") == ["Likely"]
+}
+
+test "three years can make a program safe, and a thin record can't" {
+  tab = open_tab("/")
+  expect badges(tab, "kedar mechanical") == ["Safe"]
+  expect tab.is_visible("Cleared 3 of 3 years, 2 missing")
+  expect badges(tab, "basant mechanical") == ["Likely", "Thin record"]
+}
+
+// One of her seats there has no data for 2022, and the other four years have plenty of room.
+test "a better rank that just clears a missing year doesn't turn safe into likely" {
+  tab = open_tab("/")
+  for (rank, badge, is_missed) in [
+    (7600, "Likely", true), (7500, "Likely", false), (6000, "Safe", false),
+  ] {
+    tab.type("Main OBC-NCL rank", "{rank}")
+    expect badges(tab, "kambhoji civil") == [badge]
+    expect tab.count(css("tbody .uncounted")) == if is_missed { 1 } else { 0 }
+  }
+}
