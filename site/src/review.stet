@@ -281,6 +281,8 @@ pub fn Review.order(self) -> Order {
   :check_backups(flagged.map(choice => choice.position + 1))
 }
 
+pub fn Review.has_safe_choice(self) -> Bool { @choices.any(choice => choice.listing.is_safe) }
+
 pub fn Review.years_with(self, verdict: Verdict) -> List<Int> {
   claim every year: Int {
     result.has(year) == @years.any(past => past.year == year and past.verdict == verdict)

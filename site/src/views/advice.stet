@@ -43,6 +43,10 @@ pub view Advice() {
       <Point tone="warning" title="Not known for {words.series(@unknown)}.">
         "Add a likely program that has all five years of data."
       </Point>
+    } else if not desk.reviewed.has_safe_choice() {
+      <Point tone="warning" title="A seat in all five years.">
+        "But no choice is safe. Add one to fall back on."
+      </Point>
     } else {
       <Point tone="success" title="A seat in all five years.">
         "Past cutoffs are a guide, and not a promise."

@@ -166,6 +166,8 @@ test "the page agrees with a plain model" with test_tabs {
   expect tab.texts(css(".advice b"))[0] == model.heading(choices)
   expect tab.is_visible("A seat in all five years.")
     == verdicts(tab).all(said => said.starts_with("Choice"))
+  expect tab.has_text(css(".advice"), "But no choice is safe.")
+    == (tab.is_visible("A seat in all five years.") and choices.all(row => row.badge() != "Safe"))
 }
 
 test "those students reach every kind of cell, verdict and flag" {

@@ -1,7 +1,22 @@
 import test_tabs { BrowserTab, css, open_tab }
-import ./steps { open_list, order_advice }
+import ./steps { open_finder, open_list, order_advice, remove_choice }
 
 with test_tabs
+
+const reassurance = "A seat in all five years. Past cutoffs are a guide, and not a promise."
+const warning = "A seat in all five years. But no choice is safe. Add one to fall back on."
+
+// The second piece of advice, if it has this tone.
+fn seat_advice(tab: BrowserTab, tone: Str) -> Text? {
+  tab.texts(css(".advice p:nth-child(2).{tone}")).first()
+}
+
+fn add(tab: BrowserTab, title: Str) {
+  open_finder(tab)
+  tab.type("Search", title)
+  tab.click("List {title}")
+  open_list(tab)
+}
 
 // The badges of the programs that this search finds.
 fn badges(tab: BrowserTab, search: Str) -> List<Text> {
@@ -24,6 +39,7 @@ test "a safe choice says so in the finder, its details, its row, the message and
   ]
   expect tab.texts(css(".choice-row .outlook")) == said
   expect order_advice(tab).starts_with("Check the order. Choice 6 is below a likely choice")
+  expect seat_advice(tab, "success") == reassurance
   tab.click("Copy as text")
   expect (tab.copied() else "").lines()[7]
     .starts_with("5. Mechanical at Marwa Regional Institute: Safe. Cleared 5 of 5 years.")
@@ -77,4 +93,34 @@ test "a better rank that just clears a missing year doesn't turn safe into likel
     expect badges(tab, "kambhoji civil") == [badge]
     expect tab.count(css("tbody .uncounted")) == if is_missed { 1 } else { 0 }
   }
+}
+
+test "a list with a seat in every year is a warning until one of its choices is safe" {
+  tab = open_tab("/")
+  open_list(tab)
+  remove_choice(tab, 7)
+  expect seat_advice(tab, "success") == reassurance
+  remove_choice(tab, 5)
+  expect seat_advice(tab, "warning") == warning
+  tab.set_printing(true)
+  expect seat_advice(tab, "warning") == warning
+  tab.set_printing(false)
+
+  add(tab, "Electronics at Bihag Regional Institute")
+  expect seat_advice(tab, "warning") == warning
+  add(tab, "Civil at Marwa Regional Institute")
+  expect seat_advice(tab, "success") == reassurance
+}
+
+test "the advice on a year with no seat, or one that isn't known, says nothing of a safe choice" {
+  tab = open_tab("/")
+  open_list(tab)
+  for _ in 3..=7 { remove_choice(tab, 3) }
+  expect seat_advice(tab, "danger")
+    == "No seat in 2022, 2023 and 2024. Add a likely program at the end, to fall back on."
+  expect not tab.has_text(css(".advice"), "safe")
+
+  add(tab, "Electronics at Jog Regional Institute")
+  expect seat_advice(tab, "warning")
+    == "Not known for 2024. Add a likely program that has all five years of data."
 }
