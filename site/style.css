@@ -7,6 +7,7 @@
   --font-heading: "Iowan Old Style", "Palatino Linotype", Georgia, "Liberation Serif", serif;
   --masthead: light-dark(#1f2759, #171b3a);
   --marigold: #f6b93b;
+  --top-bar: 0rem;
 }
 
 /* An outlook and a year's outcome share their colors. */
@@ -77,8 +78,8 @@
 
 /* Undo is always in view, so whatever is scrolled to has to stop short of it. */
 @media screen and (width >= 64rem) {
-  :root { scroll-padding-top: 4rem; }
-  .toolbar { position: sticky; top: 0; z-index: 5; padding-block: 0.25rem; background: var(--background); }
+  :root { --top-bar: 3rem; scroll-padding-top: 4rem; }
+  .toolbar { position: sticky; top: 0; z-index: 5; min-height: var(--top-bar); padding-block: 0.25rem; background: var(--background); }
   .toolbar * { scroll-margin-top: -4rem; }
 }
 

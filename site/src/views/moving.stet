@@ -24,6 +24,11 @@ fn show_choice(program: Program) {
   Window.scroll_into_view("choice-{program.id()}")
 }
 
+// The browser scrolls to just the control, which can leave the rest of its row under the years.
+pub fn show_row_after_tab(key: KeyEvent, program: Program) {
+  if key.key == "Tab" { Window.scroll_into_view("choice-{program.id()}") }
+}
+
 pub fn remove_choice(program: Program) {
   position = desk.choices.find(program) else return
   desk.remove_choice(program)

@@ -1,6 +1,6 @@
 .shortlist { display: grid; grid-template-columns: minmax(0, 1fr); gap: 1.25rem; container-type: inline-size; }
 h2 { margin: 0; font: 600 1.25rem var(--font-heading); }
-h2 small { margin-left: 0.4rem; color: var(--muted-foreground); font: 400 0.85rem var(--font-sans); }
+h2 small { display: inline-block; margin-left: 0.4rem; color: var(--muted-foreground); font: 400 0.85rem var(--font-sans); }
 
 header { display: flex; flex-wrap: wrap; align-items: center; justify-content: space-between; gap: 0.4rem; margin-bottom: 0.5rem; }
 header .years { margin-right: 3.55rem; color: var(--muted-foreground); font-size: 0.85rem; }
@@ -37,7 +37,25 @@ header .years { margin-right: 3.55rem; color: var(--muted-foreground); font-size
   .choice-row { grid-template-columns: 2.6rem minmax(0, 1fr) 8.5rem auto 2.25rem; column-gap: 0.4rem; }
   .years { grid-template-columns: repeat(5, 3.6rem); gap: 2px; }
   header .years { margin-right: 3.2rem; }
+  .choices { --heads-room: 3.75rem; }  /* The heading may take two lines. */
   .fate { font-size: 0.72rem; }
+}
+
+/* The years stay in view, so a row that's scrolled to has to stop short of them. */
+@media screen {
+  @container (width >= 42rem) {
+    .column-heads {
+      position: sticky;
+      top: var(--top-bar);
+      z-index: 4;
+      flex-wrap: nowrap;
+      margin-bottom: 0.25rem;
+      padding-bottom: 0.25rem;
+      background: var(--background);
+    }
+
+    .choices :global(:is(li, .choice-row, button, input)) { scroll-margin-top: var(--heads-room, 2.25rem); }
+  }
 }
 
 /* With less room still, the years go on a line of their own, and each names itself. */

@@ -36,7 +36,7 @@ pub view Shortlist(on.find) {
 }
 
 view Choices() {
-  <header>
+  <header class="column-heads">
     <h2>
       "Most wanted first " <small class="screen-only">"Drag a row, or type over its number."</small>
     </h2>
@@ -63,6 +63,7 @@ view ChoiceRow(choice: Choice) {
     id="choice-{listing.program.id()}"
     class="choice-row"
     class.misplaced={choice.looks_misplaced()}
+    on.keyup={moving.show_row_after_tab(event, listing.program)}
   >
     <NumberField program={listing.program} position={choice.position}/>
     <span class="place">"{choice.position + 1}"</span>
