@@ -104,7 +104,9 @@ pub fn all(archive: Archive, student: Student, home: Town) -> List<Listing> {
   in_order(archive.map((program, histories) => Listing(program, histories, student, home)))
 }
 
-pub fn Listing.outlook_label(self) -> Text { if @is_safe { "Safe" } else { @outlook.label } }
+pub fn Listing.outlook_label(self) -> Text {
+  if @is_safe { "Safe" } else { @outlook.label }
+}
 
 pub fn Listing.record(self) -> List<Outcome> {
   claim result.size == @past.size and every at, past in @past { result[at] == past.outcome }
@@ -150,6 +152,19 @@ pub proof fn no_miss_on_record_is_hidden(
       and has_data
       and not cutoffs.is_admitted_by(student, histories, year, 5) {
     listing.past[year - 2022].outcome.is_failure() or said.missed.has(year) or said.close.has(year)
+  }
+}
+
+// A row that says "Safe" is a likely one, and has no thin record and no miss to own up to.
+pub proof fn a_safe_row_warns_of_nothing(listing: Listing, histories: [History], student: Student) {
+  require listing.describes(listing.program, histories, student)
+  claim (listing.outlook_label() == "Safe") == safety.is_safe(student, histories)
+  claim if listing.is_safe {
+    listing.outlook == :likely
+      and outlook.known_years(listing.record()) >= outlook.solid_years
+      and every year: Int {
+        not listing.uncounted().missed.has(year) and not listing.uncounted().close.has(year)
+      }
   }
 }
 

@@ -1,4 +1,6 @@
+import ./catalog/archive
 import ./rules/samples { common, history, obc, obc_student }
+import ./student_file
 
 const program = Program { college: :marwa, subject: :civil }
 
@@ -53,4 +55,13 @@ test "a program with no dot leads its outlook, and only an exact tie goes by nam
   expect listings.all(listing => listing.outlook == :borderline)
   expect hardest_first(listings).map(listing => listing.program.subject)
     == [:metallurgy, :mechanical, :aerospace, :data_science, :civil]
+}
+
+test "being safe changes neither the finder's order nor Add all's" {
+  student = student_file.example().student
+  marked = programs.all().map(found => Listing(found, archive.histories(found), student, :kota))
+  plain = marked.map(listing => Listing { ..listing, is_safe: false })
+  expect marked.count(listing => listing.is_safe) == 111
+  expect in_order(marked).map(it => it.program) == in_order(plain).map(it => it.program)
+  expect hardest_first(marked).map(it => it.program) == hardest_first(plain).map(it => it.program)
 }

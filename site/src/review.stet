@@ -8,6 +8,7 @@ import ./rules/harms
 import ./rules/outlook
 import ./rules/preferences { Keeps, Preferences }
 import ./rules/replay { Step, Verdict }
+import ./rules/safety
 import ./rules/seats { Student }
 
 part proofs/review
@@ -357,6 +358,20 @@ pub proof fn a_keep_changes_no_flag_outlook_or_replay(
         the_cutoffs_settle_a_row(choice, other.choices[position], student, seats)
       }
     }
+  }
+}
+
+// A family are told to add a safe choice exactly when they have none.
+pub proof fn no_safe_choice_is_overlooked_or_made_up(
+  programs: [Program],
+  keeps: Keeps,
+  archive: Archive,
+  student: Student,
+  home: Town,
+) {
+  claim if Review.new(programs, keeps, archive, student, home) returns shown {
+    shown.has_safe_choice()
+      == any program in programs { safety.is_safe(student, listing.seats_of(archive, program)) }
   }
 }
 
