@@ -1,6 +1,6 @@
 # Colleges Within Your Rank
 
-A college finder for a counselor who sees dozens of families a day. It sorts 289 programs into likely, borderline and distant from five years of closing ranks, and checks the order of a student's preference list. **Every college and cutoff is made up.**
+A college finder for a counselor who sees dozens of families a day. It sorts 289 programs into likely, borderline and distant from five years of closing ranks, marks the likely ones that are safe, and checks the order of a student's preference list. **Every college and cutoff is made up.**
 
 1. Press **New student**, and enter their home state, categories and ranks. A first visit opens on an example.
 2. Under **Find programs**, filter by subject, fees and distance. Press a program's name for its closing ranks, round by round, and **Add** to list it, or **Add all**.
@@ -46,7 +46,7 @@ It's written in Stet, whose pages are experimental, and has been tried only in C
 - New choices go distant, no data, borderline, then likely. Within an outlook, those with no dot on the chart lead, and then the one with the least usual room. Ties go by name, whatever its capitals.
 - **Type over a choice's number** and press Enter to move it there. A number past the end means last. Anything but digits that make 1 or more moves nothing, and Escape or leaving the field puts the number back. On a touch screen a Move button stands in for Enter, which some phones' number pads lack.
 - After a move, that choice is in view and has the focus. After Remove, the next row has the focus, or else the one before.
-- The years stay in view over the rows' cells, and don't cover the row that has the focus. In a narrow window each cell names its own year.
+- The years stay in view over the rows' cells, and a row that's moved or tabbed to stops short of them. In a narrow window each cell names its own year.
 - **Keep here** says that the student wants a choice less than the likely ones now above it. It covers just those programs, so under any other likely choice it's out of order again. Keeping it again replaces what's covered. A keep is saved with the student, and ends when its choice is removed.
 - While only its keep stops a choice being out of order, it says "Kept here on purpose.", on paper and in the copied list too. Its flag stays.
 - **Fix the order** moves each choice that's out of order to just above the first likely choice that its keep doesn't cover. Those that land together keep their order, and the first that moved gets the focus. It names the years whose replay now ends at another program.
@@ -59,8 +59,10 @@ The proofs hold for any student, any cutoffs and any list. They reach as far as 
 - **A rank is compared only with cutoffs from the same list, for a seat that the student qualifies for.** A year is cleared exactly when such a seat admitted that rank. Qualifying goes by category, disability, gender and home state, and no seat that's open to the student is left out, of a year's result or of a program's details. The form's lists are just those that the student can be on, and setting a rank changes no other.
 - **A rank is called not entered exactly when** the student could be on its list, has no rank there, and has one on another of their lists in that exam.
 - **A rank looks swapped exactly when it's past one on a wider list of its exam.** The list that's named is the first such of common, category and PwD. Equal ranks are fine.
-- **A better rank never gives a worse outlook,** in the order no seat, distant, no data, borderline, likely. It never loses a replay's final seat, or moves it down the list. Nor does entering another rank do any of that.
-- **A year without data is never a success or a failure.** Adding one to a record changes neither its outlook nor its count of years cleared and known. A year in which one seat has no data and another was just missed isn't counted either, but that near miss can still make a program borderline. A program's row has no closing rank for a missing year.
+- **A better rank never gives a worse outlook,** in the order no seat, distant, no data, borderline, likely, safe. It never loses a replay's final seat, or moves it down the list. Nor does entering another rank do any of that.
+- **A program is safe exactly when** it's likely, was cleared in three years or more, had 20% of room in the figures of each, and has no missing year with figures for a seat that the student qualifies for. So it never has a thin record or an uncounted miss, and a rank that was a fifth worse would have cleared the same years. A list is found to have a safe choice exactly when one of its programs is safe.
+- **Being safe changes no flag or replay,** nor which programs are likely or out of order, since the rules here settle those without it. That the counts and the order of the rows stay the same is only tested.
+- **A year without data is never a success or a failure.** Adding one to a record changes neither its outlook nor its count of years cleared and known. A year in which one seat has no data and another was just missed isn't counted either, but that near miss can still make a program borderline. A missing year stops a program being safe only by the figures that it does have. A program's row has no closing rank for a missing year.
 - **No miss on record is hidden, unless the program is distant.** A year in which the student has seats with data, and cleared none, is either counted as a failure or named as an uncounted miss. Only such missing years are named, and as close exactly when a seat was within 5%.
 - **A replay never says "no seat", or names a seat for certain, where missing data leaves that open.** That goes for each round as well as the final seat. Whatever the missing figures turned out to be, no year that was called cleared or missed would change, and nor would a certain final seat, a "no seat", or a cell that names its round.
 - **Each row is about its own program.** The finder's listings have every program once. Each of them, and each choice, has that program's outlook and fee, and each year's own result.
@@ -83,7 +85,7 @@ A saved student is checked as it's read. One with a program listed twice, a keep
 
 - **All that the page draws:** the words, colors and charts for those results, so also that a missing year is drawn as missing, and that the printed and copied list have the screen's warnings. A program's round-by-round table and chart make their own comparison with the rank.
 - **That the page gives the rules the open student,** with their list, keeps and town, and applies their filters. That's in desk.stet. The finder picks the programs for Add all and Remove all.
-- Reading a typed rank or number, where the focus goes, what Fix the order reports, the order in which a warning names its ranks, years or choices, the search, distances, the order of the finder's rows and of a program's seats, the "Thin record" mark, saving, Undo and the made-up data.
+- Reading a typed rank or number, where the focus goes, that the years stay in view, what Fix the order reports, the order in which a warning names its ranks, years or choices, the search, distances, the order of the finder's rows and of a program's seats, the "Thin record" mark, saving, Undo and the made-up data.
 
 The page tests read back counts, rows, charts and replays, and compare them with answers that were worked out separately. One enters ten students, of every category with and without a disability, and compares the page with a plain model that calls none of the rules (views/model.tests). Between them they reach every verdict and flag, and every kind of cell but "No seat" and those that a choice's own gap leaves without a round, which have tests of their own. Another has two tabs enter, delete and restore students at random, and checks that none is lost (views/keeping.tests). A third builds lists at random with every kind of change, new ranks and Undo, and compares each step with a plain model (views/sitting.tests).
 

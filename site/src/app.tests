@@ -7,6 +7,7 @@ test "the guide opens and closes" {
   tab = open_tab("/")
   tab.click("Guide")
   expect tab.is_visible("Missed by more than 5% in every year that has data.")
+  expect tab.has_text(css("dialog"), "a closing rank 20% or more past the student's")
   expect tab.texts(css("dt")).last_items(4) == ["Add all", "Moving", "Keep here", "Undo"]
   tab.click("Close")
   expect tab.count(css("dialog")) == 0

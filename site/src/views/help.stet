@@ -3,6 +3,7 @@ import icons { Icon }
 import widgets/dialog
 import ../rules/cutoffs
 import ../rules/outlook
+import ../rules/safety
 
 pub view HelpButton() {
   var is_open = false
@@ -18,6 +19,12 @@ view Help(on.close) {
       <Term name="Closing rank">
         "The last rank admitted to a seat in one round. Each is on one ranking list, and is "
         "compared only with the student's rank on that list, for seats that they qualify for."
+      </Term>
+      <Term name="Safe">
+        "Likely, and cleared in at least {outlook.solid_years} years, each with room to spare: a closing rank "
+        "{safety.spare_percent}% or more past the student's, on the seat that left the most room. It isn't safe "
+        "if a missing year has figures for any seat that they qualify for, even one whose rank isn't entered. "
+        "It's counted, sorted and flagged as likely."
       </Term>
       <Term name="Likely">
         "Cleared, in some round, in every year that isn't missing. One is enough."
@@ -53,7 +60,7 @@ view Help(on.close) {
         "lacks data, and might have opened sooner."
       </Term>
       <Term name="The order">
-        "An ambitious choice at the top costs nothing. Below a safe one, it never gets its turn. "
+        "An ambitious choice at the top costs nothing. Below one that's always cleared, it never gets its turn. "
         "“Check the order” names the harder choices that are below a likely one, unless they're kept there. If there are "
         "none, “Check the backups” names the flagged choices. The order holds up only if no choice shows a flag."
       </Term>
