@@ -4,6 +4,8 @@ import ./margins
 import ./outlook
 import ./seats { Student }
 
+part proofs/safety
+
 // A closing rank that's at least this many percent past the student's leaves room to spare.
 pub const spare_percent = 20
 
@@ -30,21 +32,7 @@ pub fn is_safe(student: Student, histories: [History]) -> Bool {
       and always_had_room
       and not a_missing_year_has_figures)
 
-  recorded = cutoffs.years.filter(year => has_figures(student, histories, year))
-  always_roomy = recorded.all(year => has_room_to_spare(student, histories, year))
-  prove every at in 0..5 {
-    if record[at] == :cleared or record[at].is_failure() {
-      has_figures(student, histories, 2022 + at)
-    }
-  }
-
-  prove every at in 0..5 { (record[at] == :no_seat) == (record[0] == :no_seat) }
-  prove always_roomy == every at in 0..5 {
-    if has_figures(student, histories, 2022 + at) {
-      has_room_to_spare(student, histories, 2022 + at)
-    }
-  }
-
+  proof the_years_with_figures_settle_it(student, histories)
   prove always_had_room == every at in 0..5 {
     if record[at] == :cleared { has_room_to_spare(student, histories, 2022 + at) }
   }
@@ -53,14 +41,9 @@ pub fn is_safe(student: Student, histories: [History]) -> Bool {
     record[at].is_missing() and has_figures(student, histories, 2022 + at)
   }
 
-  prove if always_roomy {
-    every at in 0..5 {
-      has_figures(student, histories, 2022 + at) == (record[at] == :cleared)
-    }
-  }
-
-  prove if always_roomy { recorded.size == outlook.cleared_years(record) }
-  recorded.size >= outlook.solid_years and always_roomy
+  recorded = cutoffs.years.filter(year => has_figures(student, histories, year))
+  recorded.size >= outlook.solid_years
+    and recorded.all(year => has_room_to_spare(student, histories, year))
 }
 
 // The student needn't have a rank for the seat, since entering one mustn't worsen an outlook.
