@@ -54,27 +54,42 @@ It's written in Stet, whose pages are experimental, and has been tried only in C
 
 ## The rules, and what's proved
 
-The proofs hold for any student, any cutoffs and any list. They reach as far as `listing.all`, `Listing.new` and `Review.new`, and the functions that pick the warnings, whose results are what the page draws. They also cover the changes to a list, in rules/preferences.stet.
+These rules are proved for any student, any cutoffs and any list. Two limits apply to them all:
 
-- **A rank is compared only with cutoffs from the same list, for a seat that the student qualifies for.** A year is cleared exactly when such a seat admitted that rank. Qualifying goes by category, disability, gender and home state, and no seat that's open to the student is left out, of a year's result or of a program's details. The form's lists are just those that the student can be on, and setting a rank changes no other.
-- **A rank is called not entered exactly when** the student could be on its list, has no rank there, and has one on another of their lists in that exam.
-- **A rank looks swapped exactly when it's past one on a wider list of its exam.** The list that's named is the first such of common, category and PwD. Equal ranks are fine.
-- **A better rank never gives a worse outlook,** in the order no seat, distant, no data, borderline, likely, safe. It never loses a replay's final seat, or moves it down the list. Nor does entering another rank do any of that.
-- **A program is safe exactly when** it's likely, was cleared in three years or more, had 20% of room in the figures of each, and has no missing year with figures for a seat that the student qualifies for. So it never has a thin record or an uncounted miss, and a rank that was a fifth worse would have cleared the same years. A list is found to have a safe choice exactly when one of its programs is safe.
-- **Being safe changes no flag or replay,** nor which programs are likely or out of order, since the rules here settle those without it. That the counts and the order of the rows stay the same is only tested.
-- **A year without data is never a success or a failure.** Adding one to a record changes neither its outlook nor its count of years cleared and known. A year in which one seat has no data and another was just missed isn't counted either, but that near miss can still make a program borderline. A missing year stops a program being safe only by the figures that it does have. A program's row has no closing rank for a missing year.
-- **No miss on record is hidden, unless the program is distant.** A year in which the student has seats with data, and cleared none, is either counted as a failure or named as an uncounted miss. Only such missing years are named, and as close exactly when a seat was within 5%.
-- **A replay never says "no seat", or names a seat for certain, where missing data leaves that open.** That goes for each round as well as the final seat. Whatever the missing figures turned out to be, no year that was called cleared or missed would change, and nor would a certain final seat, a "no seat", or a cell that names its round.
-- **Each row is about its own program.** The finder's listings have every program once. Each of them, and each choice, has that program's outlook and fee, and each year's own result.
+- **The proofs cover the answers, and not how the page shows them.** "What's only tested", below, has the rest.
+- **A seat is compared only once its rank is entered.** A blank rank isn't treated as missing data. So a year can be "missed", and a replay can say "No seat", although a seat with a blank rank might have been won.
+
+### Ranks and seats
+
+- **A rank is compared only with cutoffs from the same list, for a seat that the student qualifies for** by category, disability, gender and home state. A year is cleared exactly when such a seat admitted that rank. No such seat is left out of a year's result or a program's details.
+- **The form asks for just the ranks that the student can have,** and setting one changes no other.
+- **A rank is called "Not entered" exactly when** it's blank, the student could be on its list, and they have a rank on another of their lists in that exam.
+- **A rank looks swapped exactly when it's past the student's rank on a wider list of that exam.** The warning names the first such list, out of common, category and PwD. Equal ranks are fine.
+
+### Outlooks
+
+- **A better rank never gives a worse outlook.** From worst to best, those are no seat, distant, no data, borderline, likely and safe. Nor does a better rank lose a replay's final seat, or move that down the list. The same goes for entering a rank that was blank.
+- **A program is safe exactly when it meets the first two rules under "Safe programs".** So it has three years or more to go on, with no missed year on record, and a rank that was a fifth worse would have cleared the same years. A list is found to have a safe choice exactly when it has one.
+- **Being safe changes no flag or replay,** nor which programs are likely or out of order. That it changes no count, or the order of the rows, is only tested.
+- **A year without data is never a success or a failure,** and a program's row shows no closing rank for it. A year with no figures at all makes no difference to an outlook or a tally. One with figures for just some seats, and none cleared, isn't counted either. It does stop a program being safe, and a near miss in it can make one borderline.
+- **No miss on record is hidden, unless the program is distant.** If the student cleared none of a year's seats with data, that year is either counted as a failure, or named as "Missed in" or "Close in". It's close exactly when a seat was within 5%. No other year is named.
 - **A year's figures are those of the seat that left the most room.** Every cleared or missed year has them, and they never contradict its result.
-- **A replay gives the highest choice that was cleared.** It shows a choice as held from a round exactly when the cutoffs on record first admitted the student to it in that round, and to no higher choice by then.
-- **A choice is flagged whenever a higher one was cleared in all five years,** and the flag names the first such choice. A flag comes only from the choices above. One that's flagged for certain is never the final seat in any year's replay.
-- **A choice is out of order exactly when it's borderline, distant or without data, and is below a likely one that its keep doesn't cover.** It's called kept exactly when only its keep stops that. Either way it has a flag, and the place that it's offered is that of a likely choice above it.
-- **The order never holds up while a choice shows a flag.** It holds up exactly when none does, and none is out of order. Otherwise the advice names just the choices that are out of order, or if there are none, just those that show a flag.
-- **The filters let nothing past a limit on subject, fees or distance,** and only a search hides a program that's within them.
-- **No program is listed twice,** and moving or removing one leaves the others in order. So does Remove all, which takes off just the programs that it's given.
-- **After Fix the order, no choice is out of order, the list has the same programs, and its likely choices are in the same order.** So are all the choices that weren't out of order. Just where each moved one lands is only tested.
-- **Add all never reorders the old choices, or puts any choice out of order.** It adds just the programs that it's given. Their order among the rest is only tested.
+- **Each row has its own program's outlook, fee and yearly results.** Before the finder hides any, it has every program once.
+- **The filters let nothing past a limit on subject, fees or distance.** Within those limits, only a search filters a program out. Working out the distances is only tested.
+
+### Replays and flags
+
+- **A replay gives the highest choice that was cleared.** It shows a choice as held from a round exactly when the cutoffs on record first admitted the student to it then, and to no higher choice by then.
+- **A replay never says "No seat", or names a seat for certain, where missing data leaves that open.** Whatever the missing figures turned out to be, a year that was called cleared or missed would stay so. So would a "No seat", a certain final seat, and a cell that names its round.
+- **A choice is flagged whenever a higher one was cleared in all five years,** unless it has no seat to compare. The flag names the first such choice. Only the choices above can cause a flag. If a flag says that a choice would never have been the final seat, no year's replay ends there.
+- **A choice is out of order exactly when it's borderline, distant or without data, and is below a likely one that its keep doesn't cover.** It's called kept exactly when only its keep stops that. Either way it has a flag, and an offer to move it above a likely choice.
+- **"The order holds up" is said exactly when no choice shows a flag or is out of order.** Otherwise the advice names just the choices that are out of order, or if there are none, just those that show a flag.
+
+### Changing the list
+
+- **No program is listed twice.** Moving or removing choices leaves the others in order, and Remove all takes off just the programs that the finder picked for it.
+- **After Fix the order, no choice is out of order, and the list has the same programs.** The choices that weren't out of order, including all the likely ones, keep their order. Just where each moved one lands is only tested.
+- **Add all never reorders the old choices, or puts any choice out of order.** It adds just the programs that the finder picked for it. Just where each one lands is only tested.
 - **A keep never changes a flag, an outlook or a replay.** It covers just the likely programs that were above its choice when it was made. Adding and moving leave every keep as it is, and removing a choice ends its keep and no other.
 
 ## What's checked at run time
@@ -84,6 +99,7 @@ A saved student is checked as it's read. One with a program listed twice, a keep
 ## What's only tested
 
 - **All that the page draws:** the words, colors and charts for those results, so also that a missing year is drawn as missing, and that the printed and copied list have the screen's warnings. A program's round-by-round table and chart make their own comparison with the rank.
+- **Which advice is given about seats:** "No seat in", "Not known for" or "A seat in all five years", with or without "But no choice is safe." The replays and safe choices that it goes by are proved.
 - **That the page gives the rules the open student,** with their list, keeps and town, and applies their filters. That's in desk.stet. The finder picks the programs for Add all and Remove all.
 - Reading a typed rank or number, where the focus goes, that the years stay in view, what Fix the order reports, the order in which a warning names its ranks, years or choices, the search, distances, the order of the finder's rows and of a program's seats, the "Thin record" mark, saving, Undo and the made-up data.
 
@@ -91,7 +107,7 @@ The page tests read back counts, rows, charts and replays, and compare them with
 
 ## The code
 
-In site/src/, rules/ has the proved rules, catalog/ makes up the colleges and cutoffs, and views/ draws. cabinet.stet and desk.stet hold the state. The other files are plain functions that prepare what's drawn, and the claims in listing.stet and review.stet tie that to the rules. rules/harms.stet says what must never happen, and the proofs/ folders have lemmas.
+In site/src/, rules/ has the proved rules, catalog/ makes up the colleges and cutoffs, and views/ draws. cabinet.stet and desk.stet hold the state. The other files are plain functions that prepare what's drawn, and the claims in listing.stet and review.stet tie that to the rules. The proofs reach as far as `listing.all`, `Listing.new`, `Review.new` and `Review.order`, whose results the page draws. rules/harms.stet says what must never happen, and the proofs/ folders have lemmas.
 
 The page uses Stet's look, data table, sortable list, tabs, dialogs, toasts, tooltips, MultiSelect, undo, shortcuts and icons. It leaves out these parts:
 
