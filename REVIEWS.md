@@ -1,5 +1,29 @@
 # Reviews
 
+## 2027-01-09, at c3624e1
+
+A second review of the same code, looking where the one below didn't. **No new bug was found.** No code has changed since, so that review's bug and questions stand.
+
+### For the owner to decide
+
+Each of these was seen. None is counted as a bug.
+
+1. **A new tab opens on the last family's file, and typing over it can't be undone.** Save Asha with Main common 30,000 and a list. Open the page in a new tab, and type Bharat and 90,000 without pressing New student. Asha is gone from Students, Bharat has her list, and Undo is disabled. README.md says only what a first visit opens on.
+2. **A new student starts in the last family's state, with nothing to say that it's a guess.** After a student from Bihar, press New student and enter Main common 60,000. The form has Bihar, and Computer Science at Gunkali, which admits only from Bihar, is "Safe". A blank rank gets a warning, but a home state that nobody chose doesn't.
+3. **One stray key erases a saved rank, and the warning doesn't last.** Give an Open student Main common 30,000 and Advanced common 3,000, and type "." after the 3,000. The field warns, but after a reload it's blank and nothing does. Likely programs have gone from 129 to 75. README.md says that an unreadable rank counts as blank. A good rank that's pasted with a tab after it is unreadable too.
+4. **Add all can change every replayed seat without saying so,** though Fix the order names such years. List only Mechanical at Marwa for the example, and it's the seat in all five years. After Add all it's choice 100, and the seat in none. The page says only "Added 235 choices." The ticket asked for that placing.
+5. **In a wide window, a screen reader gets a choice's five cells without their years.** Chromium gives it just "Missed, Missed, Missed, Seat, R5, Seat, R1" for the example's choice 2. In a high-contrast theme, the finder's bars vanish, and only the "?" of a missing year is left.
+
+### What was tried
+
+All of it was on the built site, in Chromium.
+
+- **What's only tested:** the details of 1,210 rows, for five students of different categories, on every seat's tab. A separate model worked each row's tally, "Thin record", tooltips, latest year and dot out again from the round tables, and its distance from the towns. All agreed, as did each round's mark and dot, and the count at every stop of both sliders.
+- **Saving:** three tabs typing three students at once, quitting or killing the browser, and a student saved by the version before keeps. Nothing was lost. Closing a tab in the middle of a save asks first. While that question is left open, a new tab can show only its heading for about a minute. A tab that's forced shut at that instant can keep just a rank's first digits.
+- **Students:** searching and sorting 40 of them, with Hindi and accented names, a double click or a held Enter on Delete, and five deletions in a row.
+- **Other setups:** plain HTTP under a subfolder, a screen 320 wide, an input method, Ctrl+Z on a Hindi keyboard, and printing in dark mode, under a toast, from the finder and from the details. On a processor slowed four times, a key in a rank took a quarter of a second with 236 choices. Memory leveled off over 60 students in one sitting.
+- **At random:** 16,000 clicks and keys at three widths, with a reload after every hundred. There was no panic, and each reload had the same form and counts.
+
 ## 2027-01-09, at 8641aaf
 
 One bug, in what a family takes home. No wrong outlook, flag or replay was found, and no lost data or panic.
