@@ -43,6 +43,25 @@ pub fn enter_student_with_a_near_miss_and_a_gap(tab: BrowserTab) {
   tab.type("Search", "sarang data")
 }
 
+// Chemical at Lalit is likely on two years. In the other three, its seats with data were missed.
+pub fn enter_student_with_a_thin_backup(tab: BrowserTab) {
+  tab.click("New student")
+  tab.click("Disability (PwD)")
+  tab.type("Main common rank", "60,000")
+  tab.type("Main PwD rank", "900")
+  for search in ["mechanical nand", "chemical lalit"] {
+    tab.type("Search", search)
+    tab.click(css("tbody .choice"))
+  }
+
+  open_list(tab)
+}
+
+pub fn copied_message(tab: BrowserTab) -> Text {
+  tab.click("Copy as text")
+  tab.copied() else panic("the list was copied")
+}
+
 // A deleted student's toast has an Undo of its own.
 pub fn undo_deletion(tab: BrowserTab) { tab.click(css(".toast button", text: "Undo")) }
 

@@ -1,5 +1,5 @@
 import test_tabs { css, open_tab }
-import ./steps { open_list, remove_choice }
+import ./steps { copied_message, open_list, remove_choice }
 
 with test_tabs
 
@@ -63,4 +63,53 @@ test "the copied text flags a choice that's blocked, even if it's likely or noth
   tab.click("Copy as text")
   expect (tab.copied() else "").lines()[7]
     == "5. Mathematics and Computing at Maand Institute of Technology: Borderline. Cleared 3 of 5 years. Each year a higher choice was cleared, so this would never have been the final seat."
+}
+
+test "ranks that look swapped are named under the ranks, on paper and in the message" {
+  warning = "Main OBC-NCL rank is past the Main common rank. Are the two swapped?"
+  tab = open_tab("/")
+  tab.type("Main common rank", "9,860")
+  tab.type("Main OBC-NCL rank", "31,240")
+  open_list(tab)
+  expect tab.texts(css(".choice-row .outlook"))[2..4] == ["Safe", "Safe"]
+  expect copied_message(tab).lines()[2..4] == [warning, ""]
+  expect not tab.is_visible(warning)
+  tab.set_printing(true)
+  expect tab.texts(css(".letterhead > *"))[3] == warning
+  tab.set_printing(false)
+
+  tab.type("Main common rank", "31,240")
+  tab.type("Main OBC-NCL rank", "9,860")
+  expect not copied_message(tab).contains("swapped")
+  tab.set_printing(true)
+  expect not tab.screen().contains("swapped")
+}
+
+test "the message has the advice on order and on seats, and says that a choice has no seat" {
+  tab = open_tab("/")
+  open_list(tab)
+  for number in [7, 5] { remove_choice(tab, number) }
+  expect copied_message(tab).lines()[3..6] == [
+    "Check the backups. Choice 5 is flagged. It belongs there only if the student wants it less than those above it.",
+    "A seat in all five years. But no choice is safe. Add one to fall back on.",
+    "",
+  ]
+
+  for _ in 3..=5 { remove_choice(tab, 3) }
+  expect copied_message(tab).lines()[3..5] == [
+    "The order holds up. No borderline or distant choice is below a likely one.",
+    "No seat in 2022, 2023 and 2024. Add a likely program at the end, to fall back on.",
+  ]
+
+  for list in ["common", "OBC-NCL"] { tab.type("Advanced {list} rank", "") }
+  expect copied_message(tab).lines()[7]
+    == "2. Electrical at Kedar Institute of Technology: No seat. Nothing to compare. There's no seat to compare here. It needs a rank that isn't entered, or another home state."
+}
+
+test "the message marks a thin record, after the outlook" {
+  tab = open_tab("/")
+  steps.enter_student_with_a_thin_backup(tab)
+  expect copied_message(tab).contains(
+    "\n2. Chemical at Lalit Regional Institute: Likely. Thin record. Cleared 2 of 2 years, 3 missing. "
+  )
 }
