@@ -85,3 +85,15 @@ pub fn type_over(tab: BrowserTab, number: Int, typed: Str) {
 pub fn kept(tab: BrowserTab) -> List<Text> {
   tab.texts(css(".choice-row:has(.kept) .program small")).map(college => copy college.cut(' ').0)
 }
+
+// The label of each rank's field, in the form's order.
+pub fn rank_fields(tab: BrowserTab) -> List<Text> {
+  var fields = List<Text>()
+  for at, exam in ["Main", "Advanced", "Architecture"] {
+    for list in tab.texts(css("fieldset:nth-of-type({at + 2}) .rank span")) {
+      fields.push("{exam} {list}")
+    }
+  }
+
+  fields
+}

@@ -1,0 +1,102 @@
+// Changes a student and their list at random, and looks for all that the screen warns of in what
+// the family takes home. It goes by what's drawn, so a warning that's added later is looked for
+// too.
+import random { Rng }
+import test_tabs { BrowserTab, css, open_tab }
+import ../rules/seats { Category }
+import ./steps { copied_message, open_finder, open_list }
+
+with test_tabs
+
+type Step = rank | category | disability | home_state | add | remove | keep
+
+const mix = Step.all[..] + [Step.rank, :rank, :rank, :remove]
+
+fn take_step(tab: BrowserTab, edit rng: Rng) {
+  choices = tab.count(css(".choice-row"))
+  match mix[rng.below(mix.size)] {
+    :rank => {
+      fields = steps.rank_fields(tab)
+      entries = ["", "", "900", "9860", "60000", "400000"]
+      tab.type(fields[rng.below(fields.size)], entries[rng.below(entries.size)])
+    }
+    :category => tab.click(Category.all[rng.below(Category.all.size)].label)
+    :disability => tab.click("Disability (PwD)")
+    :home_state => tab.type("Home state", ["bihar", "kerala", "rajasthan"][rng.below(3)])
+    :add => {
+      open_finder(tab)
+      unlisted = css("tbody tr:nth-child({rng.between(1, 25)}) .choice[aria-pressed=false]")
+      if tab.is_visible(unlisted) { tab.click(unlisted) }
+      open_list(tab)
+    }
+    :remove => if choices > 1 { steps.remove_choice(tab, rng.between(1, choices)) }
+    :keep => {
+      button = css(".choices > li:nth-child({rng.between(1, choices)}) .keep")
+      if tab.is_visible(button) { tab.click(button) }
+    }
+  }
+}
+
+// Away from the form, each of its warnings has to name its field.
+fn form_warnings(tab: BrowserTab) -> List<Text> {
+  var sentences = List<Text>(), blank = List<Text>()
+  for field in steps.rank_fields(tab) {
+    for said in tab.texts(css(`label:has([aria-label="` + field + `"]) small`)) {
+      if said.strip_prefix("This is past the ") is some(rest) {
+        sentences.push("{field} is past the {field.cut(' ').0} {rest}")
+      } else {
+        expect said == "Not entered."
+        blank.push(field)
+      }
+    }
+  }
+
+  expect tab.count(css("aside :is(.warning, .danger, [role=alert])")) == sentences.size + blank.size
+  if blank.pop() is some(last) {
+    names = if blank.is_empty() { last } else { "{blank.join(", ")} and {last}" }
+    sentences.push("Not entered: {names}. Those seats aren't counted.")
+  }
+
+  sentences
+}
+
+fn alerts(tab: BrowserTab) -> List<Text> {
+  tab.texts(css("main .alert")).map(said => said.replace(" Fix the order", ""))
+}
+
+// All that each row says, but for its number, fees, replays and buttons.
+fn remarks(tab: BrowserTab) -> List<List<Text>> {
+  others = "button, button *, svg, svg *, input, .place, .about small, .fate"
+  List.filled_by(
+    tab.count(css(".choice-row")),
+    at => tab.texts(css(".choices > li:nth-child({at + 1}) .choice-row :not(:has(*), {others})")),
+  )
+}
+
+test "whatever the form or the list warns of is on paper and in the message" {
+  set_time_limit(2m)
+  seed = each(0..4)
+  var rng = random.new(seed)
+  tab = open_tab("/")
+  if seed % 2 == 0 { open_list(tab) } else { steps.enter_student_with_a_thin_backup(tab) }
+  for _ in 0..25 {
+    take_step(tab, edit rng)
+    (from_form, from_list, rows) = (form_warnings(tab), alerts(tab), remarks(tab))
+    warnings = Set.of(from_form + from_list)
+
+    // Between the ranks and the choices, the message has those warnings and no others.
+    lines = copied_message(tab).lines().filter(line => line != "").map(line => copy line)
+    first_choice = lines.size - 1 - rows.size
+    expect lines[2..first_choice].sorted() == warnings.keys().sorted()
+    for at, row in rows {
+      expect not row.is_empty()
+      expect row.filter(remark => not lines[first_choice + at].contains(remark)) == []
+    }
+
+    tab.set_printing(true)
+    expect from_form.filter(warning => not tab.is_visible(warning)) == []
+    expect from_list.filter(warning => not alerts(tab).has(warning)) == []
+    expect remarks(tab) == rows
+    tab.set_printing(false)
+  }
+}
