@@ -114,6 +114,10 @@ pub fn Listing.record(self) -> List<Outcome> {
   @past.map(year => year.outcome)
 }
 
+pub fn Listing.has_thin_record(self) -> Bool {
+  0 < outlook.known_years(@record()) < outlook.solid_years
+}
+
 // The missing years in which the seats with data were missed, by whether one of them was close.
 pub data Uncounted { missed: List<Int>, close: List<Int> }
 

@@ -1,57 +1,21 @@
 // What the counselor should say about blank ranks, and about a list as a whole and row by row.
 import icons { Icon }
 import ../desk
-import ../handout
+import ../handout { Point }
 import ../review { Choice }
-import ../words
 import ./moving
 
 pub view Advice() {
-  live without_seat = desk.reviewed.years_with(:no_offer)
-  live unknown = desk.reviewed.years_with(:unknown)
-
   <div class="advice" role="status">
-    match desk.reviewed.order() {
-      :holds_up => <Point tone="success" title="The order holds up.">
-        "No borderline or distant choice is below a likely one."
-      </Point>
-      :check_order(numbers) => <Point tone="warning" title="Check the order.">
-        if numbers.size == 1 {
-          "Choice {words.ranges(numbers)} is below a likely choice, but isn't likely itself."
-        } else {
-          "Choices {words.ranges(numbers)} are below a likely choice, but aren't likely themselves."
-        }
+    <Alert point={handout.order_advice(desk.reviewed)}>
+      if desk.reviewed.order() is :check_order(_) {
         " "
         <button class="small primary screen-only" on.click={moving.fix_order()}>
           "Fix the order"
         </button>
-      </Point>
-      :check_backups(numbers) => <Point tone="warning" title="Check the backups.">
-        if numbers.size == 1 {
-          "Choice {words.ranges(numbers)} is flagged. It "
-        } else {
-          "Choices {words.ranges(numbers)} are flagged. Each "
-        }
-        "belongs there only if the student wants it less than those above it."
-      </Point>
-    }
-    if not @without_seat.is_empty() {
-      <Point tone="danger" title="No seat in {words.series(@without_seat)}.">
-        "Add a likely program at the end, to fall back on."
-      </Point>
-    } else if not @unknown.is_empty() {
-      <Point tone="warning" title="Not known for {words.series(@unknown)}.">
-        "Add a likely program that has all five years of data."
-      </Point>
-    } else if not desk.reviewed.has_safe_choice() {
-      <Point tone="warning" title="A seat in all five years.">
-        "But no choice is safe. Add one to fall back on."
-      </Point>
-    } else {
-      <Point tone="success" title="A seat in all five years.">
-        "Past cutoffs are a guide, and not a promise."
-      </Point>
-    }
+      }
+    </Alert>
+    <Alert point={handout.seat_advice(desk.reviewed)}/>
   </div>
 }
 
@@ -65,18 +29,16 @@ pub view BlankRanks() {
   </div>
 }
 
-view Point(tone: Literal, title: Str, children: view()) {
-  <p class="alert {tone}">
-    <Icon name={if tone == "success" { icons.circle_check } else { icons.triangle_alert }}/>
-    <span><b>{title}</b> " " children()</span>
+view Alert(point: Point, children: view()) {
+  <p class="alert {point.tone}">
+    <Icon name={if point.tone == "success" { icons.circle_check } else { icons.triangle_alert }}/>
+    <span><b>{point.title}</b> " {point.detail}" children()</span>
   </p>
 }
 
 pub view ChoiceNote(choice: Choice) {
   if choice.listing.outlook == :no_seat {
-    <p class="note">
-      "There's no seat to compare here. It needs a rank that isn't entered, or another home state."
-    </p>
+    <p class="note"><span>{handout.no_seat_note}</span></p>
   } else if handout.flag_note(choice) is some(note) {
     <p class="note" class.urgent={choice.looks_misplaced()}>
       <Icon name={icons.flag}/>

@@ -91,9 +91,8 @@ test "a choice stays listed, with a note, when the student loses its seats" {
   expect tab.texts(css("li:nth-child(7) .fate")) == List<Text>.filled(5, "No seat")
   expect tab.count(css("li:nth-child(7) .fate.blank")) == 5
   expect tab.has_text(css("li:nth-child(7) .note"), "There's no seat to compare here.")
-  tab.click("Copy as text")
-  expect (tab.copied() else "").lines()[9]
-    == "7. Computer Science at Des State College: No seat. Nothing to compare."
+  expect steps.copied_choices(tab)[6]
+    == "7. Computer Science at Des State College: No seat. Nothing to compare. There's no seat to compare here. It needs a rank that isn't entered, or another home state."
 }
 
 test "the order doesn't hold up until the last flagged choice has gone" {

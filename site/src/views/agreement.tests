@@ -128,14 +128,16 @@ fn check_choice(tab: BrowserTab, choices: [Row], position: Size) {
 
 // The message that a family takes home warns of just the choices that the page does.
 fn check_message(tab: BrowserTab, choices: [Row]) {
-  tab.click("Copy as text")
-  message = tab.copied() else ""
+  lines = steps.copied_choices(tab)
   for position in 0..choices.size {
-    line = message.lines()[3 + position]
+    line = lines[position]
 
-    // A line begins with the choice's number, its outlook and its tally.
-    sentences = line.replace(". ", ".\n").lines()[3..].map(said => copy said)
+    // A line begins with the choice's number, its outlook, any thin record and its tally.
+    is_thin = 5 - choices[position].missing() is 1 | 2
+    sentences =
+      line.replace(". ", ".\n").lines()[if is_thin { 4 } else { 3 }..].map(said => copy said)
     expect line.contains(": {choices[position].badge()}. ")
+    expect line.contains(": {choices[position].badge()}. Thin record. ") == is_thin
     uncounted = choices[position].uncounted()
     expect sentences.filter(said => said.ends_with("seats with data.")) == uncounted
     note = sentences.get(uncounted.size)

@@ -23,8 +23,7 @@ test "a kept choice isn't out of order, but keeps its flag, and says so everywhe
   expect tab.texts(css(".fate")) == cells and tab.texts(css(".replays li")) == replays
   expect kept(tab) == ["Maand"] and tab.is_visible("Kept here on purpose.")
 
-  tab.click("Copy as text")
-  expect (tab.copied() else "").lines()[8]
+  expect steps.copied_choices(tab)[5]
     == "6. Mathematics and Computing at Maand Institute of Technology: Borderline. Cleared 3 of 5 years. Choice 5 was cleared in all five years, so this would never have been the final seat. Kept here on purpose."
 
   wait(1s)

@@ -4,7 +4,6 @@ import ../catalog/programs { Program }
 import ../desk
 import ../listing { Listing, PastYear }
 import ../numbers
-import ../rules/outlook { Outlook }
 import ../words
 
 pub view ProgramName(program: Program) {
@@ -41,12 +40,10 @@ pub view ChoiceButton(program: Program) {
 }
 
 pub view OutlookBadge(listing: Listing) {
-  live known = outlook.known_years(listing.record())
-
   <span class="outlook is-{listing.outlook.name}" class.safe={listing.is_safe}>
     {listing.outlook_label()}
   </span>
-  if 0 < @known < outlook.solid_years { <span class="thin">"Thin record"</span> }
+  if listing.has_thin_record() { <span class="thin">"Thin record"</span> }
 }
 
 pub view UncountedMisses(listing: Listing) {

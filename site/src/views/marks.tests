@@ -23,8 +23,7 @@ test "a likely program owns up to a miss in a missing year, wherever it's shown"
   open_list(tab)
   expect tab.texts(css(".choice-row .uncounted")) == [missed]
   expect tab.texts(css(".fate"))[4] == "No data"
-  tab.click("Copy as text")
-  expect (tab.copied() else "").lines()[3]
+  expect steps.copied_choices(tab)[0]
     == "1. {title}: Likely. Cleared 3 of 3 years, 2 missing. {missed}"
 
   tab.set_printing(true)

@@ -40,8 +40,7 @@ test "a safe choice says so in the finder, its details, its row, the message and
   expect tab.texts(css(".choice-row .outlook")) == said
   expect order_advice(tab).starts_with("Check the order. Choice 6 is below a likely choice")
   expect seat_advice(tab, "success") == reassurance
-  tab.click("Copy as text")
-  expect (tab.copied() else "").lines()[7]
+  expect steps.copied_choices(tab)[4]
     .starts_with("5. Mechanical at Marwa Regional Institute: Safe. Cleared 5 of 5 years.")
 
   tab.set_printing(true)

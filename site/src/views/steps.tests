@@ -62,6 +62,11 @@ pub fn copied_message(tab: BrowserTab) -> Text {
   tab.copied() else panic("the list was copied")
 }
 
+// The message's line for each choice. They come after the student and the advice.
+pub fn copied_choices(tab: BrowserTab) -> List<Text> {
+  copied_message(tab).split_text("\n\n").list()[2].lines().map(line => copy line)
+}
+
 // A deleted student's toast has an Undo of its own.
 pub fn undo_deletion(tab: BrowserTab) { tab.click(css(".toast button", text: "Undo")) }
 
@@ -89,9 +94,11 @@ pub fn kept(tab: BrowserTab) -> List<Text> {
 // The label of each rank's field, in the form's order.
 pub fn rank_fields(tab: BrowserTab) -> List<Text> {
   var fields = List<Text>()
-  for at, exam in ["Main", "Advanced", "Architecture"] {
-    for list in tab.texts(css("fieldset:nth-of-type({at + 2}) .rank span")) {
-      fields.push("{exam} {list}")
+  for exam in 2..=4 {
+    ranks = "fieldset:nth-of-type({exam}) .rank"
+    for number in 1..=tab.count(css(ranks)) {
+      label = tab.attribute(css("{ranks}:nth-child({number}) input"), "aria-label")
+      fields.push(label else panic("every field has a label"))
     }
   }
 

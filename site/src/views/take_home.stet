@@ -30,6 +30,7 @@ pub view Letterhead() {
     <h1>{desk.file.title()}</h1>
     <p>{handout.profile(desk.student)}</p>
     <p>{handout.ranks(desk.student).join(" · ")}</p>
+    for note in handout.swap_notes(desk.student) { <p class="warning">{note}</p> }
     <p class="muted">{handout.caution}</p>
   </div>
 }

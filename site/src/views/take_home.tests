@@ -12,6 +12,9 @@ test "the copied text has the student, the choices in order and the warning" {
     Preference list for Meera (example) (Rajasthan, OBC-NCL, female)
     Ranks: Main common 31,240; Main OBC-NCL 9,860; Advanced common 14,900; Advanced OBC-NCL 3,720
 
+    Check the order. Choice 3 is below a likely choice, but isn't likely itself.
+    A seat in all five years. Past cutoffs are a guide, and not a promise.
+
     1. Electronics at Sarang Regional Institute: Borderline. Cleared 3 of 4 years, 1 missing.
     2. Mechanical at Marwa Regional Institute: Safe. Cleared 5 of 5 years.
     3. Mathematics and Computing at Maand Institute of Technology: Borderline. Cleared 3 of 5 years. Choice 2 was cleared in all five years, so this would never have been the final seat. It's below a likely choice, so check the order.
@@ -44,9 +47,12 @@ test "the copied text names each rank's list, and gives a missing year as missin
   tab.click("List AI and Data Science at Sarang Regional Institute")
   open_list(tab)
   tab.click("Copy as text")
-  expect (tab.copied() else "").lines()[..4] == [
+  expect (tab.copied() else "").lines()[..7] == [
     "Preference list for Unnamed student (Ladakh, EWS, PwD)",
     "Ranks: Main common 19,456; Main EWS 2,773; Main PwD 512; Main EWS PwD 59",
+    "",
+    "The order holds up. No borderline or distant choice is below a likely one.",
+    "Not known for 2022, 2023, 2024, 2025 and 2026. Add a likely program that has all five years of data.",
     "",
     "1. AI and Data Science at Sarang Regional Institute: Borderline. All 5 years missing. Close in 2026 on the seats with data.",
   ]
@@ -55,13 +61,11 @@ test "the copied text names each rank's list, and gives a missing year as missin
 test "the copied text flags a choice that's blocked, even if it's likely or nothing above it is" {
   tab = open_tab("/")
   open_list(tab)
-  tab.click("Copy as text")
-  expect (tab.copied() else "").lines()[9]
+  expect steps.copied_choices(tab)[6]
     == "7. Computer Science at Des State College: Safe. Cleared 5 of 5 years. Choice 5 was cleared in all five years, so this would never have been the final seat. It's still a good backup."
 
   for number in [7, 5] { remove_choice(tab, number) }
-  tab.click("Copy as text")
-  expect (tab.copied() else "").lines()[7]
+  expect steps.copied_choices(tab)[4]
     == "5. Mathematics and Computing at Maand Institute of Technology: Borderline. Cleared 3 of 5 years. Each year a higher choice was cleared, so this would never have been the final seat."
 }
 
