@@ -23,6 +23,11 @@ pub fn saved_names(tab: BrowserTab) -> List<Text> {
   names
 }
 
+pub fn open_saved(tab: BrowserTab, name: Str) {
+  tab.click("Students")
+  tab.click("Open {name}")
+}
+
 // Where the tab's open student is saved.
 pub fn open_key(tab: BrowserTab) -> Text {
   id = tab.stored(:session, "open-student") else panic("a student is open")
