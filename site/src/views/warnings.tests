@@ -17,7 +17,7 @@ fn take_step(tab: BrowserTab, edit rng: Rng) {
   match mix[rng.below(mix.size)] {
     :rank => {
       fields = steps.rank_fields(tab)
-      entries = ["", "", "900", "9860", "60000", "400000"]
+      entries = ["", "", "900", "9860", "60000", "400000", "98.7"]
       tab.type(fields[rng.below(fields.size)], entries[rng.below(entries.size)])
     }
     :category => tab.click(Category.all[rng.below(Category.all.size)].label)
@@ -39,19 +39,24 @@ fn take_step(tab: BrowserTab, edit rng: Rng) {
 
 // Away from the form, each of its warnings has to name its field.
 fn form_warnings(tab: BrowserTab) -> List<Text> {
-  var sentences = List<Text>(), blank = List<Text>()
+  var sentences = List<Text>(), blank = List<Text>(), known = 0
   for field in steps.rank_fields(tab) {
-    for said in tab.texts(css(`label:has([aria-label="` + field + `"]) small`)) {
+    input = `[aria-label="` + field + `"]`
+    is_not_entered = tab.is_visible(css(".not-entered {input}"))
+    if is_not_entered { blank.push(field) }
+    for said in tab.texts(css("label:has({input}) small")) {
+      known += 1
       if said.strip_prefix("This is past the ") is some(rest) {
         sentences.push("{field} is past the {field.cut(' ').0} {rest}")
+      } else if said == "Enter a whole rank, such as 12,450." {
+        sentences.push("{field} can't be read. Those seats aren't counted.")
       } else {
-        expect said == "Not entered."
-        blank.push(field)
+        expect said == "Not entered." and is_not_entered
       }
     }
   }
 
-  expect tab.count(css("aside :is(.warning, .danger, [role=alert])")) == sentences.size + blank.size
+  expect tab.count(css("aside :is(.warning, .danger, [role=alert])")) == known
   if blank.pop() is some(last) {
     names = if blank.is_empty() { last } else { "{blank.join(", ")} and {last}" }
     sentences.push("Not entered: {names}. Those seats aren't counted.")
