@@ -31,6 +31,7 @@ It's written in Stet, whose pages are experimental, and has been tried only in C
 - **Likely** is cleared in every year that isn't missing. **Borderline** is cleared in only some, or within 5% of a closing rank. **Distant** is never that close. One year is enough for an outlook, even "likely". An outlook from one or two years is marked "Thin record".
 - A near miss in a missing year can make a program borderline, or else entering another rank could worsen an outlook. Apart from that, a program whose years are all missing has no outlook.
 - A blank or unreadable rank means that the student isn't on that list, so its seats aren't compared, and count as no offer in a replay. If its exam has another of the student's ranks, its field is marked, and "Not entered" names it on both screens and in the printed and copied list. That blocks nothing.
+- **An unreadable rank is saved as typed,** until it's corrected or cleared. While the form has its field, both screens and the printed and copied list say that it "can't be read". Commas, spaces, tabs and non-breaking spaces in a rank are ignored, and a field with only spaces of those kinds is blank.
 - A rank that looks swapped gets a warning, and is still used. The printed and copied list name it under the ranks.
 - "Would always have been offered first" means cleared in all five years, in any round. If the higher choice has missing years, the flag says that it can't be sure. A flagged choice may still have been held in an early round, and the replay shows that.
 - A replay's rounds come from the seats that have data. A choice with a gap of its own might have opened sooner, so unless it opened in round 1 the replay says "By round 4", and its cell names no round. Below a choice that has a gap for any of the student's seats, a round says "or higher", and a cell says "At least" or "Maybe held".
@@ -63,7 +64,7 @@ These rules are proved for any student, any cutoffs and any list. Two limits app
 ### Ranks and seats
 
 - **A rank is compared only with cutoffs from the same list, for a seat that the student qualifies for** by category, disability, gender and home state. A year is cleared exactly when such a seat admitted that rank. No such seat is left out of a year's result or a program's details.
-- **The form asks for just the ranks that the student can have,** and setting one changes no other.
+- **The form asks for just the ranks that the student can have,** and setting one changes no other. The student's file holds each entry, and one that can't be read leaves no rank to compare.
 - **A rank is called "Not entered" exactly when** it's blank, the student could be on its list, and they have a rank on another of their lists in that exam.
 - **A rank looks swapped exactly when it's past the student's rank on a wider list of that exam.** The warning names the first such list, out of common, category and PwD. Equal ranks are fine.
 
@@ -104,7 +105,7 @@ A saved student is checked as it's read. One with a program listed twice, a keep
 - **That the page gives the rules the open student,** with their list, keeps and town, and applies their filters. That's in desk.stet. The finder picks the programs for Add all and Remove all.
 - Reading a typed rank or number, where the focus goes, that the years stay in view, what Fix the order reports, the order in which a warning names its ranks, years or choices, the search, distances, the order of the finder's rows and of a program's seats, the "Thin record" mark, saving, Undo and the made-up data.
 
-The page tests read back counts, rows, charts and replays, and compare them with answers that were worked out separately. One enters ten students, of every category with and without a disability, and compares the page with a plain model that calls none of the rules (views/model.tests). Between them they reach every verdict and flag, and every kind of cell but "No seat" and those that a choice's own gap leaves without a round, which have tests of their own. Another has two tabs enter, delete and restore students at random, and checks that none is lost (views/keeping.tests). A third builds lists at random with every kind of change, new ranks and Undo, and compares each step with a plain model (views/sitting.tests). A fourth changes a student and their list at random, and looks for each warning that's drawn on paper and in the message (views/warnings.tests).
+The page tests read back counts, rows, charts and replays, and compare them with answers that were worked out separately. One enters ten students, of every category with and without a disability, and compares the page with a plain model that calls none of the rules (views/model.tests). Between them they reach every verdict and flag, and every kind of cell but "No seat" and those that a choice's own gap leaves without a round, which have tests of their own. Another has two tabs enter, delete and restore students at random, and checks that none is lost (views/keeping.tests). A third builds lists at random with every kind of change, new ranks and Undo, and compares each step with a plain model (views/sitting.tests). A fourth changes a student and their list at random, and looks for each warning that's drawn on paper and in the message (views/warnings.tests). A fifth fills in the form at random, and expects the same page after a reload, or on opening the student again (views/reopening.tests).
 
 ## The code
 

@@ -5,7 +5,7 @@ import widgets/toasts
 import widgets/tooltips
 import ./cabinet
 import ./desk
-import ./views/advice { BlankRanks }
+import ./views/advice { Warnings }
 import ./views/details { Details }
 import ./views/finder { Finder }
 import ./views/help { HelpButton }
@@ -71,7 +71,7 @@ view Screens() {
     </div>
     <tabs.Panel id="screens">
       <div id="screen-top"></div>
-      <BlankRanks/>
+      <Warnings/>
       // The finder is only hidden, so that it keeps its tab, its order and its page.
       <div hidden={@screen != :finder}><Finder/></div>
       if @screen == :shortlist { <Shortlist on.find={show(:finder)}/> }

@@ -9,8 +9,8 @@ live saved = storage.records<StudentFile>("students")
 live open_id = storage.slot("open-student", "", area: :session)
 
 // Most of a counselor's families come from near one another, so a new file starts from the last
-// town.
-var usual_town = Town.kota
+// town. A reload has to find a form that's still blank as it was.
+live usual_town = storage.slot("usual-town", Town.kota, area: :session)
 
 pub live is_ready = not @saved.is_loading and not @open_id.value.is_empty()
 pub live files = @saved.all.values().sorted_by(file => -(file.changed?.ms() else 0))
@@ -20,7 +20,7 @@ pub live unreadable = @saved.unreadable
 
 // A file isn't saved until it's changed, so looking at the example or at a blank form leaves
 // nothing.
-pub live open_file = @saved.all.get(@open_id.value) else unsaved(@open_id.value, @usual_town)
+pub live open_file = @saved.all.get(@open_id.value) else unsaved(@open_id.value, @usual_town.value)
 
 fn unsaved(id: Str, town: Town) -> StudentFile {
   if id == student_file.example_id { student_file.example() } else { student_file.blank(id, town) }
@@ -43,7 +43,7 @@ task leave_an_unreadable_file_alone {
 pub fn open(id: Str) { @open_id.set(id) }
 
 pub fn open_new() {
-  @usual_town = @open_file.town
+  @usual_town.set(@open_file.town)
   open(page.uuid())
 }
 

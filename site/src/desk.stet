@@ -5,10 +5,11 @@ import ./cabinet
 import ./catalog/archive
 import ./catalog/programs { Program }
 import ./listing { Listing }
+import ./numbers { Entry }
 import ./review { Review }
 import ./rules/cutoffs { History }
 import ./rules/preferences { Preferences }
-import ./rules/seats { Rank, RankList }
+import ./rules/seats { RankList }
 import ./student_file { StudentFile }
 import ./words
 
@@ -28,7 +29,7 @@ pub live matching = @comparable.filter(listing => @file.filters.allow(listing))
 
 pub fn change(make_change: pure fn(edit StudentFile)) { cabinet.change(make_change) }
 
-pub fn set_rank(list: RankList, rank: Rank?) { change(it => it.set_rank(list, rank)) }
+pub fn set_entry(list: RankList, entry: Entry) { change(it => it.set_entry(list, entry)) }
 
 pub fn histories_of(program: Program) -> List<History> { listing.seats_of(@histories, program) }
 

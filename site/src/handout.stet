@@ -37,8 +37,18 @@ pub fn swap_notes(student: Student) -> List<Text> {
   })
 }
 
-// The warning about ranks that may have been forgotten, on the page and in the message alike.
-pub fn blank_ranks_note(student: Student) -> Text? {
+// The warnings that head both screens, the paper and the message alike.
+pub fn warnings(file: StudentFile) -> List<Text> {
+  var notes = file.student.lists()
+    .filter(list => file.entry(list) is :unreadable(_))
+    .map(list => "{words.full_list_name(list)} rank can't be read. Those seats aren't counted.")
+
+  if blank_ranks_note(file.student) is some(note) { notes.push(note) }
+  notes
+}
+
+// The warning about ranks that may have been forgotten.
+fn blank_ranks_note(student: Student) -> Text? {
   names = student.blank_lists().map(list => "{words.full_list_name(list)} rank")
   if names.is_empty() { return none }
   "Not entered: {words.joined(names)}. Those seats aren't counted."
@@ -112,8 +122,7 @@ pub fn seat_advice(review: Review) -> Point {
 pub fn message(file: StudentFile, review: Review) -> Text {
   var heading = "Preference list for {file.title()} ({profile(file.student)})"
   heading.add("\nRanks: {ranks(file.student).join("; ")}")
-  for note in swap_notes(file.student) { heading.add("\n{note}") }
-  if blank_ranks_note(file.student) is some(note) { heading.add("\n{note}") }
+  for note in swap_notes(file.student) + warnings(file) { heading.add("\n{note}") }
   advice = [order_advice(review), seat_advice(review)].map(point => "{point.title} {point.detail}")
   choices = review.choices.map(choice => line(choice)).join("\n")
   "{heading}\n\n{advice.join("\n")}\n\n{choices}\n\n{caution}"

@@ -3,16 +3,19 @@ import json { Json }
 import ./catalog/programs { Program }
 import ./catalog/towns { Town }
 import ./filters { Filters }
+import ./numbers { Entry }
 import ./rules/preferences { Preferences }
-import ./rules/seats { Rank, RankList, Student }
+import ./rules/seats { RankList, Student }
 import ./rules/states { State }
 
-// Distances are measured from `town`, which needn't be in the home state.
+// Distances are measured from `town`, which needn't be in the home state. Every result goes by
+// `student`, where an entry that can't be read is a blank, so that none rests on half of it.
 pub data StudentFile {
   id: Text,
   changed: Moment? = none,
   name: Text = "",
   student: Student,
+  unreadable_ranks: Map<RankList, Text> = Map(),
   town: Town,
   filters: Filters = Filters {},
   preferences: Preferences = Preferences(),
@@ -35,22 +38,39 @@ pub fn StudentFile.set_home_state(edit self, state: State) {
   if @town.state != state { @town = towns.first_in(state) }
 }
 
-pub fn StudentFile.set_rank(edit self, list: RankList, rank: Rank?) {
-  // A rank goes on its own list alone, and one that's cleared doesn't linger.
-  claim @student.ranks.get(list) == rank
+pub fn StudentFile.entry(self, list: RankList) -> Entry {
+  if @student.ranks.get(list) is some(rank) { return :rank(rank) }
+  if @unreadable_ranks.get(list) is some(typed) { :unreadable(typed) } else { :blank }
+}
+
+pub fn StudentFile.set_entry(edit self, list: RankList, entry: Entry) {
+  // The file holds whatever was entered, even if it can't be read.
+  claim @entry(list) == entry
+
+  // A rank goes on its own list alone, and one that's cleared or spoiled doesn't linger.
+  claim @student.ranks.get(list) == if entry is :rank(rank) { some(rank) } else { none }
   claim every other: RankList {
-    other == list or @student.ranks.get(other) == (old @student).ranks.get(other)
+    other == list
+      or (@student.ranks.get(other) == (old @student).ranks.get(other)
+        and @entry(other) == (old self).entry(other))
   }
 
   claim identical(self, StudentFile {
     ..old self,
     student: Student { ..old @student, ranks: @student.ranks },
+    unreadable_ranks: @unreadable_ranks,
   })
 
-  if rank is some(number) {
-    @student.ranks[list] = number
+  if entry is :rank(rank) {
+    @student.ranks[list] = rank
   } else {
     _ = @student.ranks.swap_remove(list)
+  }
+
+  if entry is :unreadable(typed) {
+    @unreadable_ranks[list] = typed
+  } else {
+    _ = @unreadable_ranks.swap_remove(list)
   }
 }
 
@@ -74,10 +94,10 @@ pub fn example() -> StudentFile {
     town: :kota,
   }
 
-  file.set_rank(RankList { exam: :main }, 31_240)
-  file.set_rank(RankList { exam: :main, category: :obc }, 9860)
-  file.set_rank(RankList { exam: :advanced }, 14_900)
-  file.set_rank(RankList { exam: :advanced, category: :obc }, 3720)
+  file.set_entry(RankList { exam: :main }, :rank(31_240))
+  file.set_entry(RankList { exam: :main, category: :obc }, :rank(9860))
+  file.set_entry(RankList { exam: :advanced }, :rank(14_900))
+  file.set_entry(RankList { exam: :advanced, category: :obc }, :rank(3720))
   for program in example_choices { file.preferences.add(program) }
   file
 }

@@ -1,4 +1,5 @@
 // Real towns, for measuring how far a college is from home.
+import json { Json }
 import ../rules/states { State }
 
 const earth_radius_km = 6371.0
@@ -74,6 +75,8 @@ pub table Town       | label: Str           | state: State       | latitude: F64
   kolkata            | "Kolkata"            | :west_bengal       | 22.57         | 88.36
   siliguri           | "Siliguri"           | :west_bengal       | 26.73         | 88.40
 }
+
+pub Town is Json
 
 pub fn in_state(state: State) -> List<Town> { Town.all.filter(town => town.state == state) }
 

@@ -1,6 +1,7 @@
 .advice { display: grid; grid-template-columns: repeat(auto-fit, minmax(min(20rem, 100%), 1fr)); gap: 0.6rem; }
 p { margin: 0; }
-.blank-ranks { margin-bottom: 1rem; }
+.student-warning { margin-bottom: 0.6rem; }
+.student-warning:last-child { margin-bottom: 1rem; }
 
 .note {
   display: flex;

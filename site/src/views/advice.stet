@@ -1,4 +1,4 @@
-// What the counselor should say about blank ranks, and about a list as a whole and row by row.
+// What the counselor should say about the student, and about a list as a whole and row by row.
 import icons { Icon }
 import ../desk
 import ../handout { Point }
@@ -19,10 +19,10 @@ pub view Advice() {
   </div>
 }
 
-pub view BlankRanks() {
+pub view Warnings() {
   <div role="status">
-    if handout.blank_ranks_note(desk.student) is some(note) {
-      <p class="alert warning blank-ranks">
+    for note in handout.warnings(desk.file) {
+      <p class="alert warning student-warning">
         <Icon name={icons.triangle_alert}/><span>{note}</span>
       </p>
     }

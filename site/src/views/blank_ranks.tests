@@ -38,23 +38,33 @@ test "every mix of entered ranks is warned of alike, in the form, on the screen 
   open_list(tab)
 
   // Changing one field at a time, this goes through all 16 mixes.
-  var is_entered = [true, false, false, false]
+  var is_entered = [true, false, false, false], is_unreadable = [false; 4]
   for step, at in [0, 1, 0, 2, 0, 1, 0, 3, 0, 1, 0, 2, 0, 1, 0, 3] {
     is_entered[at] = not is_entered[at]
-    tab.type(fields[at], if is_entered[at] { "500" } else if step % 3 == 0 { "98.7" } else { "" })
+    is_unreadable[at] = not is_entered[at] and step % 3 == 0
+    tab.type(
+      fields[at],
+      if is_entered[at] { "500" } else if is_unreadable[at] { "98.7" } else { "" },
+    )
 
-    var blank = List<Text>()
+    var blank = List<Text>(), expected = List<Text>()
     for other, field in fields {
       is_due = is_entered.has(true) and not is_entered[other]
       expect tab.is_visible(css(`.not-entered [aria-label="` + field + `"]`)) == is_due
       if is_due { blank.push(field) }
+      if is_unreadable[other] {
+        expected.push("{field} can't be read. Those seats aren't counted.")
+      }
     }
 
-    shown = tab.texts(css(".blank-ranks"))
-    expected = "Not entered: {blank.join(", ")}. Those seats aren't counted."
-    expect shown.join("").replace(" and ", ", ") == if blank.is_empty() { "" } else { expected }
-    tab.click("Copy as text")
-    expect (tab.copied() else "").lines()[2] == shown.join("")
+    if not blank.is_empty() {
+      expected.push("Not entered: {blank.join(", ")}. Those seats aren't counted.")
+    }
+
+    shown = tab.texts(css(".student-warning"))
+    expect shown.map(said => said.replace(" and ", ", ")) == expected
+    expect steps.copied_message(tab).lines()[2..3 + shown.size].map(line => copy line)
+      == shown + [""]
   }
 }
 
@@ -63,7 +73,7 @@ test "the blank ranks of several exams share a sentence, in the form's order" {
   tab.type("Architecture OBC-NCL rank", "40")
   tab.type("Advanced OBC-NCL rank", "")
   tab.type("Main common rank", "")
-  expect tab.texts(css(".blank-ranks")) == [
+  expect tab.texts(css(".student-warning")) == [
     "Not entered: Main common rank, Advanced OBC-NCL rank and Architecture common rank. Those seats aren't counted.",
   ]
   expect tab.texts(css(".not-entered small")) == List<Text>.filled(3, "Not entered.")

@@ -48,6 +48,10 @@ view Help(on.close) {
         "An exam has some of the student's ranks, but not this one, so its seats aren't counted. "
         "Leave it blank only if the student isn't on that list."
       </Term>
+      <Term name="Can't be read">
+        "A rank's field has something that isn't a whole rank. It's saved as typed, and counts as "
+        "blank until it's corrected."
+      </Term>
       <Term name="The small bars">
         "There's one for each year. It rises if the seat closed after the student's rank, and falls "
         "if it closed before. A question mark is a missing year."

@@ -91,25 +91,24 @@ view Categories() {
 }
 
 view RankField(list: RankList) {
-  // What's been typed is left as it is until the field is left, and after that if it isn't a rank.
+  // What's been typed is left as it is until the field is left.
   var typed: Text? = none
 
-  live rank = desk.student.ranks.get(list)
+  live entry = desk.file.entry(list)
 
-  // Another tab may have changed the rank since.
-  live shown = if @typed is some(text) and numbers.read_rank(text) == @rank {
+  // Another tab may have changed the entry since.
+  live shown = if @typed is some(text) and numbers.read_entry(text) == @entry {
     text
   } else {
-    @rank.map(number => numbers.grouped(number)) else ""
+    @entry.written()
   }
 
-  live is_unreadable = @rank is none and not @shown.is_blank()
+  live is_unreadable = @entry is :unreadable(_)
   live is_not_entered = desk.student.blank_lists().has(list)
 
-  // An entry that can't be read clears the rank, so that no result rests on half of it.
   fn enter(text: Str) {
     @typed = text
-    desk.set_rank(list, numbers.read_rank(text))
+    desk.set_entry(list, numbers.read_entry(text))
   }
 
   <label class="rank" class.not-entered={@is_not_entered}>
@@ -121,7 +120,7 @@ view RankField(list: RankList) {
       autocomplete="off"
       value={@shown}
       on.input={enter(value)}
-      on.blur={if not @is_unreadable { @typed = none }}
+      on.blur={@typed = none}
     />
     if @is_unreadable {
       <small class="danger" role="alert">"Enter a whole rank, such as 12,450."</small>

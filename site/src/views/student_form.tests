@@ -64,7 +64,7 @@ test "in both tabs, a field reads as the last rank that was entered in either" {
   tabs[1].type(field, last)
   wait(1s)
   for tab in tabs {
-    expect numbers.read_rank(tab.value(field)) == numbers.read_rank(last)
+    expect numbers.read_entry(tab.value(field)) == numbers.read_entry(last)
   }
 }
 

@@ -140,3 +140,12 @@ test "two tabs can each work on their own student" {
   expect second.texts(css("dialog td:nth-child(3)")).sorted()
     == ["Main common 4,300", "Main common 77"]
 }
+
+test "a form that's still blank has the same state and town after a reload" {
+  tab = open_tab("/")
+  tab.type("Home state", "bihar")
+  tab.click("New student")
+  wait(1s)
+  tab.reload()
+  expect (tab.value("Home state"), tab.value("Lives near")) == ("bihar", "patna")
+}
