@@ -149,3 +149,44 @@ test "a form that's still blank has the same state and town after a reload" {
   tab.reload()
   expect (tab.value("Home state"), tab.value("Lives near")) == ("bihar", "patna")
 }
+
+test "a new tab opens on a blank student once one is saved, and a reload stays on its own" {
+  first = open_tab("/")
+  first.click("New student")
+  first.type("Name", "Asha")
+  first.type("Main common rank", "30,000")
+  first.click(css("tbody tr:first-child .choice"))
+  wait(1s)
+
+  second = open_tab("/")
+  expect second.value("Name") == "" and second.value("Main common rank") == ""
+  expect second.texts(css(".screens .badge")) == ["0"] and saved_names(second) == ["Asha"]
+  second.type("Name", "Bharat")
+  second.type("Main common rank", "90,000")
+  wait(1s)
+  for tab in [first, second] { tab.reload() }
+  expect second.value("Name") == "Bharat" and second.value("Main common rank") == "90,000"
+  expect second.texts(css(".screens .badge")) == ["0"] and saved_names(second) == ["Bharat", "Asha"]
+  expect first.value("Name") == "Asha" and first.value("Main common rank") == "30,000"
+  expect first.texts(css(".screens .badge")) == ["1"]
+}
+
+test "a new tab opens on the example only while no student is saved, even over the example" {
+  first = open_tab("/")
+  expect open_tab("/").value("Name") == "Meera (example)"
+  first.type("Name", "Asha")
+  first.type("Home state", "bihar")
+  wait(1s)
+  second = open_tab("/")
+  expect second.value("Name") == "" and second.value("Home state") == "bihar"
+
+  second.click("Students")
+  second.click("Delete Asha")
+  wait(1s)
+  expect open_tab("/").value("Name") == "Meera (example)"
+
+  // One who can't be read is still saved.
+  first.store_file("students/zoya", "What's left of Zoya".bytes)
+  wait(1s)
+  expect open_tab("/").value("Name") == ""
+}
