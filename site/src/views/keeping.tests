@@ -1,11 +1,12 @@
-// Two tabs enter, delete and restore students at random, while some of the saved files go bad.
+// Two tabs enter, delete and restore students at random, while some of the saved files go bad, and
+// now and then a tab gives way to a new one.
 import random
 import test_tabs { BrowserTab, css, open_tab, wait }
 import ./steps { open_key, saved_names }
 
 with test_tabs
 
-type Step = enter | start_new | open_example | delete | undo | damage
+type Step = enter | start_new | open_example | delete | undo | damage | new_tab
 
 fn open_example(tab: BrowserTab) {
   tab.click("Students")
@@ -21,15 +22,20 @@ fn delete(tab: BrowserTab, name: Str) {
 test "a student is only ever lost by being deleted" {
   set_time_limit(2m)
   var rng = random.new(each(0..6))
-  tabs = [open_tab("/"), open_tab("/")]
+  var tabs = [open_tab("/"), open_tab("/")]
   var kept = List<Text>(), damaged = Map<Text, Text>(), deleted: (BrowserTab, Text)? = none
   for turn in 0..30 {
-    tab = tabs[rng.below(2)]
+    at = rng.below(2)
+    tab = tabs[at]
     name = tab.value("Name")
 
     // She mostly goes straight on to fill in a form that isn't anyone's yet.
     is_free = not kept.has(name)
-    match if is_free and rng.chance(0.7) { Step.enter } else { Step.all[rng.below(6)] } {
+    match if is_free and rng.chance(0.7) {
+      Step.enter
+    } else {
+      Step.all[rng.below(Step.all.size)]
+    } {
       :enter if is_free => {
         tab.type("Name", "Student {turn.zero_pad(2)}")
         kept.push(tab.value("Name"))
@@ -51,11 +57,19 @@ test "a student is only ever lost by being deleted" {
         tab.store_file(key, "What's left of {name}".bytes)
         kept.retain(other => other != name)
       }
+      // She types the next family straight in, without looking at what's there.
+      :new_tab => {
+        if deleted is some((deleter, _)) and deleter == tab { deleted = none }
+        tab.close()
+        tabs[at] = open_tab("/")
+        tabs[at].type("Name", "Student {turn.zero_pad(2)}")
+        kept.push("Student {turn.zero_pad(2)}")
+      }
       else => continue
     }
 
     wait(200ms)
-    expect saved_names(tab).sorted() == kept.sorted()
-    expect damaged.all((key, text) => tab.stored_file(key)?.text() == text)
+    expect saved_names(tabs[at]).sorted() == kept.sorted()
+    expect damaged.all((key, text) => tabs[at].stored_file(key)?.text() == text)
   }
 }
