@@ -2,11 +2,11 @@
 
 A college finder for a counselor who sees dozens of families a day. It sorts 289 programs into likely, borderline and distant from five years of closing ranks, marks the likely ones that are safe, and checks the order of a student's preference list. **Every college and cutoff is made up.**
 
-1. Press **New student**, and enter their home state, categories and ranks. A first visit opens on an example.
+1. Press **New student**, and enter their home state, categories and ranks.
 2. Under **Find programs**, filter by subject, fees and distance. Press a program's name for its closing ranks, round by round, and **Add** to list it, or **Add all**.
 3. Under **Preference list**, drag the choices into order, type over their numbers, or press **Fix the order**. The page replays the list against each year, and flags a choice that those above it would have blocked. Print it, or copy it as a message.
 
-Students are saved in the browser as you type, and **Students** finds them again. Nothing is sent anywhere.
+Students are saved in the browser as you type, and **Students** finds them again. Nothing is sent anywhere. A new tab opens on a blank student, who isn't saved until something is entered, or on an example if no student is saved. The example counts as saved once it's changed, and so does a file that can't be read. A reload stays on its student.
 
 It's written in Stet, whose pages are experimental, and has been tried only in Chromium. It needs Node 22.15 or later to build.
 
@@ -105,7 +105,7 @@ A saved student is checked as it's read. One with a program listed twice, a keep
 - **That the page gives the rules the open student,** with their list, keeps and town, and applies their filters. That's in desk.stet. The finder picks the programs for Add all and Remove all.
 - Reading a typed rank or number, where the focus goes, that the years stay in view, what Fix the order reports, the order in which a warning names its ranks, years or choices, the search, distances, the order of the finder's rows and of a program's seats, the "Thin record" mark, saving, Undo and the made-up data.
 
-The page tests read back counts, rows, charts and replays, and compare them with answers that were worked out separately. One enters ten students, of every category with and without a disability, and compares the page with a plain model that calls none of the rules (views/model.tests). Between them they reach every verdict and flag, and every kind of cell but "No seat" and those that a choice's own gap leaves without a round, which have tests of their own. Another has two tabs enter, delete and restore students at random, and checks that none is lost (views/keeping.tests). A third builds lists at random with every kind of change, new ranks and Undo, and compares each step with a plain model (views/sitting.tests). A fourth changes a student and their list at random, and looks for each warning that's drawn on paper and in the message (views/warnings.tests). A fifth fills in the form at random, and expects the same page after a reload, or on opening the student again (views/reopening.tests).
+The page tests read back counts, rows, charts and replays, and compare them with answers that were worked out separately. One enters ten students, of every category with and without a disability, and compares the page with a plain model that calls none of the rules (views/model.tests). Between them they reach every verdict and flag, and every kind of cell but "No seat" and those that a choice's own gap leaves without a round, which have tests of their own. Another has two tabs enter, delete and restore students at random, types into new tabs, and checks that none is lost (views/keeping.tests). A third builds lists at random with every kind of change, new ranks and Undo, and compares each step with a plain model (views/sitting.tests). A fourth changes a student and their list at random, and looks for each warning that's drawn on paper and in the message (views/warnings.tests). A fifth fills in the form at random, and expects the same page after a reload, or on opening the student again (views/reopening.tests).
 
 ## The code
 

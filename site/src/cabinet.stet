@@ -26,10 +26,15 @@ fn unsaved(id: Str, town: Town) -> StudentFile {
   if id == student_file.example_id { student_file.example() } else { student_file.blank(id, town) }
 }
 
-task open_latest_in_a_new_tab {
+// The next family gets typed over whatever a new tab shows, so that is never a saved student.
+task start_a_new_tab {
   run while not @saved.is_loading and @open_id.value.is_empty()
 
-  open(@files.first()?.id else student_file.example_id)
+  if @files.is_empty() and @unreadable.is_empty() {
+    open(student_file.example_id)
+  } else {
+    open_blank(@files.first()?.town else @usual_town.value)
+  }
 }
 
 // Otherwise a blank form would have that file's id, and be saved over it.
@@ -42,8 +47,10 @@ task leave_an_unreadable_file_alone {
 
 pub fn open(id: Str) { @open_id.set(id) }
 
-pub fn open_new() {
-  @usual_town.set(@open_file.town)
+pub fn open_new() { open_blank(@open_file.town) }
+
+fn open_blank(town: Town) {
+  @usual_town.set(town)
   open(page.uuid())
 }
 

@@ -85,7 +85,7 @@ const example_choices = [
   Program { college: :des, subject: :computer_science },
 ]
 
-// The first visit opens on this file, to show what the page does.
+// While no student is saved, a new tab opens on this file, to show what the page does.
 pub fn example() -> StudentFile {
   var file = StudentFile {
     id: example_id,

@@ -95,6 +95,7 @@ test "another tab's keep ends this tab's history" {
   first = open_kept()
   wait(1s)
   second = open_tab("/")
+  steps.open_saved(second, "Meera (example)")
   open_list(second)
   second.click("Stop keeping: choice 6")
   wait(1s)

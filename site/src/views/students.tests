@@ -77,6 +77,7 @@ test "undoing a deletion keeps a student whom another tab has since entered on t
   enter_arjun(first)
   wait(1s)
   second = open_tab("/")
+  steps.open_saved(second, "Arjun")
   first.click("Students")
   first.click("Delete Arjun")
   first.click("Close")
@@ -129,6 +130,7 @@ test "two tabs can each work on their own student" {
   enter_arjun(first)
   wait(1s)
   second = open_tab("/")
+  steps.open_saved(second, "Arjun")
   expect second.value("Name") == "Arjun"
   second.click("New student")
   second.type("Name", "Zoya")

@@ -10,6 +10,7 @@ fn two_tabs() -> (BrowserTab, BrowserTab) {
   remove_choice(first, 1)
   wait(1s)
   second = open_tab("/")
+  steps.open_saved(second, "Meera (example)")
   open_list(second)
   (first, second)
 }
