@@ -1,0 +1,85 @@
+import test_tabs { BrowserTab, css, open_tab, wait }
+import ./steps { copied_message, open_list }
+
+with test_tabs
+
+const warning = "Home state not confirmed: Bihar."
+
+// Gunkali admits only from Bihar, where the student before this one was from.
+fn overlook_the_state() -> BrowserTab {
+  tab = open_tab("/")
+  tab.click("New student")
+  tab.type("Home state", "bihar")
+  expect not is_in_doubt(tab)
+  tab.click("New student")
+  tab.type("Main common rank", "60,000")
+  tab.type("Search", "gunkali computer")
+  tab.click(css("tbody .choice"))
+  tab
+}
+
+fn is_in_doubt(tab: BrowserTab) -> Bool { tab.screen().lower_ascii().contains("not confirmed") }
+
+fn reload_on_the_list(tab: BrowserTab) {
+  wait(1s)
+  tab.reload()
+  open_list(tab)
+}
+
+test "a home state that nobody chose is warned of on both screens, on paper and in the message" {
+  tab = overlook_the_state()
+  if each(false, true) {
+    wait(1s)
+    tab.reload()
+  }
+
+  expect tab.is_visible(warning) and tab.texts(css(".not-confirmed small")) == ["Not confirmed."]
+  open_list(tab)
+  expect tab.is_visible(warning) and tab.texts(css(".choice-row .outlook")) == ["Safe"]
+  expect copied_message(tab).lines()[1..4] == ["Ranks: Main common 60,000", warning, ""]
+  tab.set_printing(true)
+  expect tab.is_visible(warning)
+}
+
+test "Confirm ends the warning for good, and changes nothing else" {
+  tab = overlook_the_state()
+  tab.type("Lives near", "delhi")
+  open_list(tab)
+  (message, list) = (copied_message(tab), tab.texts(css(".shortlist")))
+  tab.click("Confirm")
+  expect not is_in_doubt(tab) and tab.is_focused("Home state")
+  reload_on_the_list(tab)
+  expect not is_in_doubt(tab) and not tab.is_visible("Confirm")
+  expect tab.texts(css(".shortlist")) == list
+  expect copied_message(tab) == message.replace("{warning}\n", "")
+}
+
+test "choosing another state ends the warning too" {
+  tab = overlook_the_state()
+  tab.type("Home state", "rajasthan")
+  expect not is_in_doubt(tab)
+  reload_on_the_list(tab)
+  expect not is_in_doubt(tab) and tab.has_text(css(".note"), "There's no seat to compare here.")
+}
+
+test "the example's state is confirmed, before and after a change to its list" {
+  tab = open_tab("/")
+  expect not is_in_doubt(tab)
+  open_list(tab)
+  steps.remove_choice(tab, 1)
+  reload_on_the_list(tab)
+  expect not is_in_doubt(tab) and steps.listed(tab).size == 6
+}
+
+test "a student who was saved before states were confirmed opens as they were, with no warning" {
+  saved = `{"id":"a","changed":"2027-01-08T09:00:00Z","name":"Arjun","student":{"home_state":"bihar","category":"open","is_female":false,"is_pwd":false,"ranks":[[{"exam":"main","category":"open","is_pwd":false},31240]]},"town":"patna","filters":{"search":"","subjects":[]},"preferences":{"choices":[{"college":"bihag","subject":"civil"},{"college":"bihag","subject":"computer_science"}],"keeps":[[{"college":"bihag","subject":"computer_science"},[{"college":"bihag","subject":"civil"}]]]}}`
+
+  tab = open_tab("/")
+  tab.store_file("students/a", saved.bytes)
+  tab.reload()
+  steps.open_saved(tab, "Arjun")
+  open_list(tab)
+  expect tab.value("Home state") == "bihar" and tab.value("Main common rank") == "31,240"
+  expect steps.names(tab) == ["Civil at Bihag", "Computer Science at Bihag"]
+  expect steps.kept(tab) == ["Bihag"] and not is_in_doubt(tab)
+}
