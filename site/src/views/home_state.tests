@@ -1,4 +1,6 @@
+import random
 import test_tabs { BrowserTab, css, open_tab, wait }
+import ../rules/states { State }
 import ./steps { copied_message, open_list }
 
 with test_tabs
@@ -82,4 +84,73 @@ test "a student who was saved before states were confirmed opens as they were, w
   expect tab.value("Home state") == "bihar" and tab.value("Main common rank") == "31,240"
   expect steps.names(tab) == ["Civil at Bihag", "Computer Science at Bihag"]
   expect steps.kept(tab) == ["Bihag"] and not is_in_doubt(tab)
+}
+
+// Each way in which the page comes to show a blank form.
+type Start = new_student | new_tab | deleted | deleted_elsewhere | damaged
+
+fn start_afresh(tab: BrowserTab, start: Start) -> BrowserTab {
+  match start {
+    :new_student => tab.click("New student")
+    :new_tab => return open_tab("/")
+    :deleted => {
+      tab.click("Students")
+      tab.click("Delete Asha")
+      tab.click("Close")
+    }
+    :deleted_elsewhere => tab.store_file(steps.open_key(tab), none)
+    :damaged => tab.store_file(steps.open_key(tab), "What's left of Asha".bytes)
+  }
+
+  wait(1s)
+  tab
+}
+
+type Step = name | town | category | rank | choice | reload | reopen
+
+fn take_step(tab: BrowserTab, step: Step) {
+  match step {
+    :name => tab.type("Name", "Bharat")
+    :town => tab.type("Lives near", "delhi")
+    :category => tab.click("SC")
+    :rank => tab.type("Main common rank", "98.7")
+    :choice => {
+      tab.type("Architecture common rank", "500")
+      tab.click(css("tbody tr:first-child .choice"))
+    }
+    :reload => {
+      wait(1s)
+      tab.reload()
+    }
+    :reopen => {
+      tab.type("Name", "Bharat")
+      tab.click("New student")
+      steps.open_saved(tab, "Bharat")
+    }
+  }
+}
+
+test "however a student began, their state is in doubt just until it's chosen or confirmed" {
+  set_time_limit(2m)
+  start = Start.all[each(0..Start.all.size)]
+  first = open_tab("/")
+  first.click("New student")
+  first.type("Name", "Asha")
+  first.type("Home state", "bihar")
+  wait(1s)
+  tab = start_afresh(first, start)
+  expect tab.value("Name") == ""
+
+  var rng = random.new(Int(start)), order: List<Step> = Step.all[..]
+  for is_settled in [false, true] {
+    if is_settled and Int(start) % 2 == 0 { tab.click("Confirm") }
+    if is_settled and Int(start) % 2 == 1 { tab.type("Home state", "goa") }
+    rng.shuffle(edit order)
+    for step in order {
+      take_step(tab, step)
+      state = State.from_name(tab.value("Home state")) else panic("the field has a state")
+      expect tab.is_visible("Home state not confirmed: {state.label}.") == not is_settled
+      expect is_in_doubt(tab) == not is_settled and tab.is_visible("Confirm") == not is_settled
+    }
+  }
 }

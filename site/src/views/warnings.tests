@@ -4,6 +4,7 @@
 import random { Rng }
 import test_tabs { BrowserTab, css, open_tab }
 import ../rules/seats { Category }
+import ../rules/states { State }
 import ./steps { copied_message, open_finder, open_list }
 
 with test_tabs
@@ -54,6 +55,12 @@ fn form_warnings(tab: BrowserTab) -> List<Text> {
         expect said == "Not entered." and is_not_entered
       }
     }
+  }
+
+  if tab.is_visible(css("aside small", text: "Not confirmed.")) {
+    known += 1
+    state = State.from_name(tab.value("Home state")) else panic("the field has a state")
+    sentences.push("Home state not confirmed: {state.label}.")
   }
 
   expect tab.count(css("aside :is(.warning, .danger, [role=alert])")) == known
