@@ -40,6 +40,7 @@ It's written in Stet, whose pages are experimental, and has been tried only in C
 - **The printed and copied list have every warning** that the form or the preference list gives. The message has the advice on order and then on seats before its choices, and no year-by-year replays.
 - A regional institute has a home quota and an outside quota, and a student is in just one. A state college admits only from its own state. Distances are in a straight line.
 - A search takes punctuation as a space. Each typed word must be the start of a word in the program's subject, college, town or state.
+- **A new student's home state is a guess:** that of the town in the last student's file. Until another state is chosen or **Confirm** is pressed, its field is marked, and both screens and the printed and copied list say "Home state not confirmed: Bihar." That blocks nothing and changes no result. Choosing a town doesn't confirm it. The example counts as confirmed, and so does a student who was saved before there was a Confirm.
 - A new home state replaces a town in another state, even one that was chosen by hand.
 
 ## Building a long list
@@ -103,7 +104,7 @@ A saved student is checked as it's read. One with a program listed twice, a keep
 - **All that the page draws:** the words, colors and charts for those results, so also that a missing year is drawn as missing, and that the printed and copied list have the screen's warnings. A program's round-by-round table and chart make their own comparison with the rank.
 - **Which advice is given about seats:** "No seat in", "Not known for" or "A seat in all five years", with or without "But no choice is safe." The replays and safe choices that it goes by are proved.
 - **That the page gives the rules the open student,** with their list, keeps and town, and applies their filters. That's in desk.stet. The finder picks the programs for Add all and Remove all.
-- Reading a typed rank or number, where the focus goes, that the years stay in view, what Fix the order reports, the order in which a warning names its ranks, years or choices, the search, distances, the order of the finder's rows and of a program's seats, the "Thin record" mark, saving, Undo and the made-up data.
+- Reading a typed rank or number, where the focus goes, that the years stay in view, what Fix the order reports, the order in which a warning names its ranks, years or choices, the search, distances, the order of the finder's rows and of a program's seats, the "Thin record" mark, whether a home state is confirmed, saving, what a new tab opens on, Undo and the made-up data.
 
 The page tests read back counts, rows, charts and replays, and compare them with answers that were worked out separately. One enters ten students, of every category with and without a disability, and compares the page with a plain model that calls none of the rules (views/model.tests). Between them they reach every verdict and flag, and every kind of cell but "No seat" and those that a choice's own gap leaves without a round, which have tests of their own. Another has two tabs enter, delete and restore students at random, types into new tabs, and checks that none is lost (views/keeping.tests). A third builds lists at random with every kind of change, new ranks and Undo, and compares each step with a plain model (views/sitting.tests). A fourth changes a student and their list at random, and looks for each warning that's drawn on paper and in the message (views/warnings.tests). A fifth fills in the form at random, and expects the same page after a reload, or on opening the student again (views/reopening.tests).
 

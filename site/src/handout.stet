@@ -44,6 +44,10 @@ pub fn warnings(file: StudentFile) -> List<Text> {
     .map(list => "{words.full_list_name(list)} rank can't be read. Those seats aren't counted.")
 
   if blank_ranks_note(file.student) is some(note) { notes.push(note) }
+  if not file.is_state_confirmed {
+    notes.push("Home state not confirmed: {file.student.home_state.label}.")
+  }
+
   notes
 }
 

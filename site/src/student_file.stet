@@ -16,6 +16,8 @@ pub data StudentFile {
   name: Text = "",
   student: Student,
   unreadable_ranks: Map<RankList, Text> = Map(),
+  // A file from before this field counts as confirmed.
+  is_state_confirmed: Bool = true,
   town: Town,
   filters: Filters = Filters {},
   preferences: Preferences = Preferences(),
@@ -25,8 +27,9 @@ pub StudentFile is Json
 
 pub const example_id = "example"
 
+// Its home state is only a guess.
 pub fn blank(id: Str, town: Town) -> StudentFile {
-  StudentFile { id, student: Student { home_state: town.state }, town }
+  StudentFile { id, student: Student { home_state: town.state }, is_state_confirmed: false, town }
 }
 
 pub fn StudentFile.title(self) -> Text {
@@ -35,6 +38,7 @@ pub fn StudentFile.title(self) -> Text {
 
 pub fn StudentFile.set_home_state(edit self, state: State) {
   @student.home_state = state
+  @is_state_confirmed = true
   if @town.state != state { @town = towns.first_in(state) }
 }
 

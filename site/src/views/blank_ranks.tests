@@ -7,6 +7,7 @@ test "a forgotten rank is named on both screens, on paper and in the message, un
   warning = "Not entered: Main SC rank. Those seats aren't counted."
   tab = open_tab("/")
   tab.click("New student")
+  tab.click("Confirm")
   tab.click("SC")
   tab.type("Main common rank", "90000")
   expect tab.texts(css(".group.is-likely b")) == ["18"] and tab.is_visible(warning)

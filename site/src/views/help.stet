@@ -52,6 +52,10 @@ view Help(on.close) {
         "A rank's field has something that isn't a whole rank. It's saved as typed, and counts as "
         "blank until it's corrected."
       </Term>
+      <Term name="Not confirmed">
+        "A new student's home state is a guess from the last one's. It's used all the same, so "
+        "choose the right one, or press Confirm."
+      </Term>
       <Term name="The small bars">
         "There's one for each year. It rises if the seat closed after the student's rank, and falls "
         "if it closed before. A question mark is a missing year."

@@ -20,4 +20,8 @@ select, input:not([type="checkbox"]) { width: 100%; min-width: 0; }
 .rank span { color: var(--muted-foreground); font-size: 0.8rem; }
 .rank span::first-letter { text-transform: uppercase; }
 .rank input { font-size: 1.05rem; font-weight: 600; font-variant-numeric: tabular-nums; }
-.not-entered input:not([aria-invalid="true"]) { border-color: var(--warning-mark); }
+.not-entered input:not([aria-invalid="true"]), .not-confirmed select { border-color: var(--warning-mark); }
+
+/* On a second line, Confirm would be where the categories are once it has gone, under a double click. */
+.not-confirmed .row { flex-wrap: nowrap; width: max-content; margin-top: 0.3rem; }
+.not-confirmed small { color: var(--warning); }

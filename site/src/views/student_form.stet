@@ -36,15 +36,7 @@ pub view StudentForm() {
 
 view Home() {
   <div class="pair">
-    <label>
-      "Home state"
-      <select
-        value={desk.student.home_state}
-        on.change={desk.change(it => it.set_home_state(value))}
-      >
-        for state in State.all { <option value={state.name}>{state.label}</option> }
-      </select>
-    </label>
+    <HomeState/>
     <label>
       "Lives near"
       <select value={desk.file.town} on.change={desk.change(it => it.town = value)}>
@@ -53,6 +45,33 @@ view Home() {
         }
       </select>
     </label>
+  </div>
+}
+
+view HomeState() {
+  // The button goes when it's pressed, so it hands the focus back.
+  fn confirm() {
+    desk.change(it => it.is_state_confirmed = true)
+    Window.focus("home-state")
+  }
+
+  <div class.not-confirmed={not desk.file.is_state_confirmed}>
+    <label>
+      "Home state"
+      <select
+        id="home-state"
+        value={desk.student.home_state}
+        on.change={desk.change(it => it.set_home_state(value))}
+      >
+        for state in State.all { <option value={state.name}>{state.label}</option> }
+      </select>
+    </label>
+    if not desk.file.is_state_confirmed {
+      <div class="row">
+        <small id="state-doubt" class="warning">"Not confirmed."</small>
+        <button class="small" aria-describedby="home-state state-doubt" on.click={confirm()}>"Confirm"</button>
+      </div>
+    }
   </div>
 }
 
