@@ -131,3 +131,14 @@ test "three or more choices in a row are named as a range, under both headings" 
   for exam in ["Main", "Advanced"] { tab.type("{exam} OBC-NCL rank", "1") }
   expect tab.texts(css(".advice p"))[0].starts_with("Check the backups. Choices 2–10 are flagged.")
 }
+
+test "a choice that owns up to a miss isn't called a good backup, and keeps the rest of its flag" {
+  flag = "Choice 1 was cleared in all five years, {never_the_seat}"
+  tab = open_tab("/")
+  steps.enter_student_with_a_thin_backup(tab)
+  expect notes(tab, 2) == [flag]
+  expect steps.copied_choices(tab)[1]
+    == "2. Chemical at Lalit Regional Institute: Likely. Thin record. Cleared 2 of 2 years, 3 missing. Missed in 2023, 2024 and 2026 on the seats with data. {flag}"
+  tab.set_printing(true)
+  expect notes(tab, 2) == [flag] and not tab.screen().contains(backup)
+}
