@@ -69,7 +69,9 @@ view HomeState() {
     if not desk.file.is_state_confirmed {
       <div class="row">
         <small id="state-doubt" class="warning">"Not confirmed."</small>
-        <button class="small" aria-describedby="home-state state-doubt" on.click={confirm()}>"Confirm"</button>
+        <button class="small" aria-describedby="home-state state-doubt" on.click={confirm()}>
+          "Confirm"
+        </button>
       </div>
     }
   </div>
