@@ -148,7 +148,7 @@ fn line(choice: Choice) -> Text {
 // What a choice's flag says, on the page and in the message alike.
 pub fn flag_note(choice: Choice) -> Text? {
   why = explain(try choice.shown_flag())
-  if choice.listing.outlook == :likely { "{why} It's still a good backup." } else { why }
+  if choice.listing.is_good_backup() { "{why} It's still a good backup." } else { why }
 }
 
 // A family hears that the order holds up exactly when no row warns them of anything about it.

@@ -172,6 +172,26 @@ pub proof fn a_safe_row_warns_of_nothing(listing: Listing, histories: [History],
   }
 }
 
+pub fn Listing.is_good_backup(self) -> Bool { @outlook == :likely }
+
+// A program is recommended exactly when it's likely, and admitted the student in every year that
+// has figures for any of their seats.
+pub proof fn a_good_backup_was_never_missed(
+  listing: Listing,
+  histories: [History],
+  student: Student,
+) {
+  require listing.describes(listing.program, histories, student)
+
+  spec was_never_missed = every year in 2022..=2026 {
+    if cutoffs.has_data(student, histories, year) {
+      cutoffs.is_admitted_by(student, histories, year, 5)
+    }
+  }
+
+  claim listing.is_good_backup() == (listing.outlook == :likely and was_never_missed)
+}
+
 pub fn Listing.latest(self) -> Comparison? {
   claim result == @past.last_where(year => year.best is not none)?.best
 

@@ -124,6 +124,7 @@ fn check_choice(tab: BrowserTab, choices: [Row], position: Size) {
 
   note = tab.texts(css("{found} .note span")).first()
   expect note.map(said => copy said.replace(",", ".").cut('.').0) == model.flag(choices[..position])
+  expect tab.has_text(css(found), "good backup") == model.is_good_backup(choices, position)
 }
 
 // The message that a family takes home warns of just the choices that the page does.
@@ -143,6 +144,7 @@ fn check_message(tab: BrowserTab, choices: [Row]) {
     note = sentences.get(uncounted.size)
     expect note.map(said => copy said.replace(",", ".").cut('.').0)
       == model.flag(choices[..position])
+    expect line.contains("good backup") == model.is_good_backup(choices, position)
     expect line.ends_with("check the order.") == model.is_misplaced(choices, position)
   }
 }

@@ -185,6 +185,13 @@ pub fn flag(above: [Row]) -> Text? {
   "Choice {blocker + 1} was cleared in every year that isn't missing"
 }
 
+// How it ends.
+pub fn is_good_backup(rows: [Row], position: Size) -> Bool {
+  flag(rows[..position]) is not none
+    and rows[position].outlook() == "Likely"
+    and rows[position].uncounted().is_empty()
+}
+
 pub fn is_misplaced(rows: [Row], position: Size) -> Bool {
   rows[position].outlook() != "Likely" and rows[..position].any(row => row.outlook() == "Likely")
 }
