@@ -35,6 +35,7 @@ It's written in Stet, whose pages are experimental, and has been tried only in C
 - A rank that looks swapped gets a warning, and is still used. The printed and copied list name it under the ranks.
 - "Would always have been offered first" means cleared in all five years, in any round. If the higher choice has missing years, the flag says that it can't be sure. A flagged choice may still have been held in an early round, and the replay shows that.
 - A replay's rounds come from the seats that have data. A choice with a gap of its own might have opened sooner, so unless it opened in round 1 the replay says "By round 4", and its cell names no round. Below a choice that has a gap for any of the student's seats, a round says "or higher", and a cell says "At least" or "Maybe held".
+- A likely choice's flag ends "It's still a good backup.", unless the choice says "Missed in" or "Close in".
 - A choice with no seat to compare says so, in place of any flag.
 - "Check the order" names the choices that are out of order. If there are none, "Check the backups" names those that show a flag, even one that can't be sure. Under both, three or more numbers in a row become a range.
 - **The printed and copied list have every warning** that the form or the preference list gives. The message has the advice on order and then on seats before its choices, and no year-by-year replays.
@@ -85,6 +86,7 @@ These rules are proved for any student, any cutoffs and any list. Two limits app
 - **A replay gives the highest choice that was cleared.** It shows a choice as held from a round exactly when the cutoffs on record first admitted the student to it then, and to no higher choice by then.
 - **A replay never says "No seat", or names a seat for certain, where missing data leaves that open.** Whatever the missing figures turned out to be, a year that was called cleared or missed would stay so. So would a "No seat", a certain final seat, and a cell that names its round.
 - **A choice is flagged whenever a higher one was cleared in all five years,** unless it has no seat to compare. The flag names the first such choice. Only the choices above can cause a flag. If a flag says that a choice would never have been the final seat, no year's replay ends there.
+- **A program counts as a good backup exactly when** it's likely, and admitted the student in every year that has figures for one of their seats.
 - **A choice is out of order exactly when it's borderline, distant or without data, and is below a likely one that its keep doesn't cover.** It's called kept exactly when only its keep stops that. Either way it has a flag, and an offer to move it above a likely choice.
 - **"The order holds up" is said exactly when no choice shows a flag or is out of order.** Otherwise the advice names just the choices that are out of order, or if there are none, just those that show a flag.
 

@@ -172,7 +172,10 @@ pub proof fn a_safe_row_warns_of_nothing(listing: Listing, histories: [History],
   }
 }
 
-pub fn Listing.is_good_backup(self) -> Bool { @outlook == :likely }
+pub fn Listing.is_good_backup(self) -> Bool {
+  uncounted = @uncounted()
+  @outlook == :likely and uncounted.missed.is_empty() and uncounted.close.is_empty()
+}
 
 // A program is recommended exactly when it's likely, and admitted the student in every year that
 // has figures for any of their seats.
