@@ -22,7 +22,7 @@ It's written in Stet, whose pages are experimental, and has been tried only in C
 - It says "Safe" in place of "Likely", on a stronger green, in the finder's row, the details, the choice's row, and the printed and copied list. In all else it's a likely program, and that's what "likely" means below.
 - If a list has a seat in all five years but no choice is safe, that advice is a warning, and ends "But no choice is safe. Add one to fall back on."
 
-**A question for the owner:** the second rule isn't in the ticket. Without it, a better rank could give a worse outlook, which SPEC.md forbids. For the example student, Civil at Kambhoji would be safe at a Main OBC-NCL rank of 7,600, where 2022 is missing, and only likely at 7,500, which just clears 2022. The other way out is to call it safe at both, despite that narrow year. The page takes the cautious one. Is that the one you want?
+The second rule is cautious on purpose. Without it, a better rank could give a worse outlook, which SPEC.md forbids. For the example student, Civil at Kambhoji would be safe at a Main OBC-NCL rank of 7,600, where 2022 is missing, and only likely at 7,500, which just clears 2022. Calling it safe at both would overlook that narrow year.
 
 ## Where the brief left a choice
 
