@@ -38,7 +38,7 @@ view Alert(point: Point, children: view()) {
 
 pub view ChoiceNote(choice: Choice) {
   if choice.listing.outlook == :no_seat {
-    <p class="note"><span>{handout.no_seat_note}</span></p>
+    <p class="note">{handout.no_seat_note}</p>
   } else if handout.flag_note(choice) is some(note) {
     <p class="note" class.urgent={choice.looks_misplaced()}>
       <Icon name={icons.flag}/>
