@@ -12,10 +12,12 @@ import ./views/help { HelpButton }
 import ./views/shortlist { Shortlist }
 import ./views/student_form { StudentForm }
 import ./views/students { StudentButtons }
-import ./views/take_home { Letterhead }
+import ./views/take_home { BrowserCopier, Copier, Letterhead }
 import ./views/undo_button { UndoButton }
 
 const config = site.Config { base: "./" }
+
+with Copier = BrowserCopier {}
 
 view Page() {
   <div class="desk" on.keydown={if not event.in_text_field { undo_button.undo_on_shortcut(event) }}>

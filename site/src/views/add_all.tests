@@ -88,3 +88,12 @@ test "Remove all leaves a choice that has no seat, and an empty table disables b
   open_list(tab)
   expect listed(tab) == ["Des"]
 }
+
+test "one program is added and removed as one choice" {
+  tab = open_tab("/")
+  tab.type("Search", "marwa civil")
+  tab.click("Add all 1")
+  expect tab.is_visible("Added 1 choice.")
+  tab.click("Remove all 1")
+  expect tab.is_visible("Removed 1 choice.")
+}

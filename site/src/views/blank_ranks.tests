@@ -79,3 +79,15 @@ test "the blank ranks of several exams share a sentence, in the form's order" {
   ]
   expect tab.texts(css(".not-entered small")) == List<Text>.filled(3, "Not entered.")
 }
+
+test "an exam with no ranks at all isn't warned of, and only its choice's row says why" {
+  tab = open_tab("/")
+  open_list(tab)
+  for _ in 3..=7 { steps.remove_choice(tab, 3) }
+  for list in ["common", "OBC-NCL"] { tab.type("Advanced {list} rank", "") }
+  expect steps.verdicts(tab) == List<Text>.filled(5, "No seat")
+  expect not tab.screen().contains("Not entered")
+  expect tab.texts(css("li:nth-child(2) .note")) == [
+    "There's no seat to compare here. It needs a rank that isn't entered, or another home state.",
+  ]
+}

@@ -158,3 +158,24 @@ test "a header sorts by its figures" {
   tab.click("Distance")
   expect tab.texts(css("tbody td:nth-child(6)"))[..4] == ["0 km", "0 km", "0 km", "189 km"]
 }
+
+test "a student with only an Architecture rank is compared on that list alone" {
+  tab = open_tab("/")
+  tab.click("New student")
+  tab.type("Architecture common rank", "1,000")
+  expect counts(tab) == ["8", "6", "1", "1", "0"]
+  expect tab.has_text(css(".finder > footer"), "281 programs aren't listed")
+  row = `tr:has([aria-label="List Architecture at Amritavarshini School of Architecture"])`
+  expect tab.texts(css("{row} td"))[1] == "Borderline Cleared 1 of 5 years"
+  tab.click("Cutoffs for Architecture at Shivranjani School of Architecture")
+  expect tab.texts(css("dialog .seat p"))[0]
+    .starts_with("These are ranks on the Architecture common list, in the all-India quota.")
+}
+
+test "an outlook with none of the search's programs says so, and the chart keeps their dots" {
+  tab = open_tab("/")
+  tab.type("Search", "marwa civil")
+  tab.click(css(".group.is-distant"))
+  expect tab.is_visible("No programs here") and tab.is_visible("Try another outlook.")
+  expect (tab.count(css(".spread circle")), tab.count(css(".spread .dimmed"))) == (1, 1)
+}

@@ -39,7 +39,10 @@ test "Stop keeping puts it out of order again, and can be undone" {
   tab.click("Stop keeping: choice 6")
   expect kept(tab).is_empty() and tab.is_visible("1 to check")
   tab.click("Undo")
-  expect kept(tab) == ["Maand"]
+  expect kept(tab) == ["Maand"] and tab.is_visible("Kept here on purpose.")
+  expect tab.is_visible(
+    "Undid ending the keep on Mathematics and Computing at Maand Institute of Technology."
+  )
 }
 
 test "a keep doesn't cover a likely choice that's moved above it, until it's kept again" {

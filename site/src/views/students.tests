@@ -192,3 +192,15 @@ test "a new tab opens on the example only while no student is saved, even over t
   wait(1s)
   expect open_tab("/").value("Name") == ""
 }
+
+test "a student is listed as soon as anything is entered, even with no rank that can be read" {
+  tab = open_tab("/")
+  tab.click("Students")
+  expect tab.is_visible("A student is saved as soon as you enter anything.")
+  tab.click("Close")
+  tab.click("New student")
+  tab.type("Name", "Zoya")
+  tab.type("Main common rank", "98.7")
+  tab.click("Students")
+  expect tab.texts(css("dialog td"))[..4] == ["Zoya", "Rajasthan", "None yet", "0"]
+}

@@ -5,10 +5,23 @@ import widgets/toasts
 import ../desk
 import ../handout
 
+// A test's browser never refuses a copy, so a test puts a refusal of its own behind this port.
+pub port Copier {
+  write(text: Str) within forever -> copied | refused
+}
+
+pub data BrowserCopier {}
+
+pub BrowserCopier is Copier {
+  fn write(self, text: Str) -> Copier.write {
+    if await Clipboard.write(text) { :copied } else { :refused }
+  }
+}
+
 action copy_list() {
   skip if running
 
-  if await Clipboard.write(handout.message(desk.file, desk.reviewed)) {
+  if await Copier.write(handout.message(desk.file, desk.reviewed)) is :copied {
     toasts.show("Copied the list.", kind: :success)
   } else {
     toasts.show("This browser wouldn't copy the list.", kind: :error)

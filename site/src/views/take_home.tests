@@ -117,3 +117,23 @@ test "the message marks a thin record, after the outlook" {
     "\n2. Chemical at Lalit Regional Institute: Likely. Thin record. Cleared 2 of 2 years, 3 missing. "
   )
 }
+
+test "Copy as text says that it copied the list" {
+  tab = open_tab("/")
+  open_list(tab)
+  tab.click("Copy as text")
+  expect tab.is_visible("Copied the list.") and tab.count(css(".toast")) == 1
+}
+
+type RefusingCopier {}
+
+RefusingCopier is Copier {
+  fn write(self, _text: Str) -> Copier.write { :refused }
+}
+
+test "if the browser refuses the copy, it says that instead" with Copier = RefusingCopier {} {
+  tab = open_tab("/")
+  open_list(tab)
+  tab.click("Copy as text")
+  expect tab.is_visible("This browser wouldn't copy the list.") and tab.count(css(".toast")) == 1
+}

@@ -112,3 +112,26 @@ test "whatever the form or the list warns of is on paper and in the message" {
     tab.set_printing(false)
   }
 }
+
+test "the message has a student's warnings in order, and the screens have all but the swap" {
+  warnings: List<Text> = [
+    "Main OBC-NCL rank is past the Main common rank. Are the two swapped?",
+    "Advanced common rank can't be read. Those seats aren't counted.",
+    "Not entered: Advanced common rank. Those seats aren't counted.",
+    "Home state not confirmed: Rajasthan.",
+  ]
+
+  tab = open_tab("/")
+  tab.click("New student")
+  tab.click("OBC-NCL")
+  tab.type("Main common rank", "9,860")
+  tab.type("Main OBC-NCL rank", "31,240")
+  tab.type("Advanced common rank", "3,000.")
+  tab.type("Advanced OBC-NCL rank", "900")
+  tab.type("Search", "des civil")
+  tab.click("List Civil at Des State College")
+  expect tab.texts(css(".student-warning")) == warnings[1..]
+  open_list(tab)
+  expect tab.texts(css(".student-warning")) == warnings[1..]
+  expect copied_message(tab).lines()[2..7].map(line => copy line) == warnings + [""]
+}
