@@ -11,7 +11,7 @@ import ./rules/replay { Step, Verdict }
 import ./rules/safety
 import ./rules/seats { Student }
 
-part proofs/review
+part proofs/review_spec, proofs/review, proofs/whole_reviews
 
 // `gaps` says of each choice whether one of the student's seats there has no data.
 pub data YearReplay { key year: Int, verdict: Verdict, steps: List<Step>, gaps: List<Bool> }
@@ -300,224 +300,4 @@ pub fn Review.years_changed_from(self, before: Review) -> List<Int> {
 fn Review.seat_in(self, year: Int) -> Program? {
   past = try @years.first_where(past => past.year == year)
   @choices[try past.verdict.position()].listing.program
-}
-
-// Add all, Keep here and Fix the order mean just what the page does by "out of order".
-pub proof fn changes_go_by_what_is_shown(
-  list: Preferences,
-  archive: Archive,
-  student: Student,
-  home: Town,
-  position: Size,
-) {
-  require position < list.choices.size
-
-  claim if listing.all(archive, student, home) returns listings {
-    if Review.new(list.choices, list.keeps, archive, student, home) returns shown {
-      shown.choices[position].looks_misplaced()
-        == list.is_out_of_order(list.choices[position], listing.outlooks(listings))
-    }
-  }
-
-  if listing.all(archive, student, home) returns listings {
-    if Review.new(list.choices, list.keeps, archive, student, home) returns shown {
-      spec outlooks = listing.outlooks(listings)
-      prove every at, program in list.choices {
-        shown.choices[at].listing.outlook == (outlooks.get(program) else :no_seat)
-      }
-    }
-  }
-}
-
-// A family who keep a choice are told all that they would have been of what it could win.
-pub proof fn a_keep_changes_no_flag_outlook_or_replay(
-  programs: [Program],
-  keeps: Keeps,
-  other_keeps: Keeps,
-  archive: Archive,
-  student: Student,
-  home: Town,
-) {
-  claim if Review.new(programs, keeps, archive, student, home) returns one {
-    if Review.new(programs, other_keeps, archive, student, home) returns other {
-      one.years == other.years and every position, choice in one.choices {
-        choice.flag == other.choices[position].flag
-          and choice.listing.outlook == other.choices[position].listing.outlook
-          and choice.fates == other.choices[position].fates
-      }
-    }
-  }
-
-  spec seats = programs.map(program => listing.seats_of(archive, program))
-  if Review.new(programs, keeps, archive, student, home) returns one {
-    if Review.new(programs, other_keeps, archive, student, home) returns other {
-      prove every position, choice in one.choices {
-        choice.flag == other.choices[position].flag
-          and choice.fates == other.choices[position].fates
-      } by {
-        the_cutoffs_settle_a_row(choice, other.choices[position], student, seats)
-      }
-    }
-  }
-}
-
-// A family are told to add a safe choice exactly when they have none.
-pub proof fn no_safe_choice_is_overlooked_or_made_up(
-  programs: [Program],
-  keeps: Keeps,
-  archive: Archive,
-  student: Student,
-  home: Town,
-) {
-  claim if Review.new(programs, keeps, archive, student, home) returns shown {
-    shown.has_safe_choice()
-      == any program in programs { safety.is_safe(student, listing.seats_of(archive, program)) }
-  }
-}
-
-// If the missing figures turned up, no cell that names its round for certain would change.
-pub proof fn found_data_never_overturns_a_round(
-  programs: [Program],
-  keeps: Keeps,
-  fuller: Archive,
-  archive: Archive,
-  student: Student,
-  home: Town,
-  position: Size,
-  at: Size,
-) {
-  require position < programs.size and at < 5
-  require every program in programs {
-    harms.fills_gaps(listing.seats_of(fuller, program), listing.seats_of(archive, program))
-  }
-
-  claim if Review.new(programs, keeps, archive, student, home) returns said {
-    if Review.new(programs, keeps, fuller, student, home) returns truth {
-      if said.choices[position].fates[at] is :seat(:exactly(_)) | :held(:exactly(_)) {
-        truth.choices[position].fates[at] == said.choices[position].fates[at]
-      }
-    }
-  }
-
-  if Review.new(programs, keeps, archive, student, home) returns said {
-    if Review.new(programs, keeps, fuller, student, home) returns truth {
-      an_exact_round_stands(
-        said.choices[position].fates[at],
-        truth.choices[position].fates[at],
-        student,
-        programs.map(program => listing.seats_of(fuller, program)),
-        programs.map(program => listing.seats_of(archive, program)),
-        2022 + at,
-        position,
-      )
-    }
-  }
-}
-
-// The rest says what a review has to show, in terms of the cutoffs. Throughout, `seats` has the
-// seats of each choice, in order.
-
-// The choice first admitted the student in this round, and no higher one had by then.
-spec fn is_held_from(
-  student: Student,
-  seats: [List<History>],
-  year: Int,
-  position: Size,
-  round: Int,
-) -> Bool {
-  position < seats.size
-    and 1 <= round <= 5
-    and cutoffs.is_admitted_by(student, seats[position], year, round)
-    and not cutoffs.is_admitted_by(student, seats[position], year, round - 1)
-    and every above in 0..position {
-      not cutoffs.is_admitted_by(student, seats[above], year, round)
-    }
-}
-
-spec fn YearReplay.replays(self, year: Int, student: Student, seats: [List<History>]) -> Bool {
-  opaque
-  @year == year
-    and @verdict == replay.verdict(seats.map(found => cutoffs.outcome(student, found, year)))
-    and @gaps == seats.map(found => cutoffs.has_gap(student, found, year))
-    and @steps.last()?.position == @verdict.position()
-    and (every later in 1..@steps.size { @steps[later - 1].round < @steps[later].round })
-    and (every step in @steps {
-      is_held_from(student, seats, year, step.position, step.round)
-    })
-    and every position in 0..seats.size {
-      every round in 1..=5 {
-        if is_held_from(student, seats, year, position, round) {
-          @steps.has(Step { round, position })
-        }
-      }
-    }
-}
-
-spec fn Choice.has_true_fates(self, student: Student, seats: [List<History>]) -> Bool {
-  @fates.size == 5
-    and every at in 0..5 { is_true(@fates[at], student, seats, 2022 + at, @position) }
-}
-
-spec fn is_true(
-  fate: Fate,
-  student: Student,
-  seats: [List<History>],
-  year: Int,
-  position: Size,
-) -> Bool {
-  opaque
-  outcome = cutoffs.outcome(student, seats[position], year)
-  is_outdone = any above in 0..position { cutoffs.outcome(student, seats[above], year) == :cleared }
-  is_in_doubt = any above in 0..position { cutoffs.has_gap(student, seats[above], year) }
-  match fate {
-    :seat(opening) =>
-      opening.is_true(student, seats, year, position) and not is_outdone and not is_in_doubt
-    :at_least(opening) =>
-      opening.is_true(student, seats, year, position) and not is_outdone and is_in_doubt
-    :held(opening) =>
-      opening.is_true(student, seats, year, position) and is_outdone and not is_in_doubt
-    :perhaps_held(opening) =>
-      opening.is_true(student, seats, year, position) and is_outdone and is_in_doubt
-    :passed_over => outcome == :cleared
-      and is_outdone
-      and every round in 1..=5 { not is_held_from(student, seats, year, position, round) }
-    :not_cleared(said) => said == outcome and outcome != :cleared
-  }
-}
-
-spec fn Opening.is_true(
-  self,
-  student: Student,
-  seats: [List<History>],
-  year: Int,
-  position: Size,
-) -> Bool {
-  has_gap = cutoffs.has_gap(student, seats[position], year)
-  match self {
-    :exactly(round) =>
-      is_held_from(student, seats, year, position, round) and (round == 1 or not has_gap)
-    :at_latest(round) =>
-      is_held_from(student, seats, year, position, round) and round > 1 and has_gap
-  }
-}
-
-spec fn Choice.is_flagged_rightly(self, student: Student, seats: [List<History>]) -> Bool {
-  opaque
-  above = seats[..@position]
-  first_sure = above.find_where(found => every at in 0..5 {
-    cutoffs.outcome(student, found, 2022 + at) == :cleared
-  })
-
-  is_covered = every at in 0..5 {
-    any found in above { cutoffs.outcome(student, found, 2022 + at) == :cleared }
-  }
-
-  @first_likely
-      == above.find_where(found => outlook.judge(outlook.outcomes(student, found)) == :likely)
-    and match @flag {
-      some(:behind(blocker)) => first_sure == blocker
-      some(:behind_several) => first_sure is none and is_covered
-      some(:perhaps_behind(blocker)) => not is_covered and @first_likely == blocker
-      none => not is_covered and @first_likely is none
-    }
 }

@@ -99,80 +99,3 @@ proof fn the_way_up_is_past_a_likely_choice(
     to < choice.position and outlook.judge(outlook.outcomes(student, seats[to])) == :likely
   }
 }
-
-// No choice above it has a gap, so the missing figures could only open it sooner.
-proof fn an_exact_round_stands(
-  said: Fate,
-  truth: Fate,
-  student: Student,
-  fuller: [List<History>],
-  seats: [List<History>],
-  year: Int,
-  position: Size,
-) {
-  require position < seats.size and fuller.size == seats.size
-  require every at in 0..seats.size { harms.fills_gaps(fuller[at], seats[at]) }
-  require is_true(said, student, seats, year, position)
-  require is_true(truth, student, fuller, year, position)
-  claim if said is :seat(:exactly(_)) | :held(:exactly(_)) { truth == said }
-
-  prove every at in 0..seats.size {
-    if not cutoffs.has_gap(student, seats[at], year) {
-      not cutoffs.has_gap(student, fuller[at], year)
-        and cutoffs.outcome(student, fuller[at], year) == cutoffs.outcome(student, seats[at], year)
-    }
-  } by {
-    harms.found_data_never_overturns_a_year(student, fuller[at], seats[at], year)
-  }
-
-  prove every at in 0..seats.size {
-    every round in 0..=5 {
-      if cutoffs.is_admitted_by(student, seats[at], year, round) {
-        cutoffs.is_admitted_by(student, fuller[at], year, round)
-      }
-    }
-  }
-
-  prove every at in 0..seats.size {
-    every round in 0..=5 {
-      if cutoffs.is_admitted_by(student, fuller[at], year, round) {
-        cutoffs.is_admitted_by(student, seats[at], year, round)
-          or cutoffs.has_gap(student, seats[at], year)
-      }
-    }
-  }
-
-  if said is :seat(:exactly(round)) | :held(:exactly(round)) {
-    prove is_held_from(student, fuller, year, position, round)
-  }
-}
-
-proof fn the_cutoffs_settle_a_row(
-  one: Choice,
-  other: Choice,
-  student: Student,
-  seats: [List<History>],
-) {
-  require one.position == other.position and one.position < seats.size
-  require one.is_flagged_rightly(student, seats) and one.has_true_fates(student, seats)
-  require other.is_flagged_rightly(student, seats) and other.has_true_fates(student, seats)
-  claim one.flag == other.flag and one.fates == other.fates
-
-  prove every at in 0..5 { one.fates[at] == other.fates[at] } by {
-    only_one_fate_is_true(one.fates[at], other.fates[at], student, seats, 2022 + at, one.position)
-  }
-}
-
-proof fn only_one_fate_is_true(
-  one: Fate,
-  other: Fate,
-  student: Student,
-  seats: [List<History>],
-  year: Int,
-  position: Size,
-) {
-  require position < seats.size
-  require is_true(one, student, seats, year, position)
-  require is_true(other, student, seats, year, position)
-  claim one == other
-}
