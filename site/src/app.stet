@@ -82,10 +82,10 @@ view Screens() {
 }
 
 view ShortlistLabel() {
-  live misplaced = desk.reviewed.misplaced().size
+  live to_check = desk.reviewed.out_of_order().size
 
   "Preference list " <span class="badge">"{desk.choices.size}"</span>
-  if @misplaced > 0 {
-    " " <span class="badge warning">"{@misplaced} to check"</span>
+  if @to_check > 0 {
+    " " <span class="badge warning">"{@to_check} to check"</span>
   }
 }

@@ -124,7 +124,7 @@ pub fn fix_order() {
   before = copy @reviewed
   judged = @outlooks
   change_list("fixing the order", it => it.fix_order(judged))
-  report = words.fixed(before.misplaced().size, @reviewed.years_changed_from(before))
+  report = words.fixed(before.out_of_order().size, @reviewed.years_changed_from(before))
   toasts.show(report, duration: 10s)
 }
 

@@ -140,7 +140,7 @@ fn line(choice: Choice) -> Text {
   for miss in words.misses(listing.uncounted()) { said.add(" {miss}") }
   if listing.outlook == :no_seat { said.add(" {no_seat_note}") }
   if flag_note(choice) is some(note) { said.add(" {note}") }
-  if choice.looks_misplaced() { said.add(" It's below a likely choice, so check the order.") }
+  if choice.is_out_of_order() { said.add(" It's below a likely choice, so check the order.") }
   if choice.is_kept() { said.add(" {kept_note}") }
   said
 }
@@ -154,7 +154,7 @@ pub fn flag_note(choice: Choice) -> Text? {
 // A family hears that the order holds up exactly when no row warns them of anything about it.
 pub proof fn the_order_never_holds_up_beside_a_flag(review: Review) {
   claim (review.order() == :holds_up)
-    == every choice in review.choices { flag_note(choice) is none and not choice.looks_misplaced() }
+    == every choice in review.choices { flag_note(choice) is none and not choice.is_out_of_order() }
 }
 
 fn explain(flag: Flag) -> Text {

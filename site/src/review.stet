@@ -79,7 +79,7 @@ pub fn Review.new(
 
   // A harder choice below a likely one is out of order, unless it was kept below that very program.
   claim every position, choice in result.choices {
-    choice.looks_misplaced()
+    choice.is_out_of_order()
       == (choice.listing.outlook is :borderline | :distant | :unknown and any above in 0..position {
         result.choices[above].listing.outlook == :likely
           and not preferences.covers(keeps, programs[position], programs[above])
@@ -90,13 +90,13 @@ pub fn Review.new(
   claim every position, choice in result.choices {
     choice.is_kept()
       == (choice.listing.outlook is :borderline | :distant | :unknown
-        and not choice.looks_misplaced()
+        and not choice.is_out_of_order()
         and any above in 0..position { result.choices[above].listing.outlook == :likely })
   }
 
   // Either way it has a flag that says why, and a way up.
   claim every choice in result.choices {
-    if choice.looks_misplaced() or choice.is_kept() {
+    if choice.is_out_of_order() or choice.is_kept() {
       choice.shown_flag() is not none and choice.way_up() is not none
     }
   }
@@ -226,8 +226,9 @@ fn YearReplay.fate(self, position: Size, outcome: Outcome) -> Fate {
 }
 
 // A likely choice below another is just a backup. One that isn't likely was probably meant to be
-// higher, unless the student has said otherwise.
-pub fn Choice.looks_misplaced(self) -> Bool {
+// higher, unless the student has said otherwise. `changes_go_by_what_is_shown` proves that this
+// agrees with `Preferences.is_out_of_order`.
+pub fn Choice.is_out_of_order(self) -> Bool {
   claim result == (@first_uncovered is not none and @listing.outlook is not :likely | :no_seat)
 
   @first_uncovered is not none and @listing.outlook.is_harder()
@@ -248,22 +249,22 @@ pub fn Choice.way_up(self) -> Size? {
   if @flag is some(:behind(blocker)) { blocker } else { @first_likely }
 }
 
-// The numbers that the misplaced choices have in the list, which count from 1.
-pub fn Review.misplaced(self) -> List<Int> {
-  claim result.size == @choices.count(choice => choice.looks_misplaced())
+// The numbers of the choices that are out of order. They count from 1, as the list's do.
+pub fn Review.out_of_order(self) -> List<Int> {
+  claim result.size == @choices.count(choice => choice.is_out_of_order())
   claim every choice in @choices {
-    if choice.looks_misplaced() { result.has(choice.position + 1) }
+    if choice.is_out_of_order() { result.has(choice.position + 1) }
   }
 
-  @choices.filter(choice => choice.looks_misplaced()).map(choice => choice.position + 1)
+  @choices.filter(choice => choice.is_out_of_order()).map(choice => choice.position + 1)
 }
 
 // The advice on the order as a whole, with the numbers of the choices that it names.
 pub type Order = holds_up | check_order(List<Int>) | check_backups(List<Int>)
 
 pub fn Review.order(self) -> Order {
-  claim (result is :check_order(_)) == @choices.any(choice => choice.looks_misplaced())
-  claim if result is :check_order(numbers) { numbers == @misplaced() }
+  claim (result is :check_order(_)) == @choices.any(choice => choice.is_out_of_order())
+  claim if result is :check_order(numbers) { numbers == @out_of_order() }
   claim if result is :check_backups(numbers) {
     every number: Int {
       numbers.has(number) == any choice in @choices {
@@ -274,8 +275,8 @@ pub fn Review.order(self) -> Order {
     }
   }
 
-  misplaced = @misplaced()
-  if not misplaced.is_empty() { return :check_order(misplaced) }
+  out_of_order = @out_of_order()
+  if not out_of_order.is_empty() { return :check_order(out_of_order) }
 
   flagged = @choices.filter(choice => choice.shown_flag() is not none)
   if flagged.is_empty() { return :holds_up }

@@ -35,21 +35,21 @@ test "a seat isn't said to have been held for certain, below one that has no dat
     == :held(:exactly(1))
 }
 
-test "a hard choice under a sure one looks misplaced, and a backup doesn't" {
+test "a hard choice under a sure one is out of order, and a backup isn't" {
   sure = history(common, [5000; 5])
   hard = history(common, [5000, 10, 10, 10, 10])
   review = review_of([[hard], [sure], [hard], [sure]])
   expect review.choices.map(choice => choice.flag) == [none, none, :behind(1), :behind(1)]
-  expect review.choices.map(choice => choice.looks_misplaced()) == [false, false, true, false]
+  expect review.choices.map(choice => choice.is_out_of_order()) == [false, false, true, false]
 }
 
-test "below a likely choice, all but a backup and a choice with no seat look misplaced" {
+test "below a likely choice, all but a backup and a choice with no seat are out of order" {
   likely = [history(common, [0, 5000])]
   borderline = [history(common, [990])]
   distant = [history(common, [10; 5])]
   unknown = [history(common, [])]
-  expect review_of([likely, likely, borderline, distant, unknown, []]).misplaced() == [3, 4, 5]
-  expect review_of([[], unknown, borderline, distant, likely]).misplaced().is_empty()
+  expect review_of([likely, likely, borderline, distant, unknown, []]).out_of_order() == [3, 4, 5]
+  expect review_of([[], unknown, borderline, distant, likely]).out_of_order().is_empty()
 }
 
 test "a saved choice that the catalog no longer has keeps its place, and blocks nothing" {

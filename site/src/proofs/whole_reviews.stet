@@ -13,7 +13,7 @@ pub proof fn changes_go_by_what_is_shown(
 
   claim if listing.all(archive, student, home) returns listings {
     if Review.new(list.choices, list.keeps, archive, student, home) returns shown {
-      shown.choices[position].looks_misplaced()
+      shown.choices[position].is_out_of_order()
         == list.is_out_of_order(list.choices[position], listing.outlooks(listings))
     }
   }

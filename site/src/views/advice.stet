@@ -40,11 +40,11 @@ pub view ChoiceNote(choice: Choice) {
   if choice.listing.outlook == :no_seat {
     <p class="note">{handout.no_seat_note}</p>
   } else if handout.flag_note(choice) is some(note) {
-    <p class="note" class.urgent={choice.looks_misplaced()}>
+    <p class="note" class.urgent={choice.is_out_of_order()}>
       <Icon name={icons.flag}/>
       <span>{note}</span>
       if choice.is_kept() { <b class="kept">{handout.kept_note}</b> }
-      if choice.looks_misplaced() or choice.is_kept() { <KeepButton choice={choice}/> }
+      if choice.is_out_of_order() or choice.is_kept() { <KeepButton choice={choice}/> }
       if choice.way_up() is some(blocker) {
         <button
           class="link screen-only"

@@ -46,14 +46,14 @@ test "a distant choice below a likely one is out of order, and so is one with no
   tab.press_in(css(".choices > li:first-child > button"), "space")
   for _ in 1..=5 { tab.press("down") }
   tab.press("space")
-  expect tab.texts(css(".misplaced .outlook")) == ["Distant"]
+  expect tab.texts(css(".out-of-order .outlook")) == ["Distant"]
   expect headlines(tab)[0] == "Check the order." and tab.is_visible("1 to check")
 
   open_finder(tab)
   tab.type("Search", "yaman data")
   tab.click("List AI and Data Science at Yaman Institute of Technology")
   open_list(tab)
-  expect tab.texts(css(".misplaced .outlook")) == ["Distant", "No data"]
+  expect tab.texts(css(".out-of-order .outlook")) == ["Distant", "No data"]
   expect tab.texts(css(".advice p"))[0]
     == "Check the order. Choices 6 and 7 are below a likely choice, but aren't likely themselves. Fix the order"
   expect tab.count(css(".urgent")) == 2 and tab.is_visible("2 to check")

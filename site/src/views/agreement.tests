@@ -120,7 +120,7 @@ fn check_choice(tab: BrowserTab, choices: [Row], position: Size) {
   expect tab.texts(css("{found} .uncounted")) == row.uncounted()
   expect tab.count(css("{found} .blank")) == row.missing()
   expect tab.count(css("{found} .failed")) == 5 - row.missing() - row.cleared()
-  expect (tab.count(css("{found} .misplaced")) == 1) == model.is_misplaced(choices, position)
+  expect (tab.count(css("{found} .out-of-order")) == 1) == model.is_out_of_order(choices, position)
 
   note = tab.texts(css("{found} .note span")).first()
   expect note.map(said => copy said.replace(",", ".").cut('.').0) == model.flag(choices[..position])
@@ -145,7 +145,7 @@ fn check_message(tab: BrowserTab, choices: [Row]) {
     expect note.map(said => copy said.replace(",", ".").cut('.').0)
       == model.flag(choices[..position])
     expect line.contains("good backup") == model.is_good_backup(choices, position)
-    expect line.ends_with("check the order.") == model.is_misplaced(choices, position)
+    expect line.ends_with("check the order.") == model.is_out_of_order(choices, position)
   }
 }
 

@@ -192,13 +192,13 @@ pub fn is_good_backup(rows: [Row], position: Size) -> Bool {
     and rows[position].uncounted().is_empty()
 }
 
-pub fn is_misplaced(rows: [Row], position: Size) -> Bool {
+pub fn is_out_of_order(rows: [Row], position: Size) -> Bool {
   rows[position].outlook() != "Likely" and rows[..position].any(row => row.outlook() == "Likely")
 }
 
 pub fn heading(rows: [Row]) -> Text {
   positions = List.filled_by(rows.size, position => position)
-  if positions.any(position => is_misplaced(rows, position)) { return "Check the order." }
+  if positions.any(position => is_out_of_order(rows, position)) { return "Check the order." }
   if positions.any(position => flag(rows[..position]) is not none) { return "Check the backups." }
   "The order holds up."
 }

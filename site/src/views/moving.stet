@@ -12,7 +12,7 @@ pub fn move_choice(program: Program, position: Size) {
 
 // Its button goes once it's pressed, so the focus follows the first choice that moved.
 pub fn fix_order() {
-  first = desk.reviewed.misplaced().first() else return
+  first = desk.reviewed.out_of_order().first() else return
   program = desk.choices[first - 1]
   desk.fix_order()
   show_choice(program)

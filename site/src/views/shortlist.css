@@ -8,7 +8,7 @@ header .years { margin-right: 3.55rem; color: var(--muted-foreground); font-size
 .choices { gap: 0.4rem; }
 .choices > :global(li) { padding: 0.5rem; border: 1px solid var(--border); border-radius: var(--radius); background: var(--card); }
 
-.choices > :global(li:has(.misplaced)) { border-color: var(--warning-mark); }
+.choices > :global(li:has(.out-of-order)) { border-color: var(--warning-mark); }
 
 .choice-row {
   display: grid;

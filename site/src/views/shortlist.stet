@@ -62,7 +62,7 @@ view ChoiceRow(choice: Choice) {
   <div
     id="choice-{listing.program.id()}"
     class="choice-row"
-    class.misplaced={choice.looks_misplaced()}
+    class.out-of-order={choice.is_out_of_order()}
     on.keyup={moving.show_row_after_tab(event, listing.program)}
   >
     <NumberField program={listing.program} position={choice.position}/>

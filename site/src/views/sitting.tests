@@ -80,7 +80,7 @@ fn change_list(
     :fix => {
       if list.out_of_order(rows).is_empty() { return false }
       tab.click("Fix the order")
-      expect tab.is_visible(list.fix_order(rows)) and tab.count(css(".misplaced")) == 0
+      expect tab.is_visible(list.fix_order(rows)) and tab.count(css(".out-of-order")) == 0
     }
     :undo | :new_rank => panic("these aren't changes to undo")
   }
@@ -117,7 +117,7 @@ test "a list that's built at random agrees with a plain model, and Undo retraces
     }
 
     expect shown(tab, ".choice-row") == as_shown(list.choices)
-    expect shown(tab, ".misplaced") == as_shown(list.out_of_order(rows))
+    expect shown(tab, ".out-of-order") == as_shown(list.out_of_order(rows))
     expect shown(tab, ".choice-row:has(.kept)") == as_shown(list.kept(rows))
     expect tab.is_disabled("Undo") == earlier.is_empty()
   }
