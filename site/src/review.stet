@@ -60,21 +60,30 @@ pub fn Review.new(
   student: Student,
   home: Town,
 ) -> Review {
-  spec seats = programs.map(program => listing.seats_of(archive, program))
   claim result.years.size == 5 and result.choices.size == programs.size
-  claim every at, past in result.years { past.replays(2022 + at, student, seats) }
-  claim every at, past in result.years { past == YearReplay(2022 + at, student, seats) }
+  claim every at, past in result.years {
+    past.replays(2022 + at, student, seats_of_each(programs, archive))
+  }
+
+  claim every at, past in result.years {
+    past == YearReplay(2022 + at, student, seats_of_each(programs, archive))
+  }
+
   claim every position, choice in result.choices {
     choice.position == position
-      and choice.listing.describes(programs[position], seats[position], student)
+      and choice.listing.describes(
+        programs[position],
+        listing.seats_of(archive, programs[position]),
+        student,
+      )
   }
 
   claim every position in 0..programs.size {
-    result.choices[position].is_flagged_rightly(student, seats)
+    result.choices[position].is_flagged_rightly(student, seats_of_each(programs, archive))
   }
 
   claim every position in 0..programs.size {
-    result.choices[position].has_true_fates(student, seats)
+    result.choices[position].has_true_fates(student, seats_of_each(programs, archive))
   }
 
   // A harder choice below a likely one is out of order, unless it was kept below that very program.
@@ -121,73 +130,40 @@ pub fn Review.new(
     }
   }
 
-  histories = programs.map(program => listing.seats_of(archive, program))
-  listings =
-    List.filled_by(programs.size, at => Listing(programs[at], histories[at], student, home))
+  seats = programs.map(program => listing.seats_of(archive, program))
+  listings = List.filled_by(programs.size, at => Listing(programs[at], seats[at], student, home))
   records =
     listings.map(listing => Record.of(listing.record()) else panic("a listing has every year"))
-  years = cutoffs.years.map(year => YearReplay(year, student, histories))
-  prove identical(histories, seats)
-  prove every at in 0..5 { years[at].replays(2022 + at, student, histories) }
-  prove every position in 0..programs.size {
-    listings[position].describes(programs[position], histories[position], student)
-  }
+  years = cutoffs.years.map(year => YearReplay(year, student, seats))
+  choices = List.filled_by(programs.size, at => Choice(at, listings, records, years, keeps))
 
-  prove every position in 0..programs.size {
-    every at in 0..5 {
-      records[position][at] == cutoffs.outcome(student, histories[position], 2022 + at)
-    }
-  }
+  prove identical(seats, seats_of_each(programs, archive))
+  proof every_choice_is_right(choices, listings, records, years, student, seats)
+  Review { years, choices }
+}
 
-  prove every position in 0..programs.size {
-    listings[position].outlook == outlook.judge(outlook.outcomes(student, histories[position]))
-  }
+// `listings` and `records` have an item for each choice in the list.
+fn Choice.new(
+  position: Size,
+  listings: [Listing],
+  records: [Record],
+  years: [YearReplay],
+  keeps: Keeps,
+) -> Choice {
+  claim result.is_made_from(position, listings, records, years)
 
-  var choices = List<Choice>()
-  for position, listing in listings {
-    invariant choices.size == position
-    invariant every at, choice in choices {
-      choice.position == at and identical(choice.listing, listings[at])
-    }
-
-    invariant every choice in choices { choice.is_flagged_rightly(student, histories) }
-    invariant every choice in choices { choice.has_true_fates(student, histories) }
-
-    fates = List.filled_by(years.size, at => years[at].fate(position, records[position][at]))
-    flag = flags.flag(records[..position])
-    first_likely = listings[..position].find_where(above => above.outlook == :likely)
-    first_uncovered = listings[..position].find_where(
+  listing = listings[position]
+  Choice {
+    position,
+    listing,
+    fates: List.filled_by(years.size, at => years[at].fate(position, records[position][at])),
+    flag: flags.flag(records[..position]),
+    first_likely: listings[..position].find_where(above => above.outlook == :likely),
+    first_uncovered: listings[..position].find_where(
       above => above.outlook == :likely
         and not preferences.covers(keeps, listing.program, above.program)
-    )
-
-    choice = Choice { position, listing, fates, flag, first_likely, first_uncovered }
-    proof flag_is_right(choice, listings, records, student, histories)
-    prove every at in 0..5 {
-      is_true(choice.fates[at], student, histories, 2022 + at, position)
-    } by {
-      fate_is_true(years[at], student, histories, 2022 + at, position)
-    }
-
-    prove choice.has_true_fates(student, histories)
-    choices.push(choice)
+    ),
   }
-
-  prove every position, choice in choices {
-    if choice.way_up() is some(to) { to < position and listings[to].outlook == :likely }
-  } by {
-    the_way_up_is_past_a_likely_choice(choice, student, histories)
-  }
-
-  prove every choice in choices {
-    if choice.flag is some(flag) and flag.is_certain() {
-      every fate in choice.fates { fate is not :seat(_) | :at_least(_) }
-    }
-  } by {
-    a_certain_flag_rules_out_the_seat(choice, student, histories)
-  }
-
-  Review { years, choices }
 }
 
 // `seats` has the seats of each choice, in order.

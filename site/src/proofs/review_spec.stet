@@ -2,6 +2,10 @@
 // stay apart from its code. Throughout, `seats` has the seats of each choice, in order.
 part of review
 
+spec fn seats_of_each(programs: [Program], archive: Archive) -> [List<History>] {
+  programs.map(program => listing.seats_of(archive, program))
+}
+
 // The choice first admitted the student in this round, and no higher one had by then.
 spec fn is_held_from(
   student: Student,

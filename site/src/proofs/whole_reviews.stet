@@ -21,6 +21,11 @@ pub proof fn changes_go_by_what_is_shown(
   if listing.all(archive, student, home) returns listings {
     if Review.new(list.choices, list.keeps, archive, student, home) returns shown {
       spec outlooks = listing.outlooks(listings)
+      prove every program in list.choices {
+        (outlooks.get(program) else :no_seat)
+          == outlook.judge(outlook.outcomes(student, listing.seats_of(archive, program)))
+      }
+
       prove every at, program in list.choices {
         shown.choices[at].listing.outlook == (outlooks.get(program) else :no_seat)
       }
@@ -47,7 +52,7 @@ pub proof fn a_keep_changes_no_flag_outlook_or_replay(
     }
   }
 
-  spec seats = programs.map(program => listing.seats_of(archive, program))
+  spec seats = seats_of_each(programs, archive)
   if Review.new(programs, keeps, archive, student, home) returns one {
     if Review.new(programs, other_keeps, archive, student, home) returns other {
       prove every position, choice in one.choices {
@@ -104,8 +109,8 @@ pub proof fn found_data_never_overturns_a_round(
         said.choices[position].fates[at],
         truth.choices[position].fates[at],
         student,
-        programs.map(program => listing.seats_of(fuller, program)),
-        programs.map(program => listing.seats_of(archive, program)),
+        seats_of_each(programs, fuller),
+        seats_of_each(programs, archive),
         2022 + at,
         position,
       )
