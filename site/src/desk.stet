@@ -11,7 +11,7 @@ import ./rules/cutoffs { History }
 import ./rules/preferences { Preferences }
 import ./rules/seats { RankList }
 import ./student_file { StudentFile }
-import ./words
+import ./wording/words
 
 live histories = Map.of(programs.all(), program => (program, archive.histories(program)))
 
@@ -124,7 +124,12 @@ pub fn fix_order() {
   before = copy @reviewed
   judged = @outlooks
   change_list("fixing the order", it => it.fix_order(judged))
-  report = words.fixed(before.out_of_order().size, @reviewed.years_changed_from(before))
+  var report = "Moved {before.out_of_order().size.with_noun("choice", "choices")}."
+  years = @reviewed.years_changed_from(before)
+  if not years.is_empty() {
+    report.add(" The replayed seat changes in {words.series(years)}.")
+  }
+
   toasts.show(report, duration: 10s)
 }
 

@@ -1,13 +1,14 @@
 // What the counselor should say about the student, and about a list as a whole and row by row.
 import icons { Icon }
 import ../desk
-import ../handout { Point }
 import ../review { Choice }
+import ../wording/advice
+import ../wording/warnings
 import ./moving
 
 pub view Advice() {
   <div class="advice" role="status">
-    <Alert point={handout.order_advice(desk.reviewed)}>
+    <Alert point={advice.order_advice(desk.reviewed)}>
       if desk.reviewed.order() is :check_order(_) {
         " "
         <button class="small primary screen-only" on.click={moving.fix_order()}>
@@ -15,13 +16,13 @@ pub view Advice() {
         </button>
       }
     </Alert>
-    <Alert point={handout.seat_advice(desk.reviewed)}/>
+    <Alert point={advice.seat_advice(desk.reviewed)}/>
   </div>
 }
 
 pub view Warnings() {
   <div role="status">
-    for note in handout.warnings(desk.file) {
+    for note in warnings.warnings(desk.file) {
       <p class="alert warning student-warning">
         <Icon name={icons.triangle_alert}/><span>{note}</span>
       </p>
@@ -29,7 +30,7 @@ pub view Warnings() {
   </div>
 }
 
-view Alert(point: Point, children: view()) {
+view Alert(point: advice.Point, children: view()) {
   <p class="alert {point.tone}">
     <Icon name={if point.tone == "success" { icons.circle_check } else { icons.triangle_alert }}/>
     <span><b>{point.title}</b> " {point.detail}" children()</span>
@@ -38,12 +39,12 @@ view Alert(point: Point, children: view()) {
 
 pub view ChoiceNote(choice: Choice) {
   if choice.listing.outlook == :no_seat {
-    <p class="note">{handout.no_seat_note}</p>
-  } else if handout.flag_note(choice) is some(note) {
+    <p class="note">{advice.no_seat_note}</p>
+  } else if advice.flag_note(choice) is some(note) {
     <p class="note" class.urgent={choice.is_out_of_order()}>
       <Icon name={icons.flag}/>
       <span>{note}</span>
-      if choice.is_kept() { <b class="kept">{handout.kept_note}</b> }
+      if choice.is_kept() { <b class="kept">{advice.kept_note}</b> }
       if choice.is_out_of_order() or choice.is_kept() { <KeepButton choice={choice}/> }
       if choice.way_up() is some(blocker) {
         <button

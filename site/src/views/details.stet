@@ -7,10 +7,10 @@ import ../desk
 import ../numbers
 import ../rules/cutoffs { History }
 import ../rules/margins
-import ../words
+import ../rules/seats
+import ../wording/words
 import ./marks { ChoiceButton, OutlookBadge, UncountedMisses }
 import ./rounds { RoundChart, RoundTable }
-import ../rules/seats
 
 pub view Details(program: Program) {
   live listing = desk.listing_of(program)

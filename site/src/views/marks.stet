@@ -4,7 +4,8 @@ import ../catalog/programs { Program }
 import ../desk
 import ../listing { Listing, PastYear }
 import ../numbers
-import ../words
+import ../wording/advice
+import ../wording/words
 
 pub view ProgramName(program: Program) {
   <button
@@ -47,7 +48,7 @@ pub view OutlookBadge(listing: Listing) {
 }
 
 pub view UncountedMisses(listing: Listing) {
-  live misses = words.misses(listing.uncounted())
+  live misses = advice.misses(listing.uncounted())
 
   if not @misses.is_empty() {
     <p class="misses">

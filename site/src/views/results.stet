@@ -3,7 +3,7 @@ import extra/data_table { Query }
 import ../desk
 import ../listing { Listing }
 import ../numbers
-import ../words
+import ../wording/words
 import ./marks { ChoiceButton, OutlookBadge, ProgramName, UncountedMisses, YearBars }
 
 const first_page = Query { page_size: 25 }

@@ -4,7 +4,7 @@ import ../desk
 import ../numbers
 import ../rules/seats { Category, Exam, RankList }
 import ../rules/states { State }
-import ../words
+import ../wording/words
 
 pub view StudentForm() {
   <aside aria-label="Student">

@@ -5,8 +5,8 @@ import locale
 import extra/data_table
 import widgets/dialog
 import ../cabinet
-import ../handout
 import ../student_file { StudentFile }
+import ../wording/words
 
 pub view StudentButtons() {
   var is_browsing = false
@@ -34,7 +34,7 @@ fn as_row(file: StudentFile) -> Row {
     id: file.id,
     name: file.title(),
     state: file.student.home_state.label,
-    rank: handout.ranks(file.student).first() else "None yet",
+    rank: words.ranks(file.student).first() else "None yet",
     choices: file.preferences.choices.size,
     changed: file.changed,
   }

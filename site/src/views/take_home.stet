@@ -3,7 +3,9 @@ import browser
 import icons { Icon }
 import widgets/toasts
 import ../desk
-import ../handout
+import ../wording/handout
+import ../wording/warnings
+import ../wording/words
 
 // A test's browser never refuses a copy, so a test puts a refusal of its own behind this port.
 pub port Copier {
@@ -42,8 +44,8 @@ pub view Letterhead() {
   <div class="letterhead">
     <h1>{desk.file.title()}</h1>
     <p>{handout.profile(desk.student)}</p>
-    <p>{handout.ranks(desk.student).join(" · ")}</p>
-    for note in handout.swap_notes(desk.student) { <p class="warning">{note}</p> }
+    <p>{words.ranks(desk.student).join(" · ")}</p>
+    for note in warnings.swap_notes(desk.student) { <p class="warning">{note}</p> }
     <p class="muted">{handout.caution}</p>
   </div>
 }

@@ -1,8 +1,8 @@
-// The page's names for lists, seats and records.
-import ./listing { Uncounted }
-import ./rules/cutoffs { Outcome }
-import ./rules/outlook
-import ./rules/seats { RankList, Seat }
+// The names and phrases that the page's sentences are built from.
+import ../numbers
+import ../rules/cutoffs { Outcome }
+import ../rules/outlook
+import ../rules/seats { RankList, Seat, Student }
 
 // Such as "common" or "OBC-NCL PwD".
 pub fn list_name(list: RankList) -> Text {
@@ -16,6 +16,12 @@ pub fn list_name(list: RankList) -> Text {
 
 // Such as "Main common".
 pub fn full_list_name(list: RankList) -> Text { "{list.exam.label} {list_name(list)}" }
+
+// Such as "Main common 31,240", for each rank that's in use.
+pub fn ranks(student: Student) -> List<Text> {
+  student.lists()
+    .filter_map(list => "{full_list_name(list)} {numbers.grouped(try student.ranks.get(list))}")
+}
 
 // Such as "Open" or "OBC-NCL, female-only".
 pub fn seat_name(seat: Seat) -> Text {
@@ -69,30 +75,6 @@ pub fn tally(record: [Outcome]) -> Text {
   cleared = "Cleared {outlook.cleared_years(record)} of {known.with_noun("year", "years")}"
   if missing == 0 { cleared } else { "{cleared}, {missing} missing" }
 }
-
-// Such as "Missed in 2023 and 2026 on the seats with data.", with a sentence for each kind of year.
-pub fn misses(uncounted: Uncounted) -> List<Text> {
-  var sentences = List<Text>()
-  for (word, years) in [("Missed", uncounted.missed), ("Close", uncounted.close)] {
-    if not years.is_empty() {
-      sentences.push("{word} in {series(years)} on the seats with data.")
-    }
-  }
-
-  sentences
-}
-
-// What Fix the order reports.
-pub fn fixed(moved: Int, changed_years: [Int]) -> Text {
-  said = "Moved {moved.with_noun("choice", "choices")}."
-  if changed_years.is_empty() { return said }
-  "{said} The replayed seat changes in {series(changed_years)}."
-}
-
-expect misses(Uncounted { missed: [2023, 2024, 2025], close: [2022] }) == [
-  "Missed in 2023, 2024 and 2025 on the seats with data.",
-  "Close in 2022 on the seats with data.",
-]
 
 expect tally([:missing, :cleared, :near, :near_but_missing, :cleared])
   == "Cleared 2 of 3 years, 2 missing"
