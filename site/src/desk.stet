@@ -11,12 +11,14 @@ import ./rules/cutoffs { History }
 import ./rules/preferences { Preferences }
 import ./rules/seats { RankList }
 import ./student_file { StudentFile }
+import ./wording/warnings
 import ./wording/words
 
 live histories = Map.of(programs.all(), program => (program, archive.histories(program)))
 
 pub live file = cabinet.open_file
 pub live student = @file.student
+pub live student_warnings = warnings.about(@file)
 live home = @file.town
 
 pub live listings = listing.all(@histories, @student, @home)

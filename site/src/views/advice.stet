@@ -3,7 +3,6 @@ import icons { Icon }
 import ../desk
 import ../review { Choice }
 import ../wording/advice
-import ../wording/warnings
 import ./moving
 
 pub view Advice() {
@@ -22,10 +21,12 @@ pub view Advice() {
 
 pub view Warnings() {
   <div role="status">
-    for note in warnings.warnings(desk.file) {
-      <p class="alert warning student-warning">
-        <Icon name={icons.triangle_alert}/><span>{note}</span>
-      </p>
+    for warning in desk.student_warnings key warning.sentence() {
+      if warning.heads_the_page() {
+        <p class="alert warning student-warning">
+          <Icon name={icons.triangle_alert}/><span>{warning.sentence()}</span>
+        </p>
+      }
     }
   </div>
 }

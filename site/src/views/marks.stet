@@ -86,6 +86,6 @@ fn bar_percent(room: F64) -> Int {
 fn describe(past: PastYear) -> Text {
   said = "{past.year}: {past.outcome.label}"
   best = past.best else return said
-  list = words.full_list_name(best.seat.list)
-  "{said}. {list} rank {numbers.grouped(best.rank)}, closed at {numbers.grouped(best.closing)}"
+  name = words.full_rank_name(best.seat.list)
+  "{said}. {name} {numbers.grouped(best.rank)}, closed at {numbers.grouped(best.closing)}"
 }

@@ -133,9 +133,9 @@ view RankField(list: RankList) {
   }
 
   <label class="rank" class.not-entered={@is_not_entered}>
-    <span>"{words.list_name(list)} rank"</span>
+    <span>{words.rank_name(list)}</span>
     <input
-      aria-label="{words.full_list_name(list)} rank"
+      aria-label={words.full_rank_name(list)}
       aria-invalid={@is_unreadable}
       inputmode="numeric"
       autocomplete="off"
@@ -147,7 +147,7 @@ view RankField(list: RankList) {
       <small class="danger" role="alert">"Enter a whole rank, such as 12,450."</small>
     } else if desk.student.swapped_with(list) is some(wider) {
       <small class="warning" role="alert">
-        "This is past the {words.list_name(wider)} rank. Are the two swapped?"
+        "This is past the {words.rank_name(wider)}. Are the two swapped?"
       </small>
     } else if @is_not_entered {
       <small class="warning">"Not entered."</small>

@@ -4,7 +4,6 @@ import icons { Icon }
 import widgets/toasts
 import ../desk
 import ../wording/handout
-import ../wording/warnings
 import ../wording/words
 
 // A test's browser never refuses a copy, so a test puts a refusal of its own behind this port.
@@ -45,7 +44,9 @@ pub view Letterhead() {
     <h1>{desk.file.title()}</h1>
     <p>{handout.profile(desk.student)}</p>
     <p>{words.ranks(desk.student).join(" · ")}</p>
-    for note in warnings.swap_notes(desk.student) { <p class="warning">{note}</p> }
+    for warning in desk.student_warnings key warning.sentence() {
+      if not warning.heads_the_page() { <p class="warning">{warning.sentence()}</p> }
+    }
     <p class="muted">{handout.caution}</p>
   </div>
 }

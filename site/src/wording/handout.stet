@@ -21,10 +21,7 @@ pub fn profile(student: Student) -> Text {
 pub fn message(file: StudentFile, review: Review) -> Text {
   var heading = "Preference list for {file.title()} ({profile(file.student)})"
   heading.add("\nRanks: {words.ranks(file.student).join("; ")}")
-  for note in warnings.swap_notes(file.student) + warnings.warnings(file) {
-    heading.add("\n{note}")
-  }
-
+  for warning in warnings.about(file) { heading.add("\n{warning.sentence()}") }
   points = [advice.order_advice(review), advice.seat_advice(review)].map(
     point => "{point.title} {point.detail}"
   )

@@ -17,6 +17,12 @@ pub fn list_name(list: RankList) -> Text {
 // Such as "Main common".
 pub fn full_list_name(list: RankList) -> Text { "{list.exam.label} {list_name(list)}" }
 
+// Such as "common rank", which is a field's name under its exam's heading.
+pub fn rank_name(list: RankList) -> Text { "{list_name(list)} rank" }
+
+// Such as "Main common rank", which is its name anywhere else.
+pub fn full_rank_name(list: RankList) -> Text { "{list.exam.label} {rank_name(list)}" }
+
 // Such as "Main common 31,240", for each rank that's in use.
 pub fn ranks(student: Student) -> List<Text> {
   student.lists()
