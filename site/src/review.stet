@@ -106,7 +106,7 @@ pub fn Review.new(
   // Either way it has a flag that says why, and a way up.
   claim every choice in result.choices {
     if choice.is_out_of_order() or choice.is_kept() {
-      choice.shown_flag() is not none and choice.way_up() is not none
+      choice.shows_flag() and choice.way_up() is not none
     }
   }
 
@@ -215,10 +215,16 @@ pub fn Choice.is_kept(self) -> Bool {
   @first_likely is not none and @first_uncovered is none and @listing.outlook.is_harder()
 }
 
+// What's said under a choice.
+pub type Note = no_seat | flag(Flag)
+
 // A choice with no seat to compare says that in place of its flag.
-pub fn Choice.shown_flag(self) -> Flag? {
-  if @listing.outlook == :no_seat { none } else { @flag }
+pub fn Choice.note(self) -> Note? {
+  if @listing.outlook == :no_seat { return :no_seat }
+  :flag(try @flag)
 }
+
+fn Choice.shows_flag(self) -> Bool { @note() is some(:flag(_)) }
 
 // The position that this choice could move up to, to get past the one that's in its way.
 pub fn Choice.way_up(self) -> Size? {
@@ -254,7 +260,7 @@ pub fn Review.order(self) -> Order {
   out_of_order = @out_of_order()
   if not out_of_order.is_empty() { return :check_order(out_of_order) }
 
-  flagged = @choices.filter(choice => choice.shown_flag() is not none)
+  flagged = @choices.filter(choice => choice.shows_flag())
   if flagged.is_empty() { return :holds_up }
   :check_backups(flagged.map(choice => choice.position + 1))
 }

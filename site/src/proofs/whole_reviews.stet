@@ -33,6 +33,12 @@ pub proof fn changes_go_by_what_is_shown(
   }
 }
 
+// A family hears that the order holds up exactly when no row warns them of anything about it.
+pub proof fn the_order_never_holds_up_beside_a_flag(review: Review) {
+  claim (review.order() == :holds_up)
+    == every choice in review.choices { not choice.shows_flag() and not choice.is_out_of_order() }
+}
+
 // A family who keep a choice are told all that they would have been of what it could win.
 pub proof fn a_keep_changes_no_flag_outlook_or_replay(
   programs: [Program],

@@ -39,12 +39,15 @@ view Alert(point: advice.Point, children: view()) {
 }
 
 pub view ChoiceNote(choice: Choice) {
-  if choice.listing.outlook == :no_seat {
-    <p class="note">{advice.no_seat_note}</p>
-  } else if advice.flag_note(choice) is some(note) {
+  note = choice.note() else return
+  said = advice.explain(note, choice.listing)
+
+  if note == :no_seat {
+    <p class="note">{said}</p>
+  } else {
     <p class="note" class.urgent={choice.is_out_of_order()}>
       <Icon name={icons.flag}/>
-      <span>{note}</span>
+      <span>{said}</span>
       if choice.is_kept() { <b class="kept">{advice.kept_note}</b> }
       if choice.is_out_of_order() or choice.is_kept() { <KeepButton choice={choice}/> }
       if choice.way_up() is some(blocker) {

@@ -1,7 +1,7 @@
 // What the page says about a list, its choices and their programs. Each sentence here is the same
 // on the screen, on paper and in the message.
-import ../listing { Uncounted }
-import ../review { Choice, Review }
+import ../listing { Listing, Uncounted }
+import ../review { Note, Review }
 import ../rules/flags { Flag }
 import ./words
 
@@ -71,22 +71,17 @@ pub fn seat_advice(review: Review) -> Point {
 
 pub const kept_note = "Kept here on purpose."
 
-pub const no_seat_note =
-  "There's no seat to compare here. It needs a rank that isn't entered, or another home state."
-
-// What a choice's flag says.
-pub fn flag_note(choice: Choice) -> Text? {
-  why = explain(try choice.shown_flag())
-  if choice.listing.is_good_backup() { "{why} It's still a good backup." } else { why }
+// `listing` is that of the choice which has the note.
+pub fn explain(note: Note, listing: Listing) -> Text {
+  match note {
+    :no_seat =>
+      "There's no seat to compare here. It needs a rank that isn't entered, or another home state."
+    :flag(flag) if listing.is_good_backup() => "{explain_flag(flag)} It's still a good backup."
+    :flag(flag) => explain_flag(flag)
+  }
 }
 
-// A family hears that the order holds up exactly when no row warns them of anything about it.
-pub proof fn the_order_never_holds_up_beside_a_flag(review: Review) {
-  claim (review.order() == :holds_up)
-    == every choice in review.choices { flag_note(choice) is none and not choice.is_out_of_order() }
-}
-
-fn explain(flag: Flag) -> Text {
+fn explain_flag(flag: Flag) -> Text {
   match flag {
     :behind(blocker) => "Choice {blocker + 1} was cleared in all five years, so this would never have been the final seat."
     :behind_several =>

@@ -35,8 +35,7 @@ fn line(choice: Choice) -> Text {
   if listing.has_thin_record() { said.add(" Thin record.") }
   said.add(" {words.tally(listing.record())}.")
   for miss in advice.misses(listing.uncounted()) { said.add(" {miss}") }
-  if listing.outlook == :no_seat { said.add(" {advice.no_seat_note}") }
-  if advice.flag_note(choice) is some(note) { said.add(" {note}") }
+  if choice.note() is some(note) { said.add(" {advice.explain(note, listing)}") }
   if choice.is_out_of_order() { said.add(" It's below a likely choice, so check the order.") }
   if choice.is_kept() { said.add(" {advice.kept_note}") }
   said
