@@ -1,5 +1,5 @@
 import test_tabs { css, open_tab }
-import ./views/steps { open_list }
+import ./views/steps { close_details, open_details, open_list }
 
 with test_tabs
 
@@ -20,9 +20,9 @@ test "nothing runs off the side of a phone, a tablet or a small laptop" {
     tab.resize(width, 800)
     expect not tab.overflows_horizontally(css("html"))
     expect not tab.overflows_horizontally(css(".results"))
-    tab.click("Cutoffs for Electronics at Jog Regional Institute")
+    open_details(tab, "Electronics at Jog Regional Institute")
     expect not tab.overflows_horizontally(css(".rounds"))
-    tab.click("Close")
+    close_details(tab)
     open_list(tab)
     expect not tab.overflows_horizontally(css("html"))
     expect not tab.overflows_horizontally(css(".fate", text: "Maybe held"))

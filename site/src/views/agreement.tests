@@ -7,7 +7,9 @@ import ../listing { Listing }
 import ../rules/seats { Category, Exam, Rank, RankList, Student }
 import ../rules/states { State }
 import ./model { Row }
-import ./steps { open_list, verdicts }
+import ./steps {
+  add_program, close_details, copied_choices, counts, headlines, open_details, open_list, verdicts,
+}
 
 const student_count = 10
 
@@ -108,7 +110,7 @@ fn check_row_and_add_it(tab: BrowserTab, row: Row) {
   expect tab.count(css("{found} .bar")) == known
   expect tab.count(css("{found} .is-cleared .bar")) == row.cleared()
   expect tab.texts(css("{found} .uncounted")) == row.uncounted()
-  tab.click("List {title}")
+  add_program(tab, title)
 }
 
 fn check_choice(tab: BrowserTab, choices: [Row], position: Size) {
@@ -129,7 +131,7 @@ fn check_choice(tab: BrowserTab, choices: [Row], position: Size) {
 
 // The message that a family takes home warns of just the choices that the page does.
 fn check_message(tab: BrowserTab, choices: [Row]) {
-  lines = steps.copied_choices(tab)
+  lines = copied_choices(tab)
   for position in 0..choices.size {
     line = lines[position]
 
@@ -154,7 +156,7 @@ test "the page agrees with a plain model" with test_tabs {
   Visit { student, rows, choices } = visit(each(0..student_count))
   tab = open_tab("/")
   enter(tab, student)
-  expect tab.texts(css(".group b"))[1..] == ["Likely", "Borderline", "Distant", "No data"].map(
+  expect counts(tab)[1..] == ["Likely", "Borderline", "Distant", "No data"].map(
     outlook => "{rows.count(row => row.outlook() == outlook)}"
   )
 
@@ -167,7 +169,7 @@ test "the page agrees with a plain model" with test_tabs {
     expect tab.texts(css(".replays li:nth-child({at + 1}) .story span")) == model.story(choices, at)
   }
 
-  expect tab.texts(css(".advice b"))[0] == model.heading(choices)
+  expect headlines(tab)[0] == model.heading(choices)
   expect tab.is_visible("A seat in all five years.")
     == verdicts(tab).all(said => said.starts_with("Choice"))
   expect tab.has_text(css(".advice"), "But no choice is safe.")
@@ -205,9 +207,9 @@ test "the rows, the details and the message have just the model's uncounted miss
     row = found else continue
     if choices.has(row) { continue }
     check_row_and_add_it(tab, row)
-    tab.click("Cutoffs for {row.program.label()}")
+    open_details(tab, row.program.label())
     expect tab.texts(css("dialog .uncounted")) == row.uncounted()
-    tab.click(css("dialog [aria-label=Close]"))
+    close_details(tab)
     choices.push(row)
   }
 

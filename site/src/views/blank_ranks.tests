@@ -1,5 +1,8 @@
 import test_tabs { css, open_tab }
-import ./steps { open_finder, open_list }
+import ./steps {
+  add_first_program, copied_lines, likely_count, open_finder, open_list, remove_choice,
+  student_warnings, verdicts,
+}
 
 with test_tabs
 
@@ -10,23 +13,22 @@ test "a forgotten rank is named on both screens, on paper and in the message, un
   tab.click("Confirm")
   tab.click("SC")
   tab.type("Main common rank", "90000")
-  expect tab.texts(css(".group.is-likely b")) == ["18"] and tab.is_visible(warning)
+  expect likely_count(tab) == "18" and tab.is_visible(warning)
   open_list(tab)
   expect tab.is_visible("No choices yet") and tab.is_visible(warning)
 
   open_finder(tab)
-  tab.click(css("tbody tr:first-child .choice"))
+  add_first_program(tab)
   open_list(tab)
   expect tab.is_visible(warning)
-  tab.click("Copy as text")
-  expect (tab.copied() else "").lines()[1..4] == ["Ranks: Main common 90,000", warning, ""]
+  expect copied_lines(tab)[1..4] == ["Ranks: Main common 90,000", warning, ""]
   tab.set_printing(true)
   expect tab.is_visible(warning)
   tab.set_printing(false)
 
   open_finder(tab)
   tab.type("Main SC rank", "3500")
-  expect tab.texts(css(".group.is-likely b")) == ["85"] and not tab.screen().contains("Not entered")
+  expect likely_count(tab) == "85" and not tab.screen().contains("Not entered")
 }
 
 // The example keeps her OBC-NCL ranks on changing category, and they mustn't count as entered.
@@ -62,10 +64,9 @@ test "every mix of entered ranks is warned of alike, in the form, on the screen 
       expected.push("Not entered: {blank.join(", ")}. Those seats aren't counted.")
     }
 
-    shown = tab.texts(css(".student-warning"))
+    shown = student_warnings(tab)
     expect shown.map(said => said.replace(" and ", ", ")) == expected
-    expect steps.copied_message(tab).lines()[2..3 + shown.size].map(line => copy line)
-      == shown + [""]
+    expect copied_lines(tab)[2..3 + shown.size] == shown + [""]
   }
 }
 
@@ -74,7 +75,7 @@ test "the blank ranks of several exams share a sentence, in the form's order" {
   tab.type("Architecture OBC-NCL rank", "40")
   tab.type("Advanced OBC-NCL rank", "")
   tab.type("Main common rank", "")
-  expect tab.texts(css(".student-warning")) == [
+  expect student_warnings(tab) == [
     "Not entered: Main common rank, Advanced OBC-NCL rank and Architecture common rank. Those seats aren't counted.",
   ]
   expect tab.texts(css(".not-entered small")) == List<Text>.filled(3, "Not entered.")
@@ -83,9 +84,9 @@ test "the blank ranks of several exams share a sentence, in the form's order" {
 test "an exam with no ranks at all isn't warned of, and only its choice's row says why" {
   tab = open_tab("/")
   open_list(tab)
-  for _ in 3..=7 { steps.remove_choice(tab, 3) }
+  for _ in 3..=7 { remove_choice(tab, 3) }
   for list in ["common", "OBC-NCL"] { tab.type("Advanced {list} rank", "") }
-  expect steps.verdicts(tab) == List<Text>.filled(5, "No seat")
+  expect verdicts(tab) == List<Text>.filled(5, "No seat")
   expect not tab.screen().contains("Not entered")
   expect tab.texts(css("li:nth-child(2) .note")) == [
     "There's no seat to compare here. It needs a rank that isn't entered, or another home state.",

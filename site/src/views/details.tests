@@ -1,11 +1,11 @@
 import test_tabs { BrowserTab, css, open_tab, role }
-import ./steps
+import ./steps { enter_student_with_a_near_miss_and_a_gap, open_details }
 
 with test_tabs
 
 fn open_electronics_at_surat(tab: BrowserTab) {
   tab.type("Search", "gujarat electronics")
-  tab.click("Cutoffs for Electronics at Sarang Regional Institute")
+  open_details(tab, "Electronics at Sarang Regional Institute")
 }
 
 test "only the student's own seats are shown, with the best first" {
@@ -70,8 +70,8 @@ test "a seat that lacks only a rank is pointed out" {
 
 test "a seat with no data is shown beside the one that was just missed, each with its own rank" {
   tab = open_tab("/")
-  steps.enter_student_with_a_near_miss_and_a_gap(tab)
-  tab.click("Cutoffs for AI and Data Science at Sarang Regional Institute")
+  enter_student_with_a_near_miss_and_a_gap(tab)
+  open_details(tab, "AI and Data Science at Sarang Regional Institute")
   expect tab.texts(css("dialog dd"))[..2] == ["Borderline", "All 5 years missing"]
   expect tab.texts(css("dialog [role=tab]")) == ["EWS PwD", "EWS", "Open", "Open PwD"]
   expect tab.texts(css("dialog .seat p b")) == ["Main EWS PwD list", "59"]

@@ -1,12 +1,9 @@
 // The counts here were worked out apart from this code, from a printout of the archive. They're for
 // the example student: OBC-NCL, female, from Rajasthan, with Main ranks of 31,240 and 9,860.
-import test_tabs { BrowserTab, css, open_tab, role }
-import ./steps
+import test_tabs { css, open_tab, role }
+import ./steps { add_first_program, counts, enter_student_with_a_near_miss_and_a_gap, open_details }
 
 with test_tabs
-
-// All programs, and then likely, borderline, distant and no data.
-fn counts(tab: BrowserTab) -> List<Text> { tab.texts(css(".group b")) }
 
 test "the programs are counted by outlook, and the counts follow the ranks" {
   tab = open_tab("/")
@@ -94,7 +91,7 @@ test "a row shows its program's figures, and the missing year as missing" {
 
 test "a year with a near miss on one seat and no data for another is drawn as missing" {
   tab = open_tab("/")
-  steps.enter_student_with_a_near_miss_and_a_gap(tab)
+  enter_student_with_a_near_miss_and_a_gap(tab)
   expect tab.texts(css("tbody td"))[1]
     == "Borderline All 5 years missing Close in 2026 on the seats with data."
   expect tab.texts(css("tbody .year")) == List<Text>.filled(5, "?")
@@ -149,7 +146,7 @@ test "adding a program keeps the page that it was on" {
   tab = open_tab("/")
   tab.click("Next page")
   before = tab.texts(css("tbody .program"))
-  tab.click(css("tbody tr:first-child .choice"))
+  add_first_program(tab)
   expect tab.texts(css("tbody .program")) == before
 }
 
@@ -167,7 +164,7 @@ test "a student with only an Architecture rank is compared on that list alone" {
   expect tab.has_text(css(".finder > footer"), "281 programs aren't listed")
   row = `tr:has([aria-label="List Architecture at Amritavarshini School of Architecture"])`
   expect tab.texts(css("{row} td"))[1] == "Borderline Cleared 1 of 5 years"
-  tab.click("Cutoffs for Architecture at Shivranjani School of Architecture")
+  open_details(tab, "Architecture at Shivranjani School of Architecture")
   expect tab.texts(css("dialog .seat p"))[0]
     .starts_with("These are ranks on the Architecture common list, in the all-India quota.")
 }

@@ -1,17 +1,10 @@
-import test_tabs { BrowserTab, css, open_tab }
-import ./steps { kept, listed, names, open_list, order_advice, remove_choice, type_over }
+import test_tabs { css, open_tab }
+import ./steps {
+  add_three_at_bhairavi, kept, listed, names, open_list, order_advice, remove_choice, type_over,
+  verdicts,
+}
 
 with test_tabs
-
-fn add_three_at_bhairavi(tab: BrowserTab) {
-  steps.open_finder(tab)
-  tab.type("Search", "bhairavi")
-  for subject in ["Computer Science", "Electrical", "Mechanical"] {
-    tab.click("List {subject} at Bhairavi Institute of Technology")
-  }
-
-  open_list(tab)
-}
 
 test "choices that land together keep their order, and one Undo puts them all back" {
   tab = open_tab("/")
@@ -48,7 +41,7 @@ test "it names the years whose seat is now another program, and not just another
   for number in [4, 3, 2] { remove_choice(tab, number) }
   type_over(tab, 2, "1")
   tab.click("Fix the order")
-  expect tab.is_visible("Moved 1 choice.") and steps.verdicts(tab)[0] == "Choice 2"
+  expect tab.is_visible("Moved 1 choice.") and verdicts(tab)[0] == "Choice 2"
 }
 
 test "a kept choice stays where it is" {

@@ -1,7 +1,10 @@
 import random
 import test_tabs { BrowserTab, css, open_tab, wait }
 import ../rules/states { State }
-import ./steps { copied_message, open_list }
+import ./steps {
+  add_first_program, copied_lines, copied_message, delete_student, kept, listed, names, open_key,
+  open_list, open_saved, outlooks, remove_choice, wait_and_reload,
+}
 
 with test_tabs
 
@@ -23,22 +26,17 @@ fn overlook_the_state() -> BrowserTab {
 fn is_in_doubt(tab: BrowserTab) -> Bool { tab.screen().lower_ascii().contains("not confirmed") }
 
 fn reload_on_the_list(tab: BrowserTab) {
-  wait(1s)
-  tab.reload()
+  wait_and_reload(tab)
   open_list(tab)
 }
 
 test "a home state that nobody chose is warned of on both screens, on paper and in the message" {
   tab = overlook_the_state()
-  if each(false, true) {
-    wait(1s)
-    tab.reload()
-  }
-
+  if each(false, true) { wait_and_reload(tab) }
   expect tab.is_visible(warning) and tab.texts(css(".not-confirmed small")) == ["Not confirmed."]
   open_list(tab)
-  expect tab.is_visible(warning) and tab.texts(css(".choice-row .outlook")) == ["Safe"]
-  expect copied_message(tab).lines()[1..4] == ["Ranks: Main common 60,000", warning, ""]
+  expect tab.is_visible(warning) and outlooks(tab) == ["Safe"]
+  expect copied_lines(tab)[1..4] == ["Ranks: Main common 60,000", warning, ""]
   tab.set_printing(true)
   expect tab.is_visible(warning)
 }
@@ -68,9 +66,9 @@ test "the example's state is confirmed, before and after a change to its list" {
   tab = open_tab("/")
   expect not is_in_doubt(tab)
   open_list(tab)
-  steps.remove_choice(tab, 1)
+  remove_choice(tab, 1)
   reload_on_the_list(tab)
-  expect not is_in_doubt(tab) and steps.listed(tab).size == 6
+  expect not is_in_doubt(tab) and listed(tab).size == 6
 }
 
 test "a student who was saved before states were confirmed opens as they were, with no warning" {
@@ -79,11 +77,11 @@ test "a student who was saved before states were confirmed opens as they were, w
   tab = open_tab("/")
   tab.store_file("students/a", saved.bytes)
   tab.reload()
-  steps.open_saved(tab, "Arjun")
+  open_saved(tab, "Arjun")
   open_list(tab)
   expect tab.value("Home state") == "bihar" and tab.value("Main common rank") == "31,240"
-  expect steps.names(tab) == ["Civil at Bihag", "Computer Science at Bihag"]
-  expect steps.kept(tab) == ["Bihag"] and not is_in_doubt(tab)
+  expect names(tab) == ["Civil at Bihag", "Computer Science at Bihag"]
+  expect kept(tab) == ["Bihag"] and not is_in_doubt(tab)
 }
 
 // Each way in which the page comes to show a blank form.
@@ -93,13 +91,9 @@ fn start_afresh(tab: BrowserTab, start: Start) -> BrowserTab {
   match start {
     :new_student => tab.click("New student")
     :new_tab => return open_tab("/")
-    :deleted => {
-      tab.click("Students")
-      tab.click("Delete Asha")
-      tab.click("Close")
-    }
-    :deleted_elsewhere => tab.store_file(steps.open_key(tab), none)
-    :damaged => tab.store_file(steps.open_key(tab), "What's left of Asha".bytes)
+    :deleted => delete_student(tab, "Asha")
+    :deleted_elsewhere => tab.store_file(open_key(tab), none)
+    :damaged => tab.store_file(open_key(tab), "What's left of Asha".bytes)
   }
 
   wait(1s)
@@ -116,16 +110,13 @@ fn take_step(tab: BrowserTab, step: Step) {
     :rank => tab.type("Main common rank", "98.7")
     :choice => {
       tab.type("Architecture common rank", "500")
-      tab.click(css("tbody tr:first-child .choice"))
+      add_first_program(tab)
     }
-    :reload => {
-      wait(1s)
-      tab.reload()
-    }
+    :reload => wait_and_reload(tab)
     :reopen => {
       tab.type("Name", "Bharat")
       tab.click("New student")
-      steps.open_saved(tab, "Bharat")
+      open_saved(tab, "Bharat")
     }
   }
 }

@@ -1,8 +1,8 @@
 // Two tabs enter, delete and restore students at random, while some of the saved files go bad, and
 // now and then a tab gives way to a new one.
 import random
-import test_tabs { BrowserTab, css, open_tab, wait }
-import ./steps { open_key, saved_names }
+import test_tabs { BrowserTab, open_tab, wait }
+import ./steps { delete_student, open_key, saved_names, undo_deletion }
 
 with test_tabs
 
@@ -11,12 +11,6 @@ type Step = enter | start_new | open_example | delete | undo | damage | new_tab
 fn open_example(tab: BrowserTab) {
   tab.click("Students")
   tab.click(if tab.is_visible("Open the example") { "Open the example" } else { "Close" })
-}
-
-fn delete(tab: BrowserTab, name: Str) {
-  tab.click("Students")
-  tab.click("Delete {name}")
-  tab.click("Close")
 }
 
 test "a student is only ever lost by being deleted" {
@@ -43,12 +37,12 @@ test "a student is only ever lost by being deleted" {
       :start_new => tab.click("New student")
       :open_example => open_example(tab)
       :delete if not is_free and deleted is none => {
-        delete(tab, name)
+        delete_student(tab, name)
         kept.retain(other => other != name)
         deleted = (tab, name)
       }
       :undo => if deleted.take() is some((deleter, restored)) {
-        steps.undo_deletion(deleter)
+        undo_deletion(deleter)
         kept.push(restored)
       }
       :damage if not is_free => {

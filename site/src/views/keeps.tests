@@ -1,5 +1,8 @@
 import test_tabs { BrowserTab, css, open_tab, wait }
-import ./steps { kept, listed, open_finder, open_list, order_advice, remove_choice, type_over }
+import ./steps {
+  copied_choices, kept, listed, open_finder, open_in_new_tab, open_list, order_advice,
+  remove_choice, type_over, wait_and_reload,
+}
 
 with test_tabs
 
@@ -23,11 +26,10 @@ test "a kept choice isn't out of order, but keeps its flag, and says so everywhe
   expect tab.texts(css(".fate")) == cells and tab.texts(css(".replays li")) == replays
   expect kept(tab) == ["Maand"] and tab.is_visible("Kept here on purpose.")
 
-  expect steps.copied_choices(tab)[5]
+  expect copied_choices(tab)[5]
     == "6. Mathematics and Computing at Maand Institute of Technology: Borderline. Cleared 3 of 5 years. Choice 5 was cleared in all five years, so this would never have been the final seat. Kept here on purpose."
 
-  wait(1s)
-  tab.reload()
+  wait_and_reload(tab)
   open_list(tab)
   expect kept(tab) == ["Maand"]
   tab.set_printing(true)
@@ -96,9 +98,7 @@ test "removing a choice ends its keep, whichever way it's removed, and Undo brin
 
 test "another tab's keep ends this tab's history" {
   first = open_kept()
-  wait(1s)
-  second = open_tab("/")
-  steps.open_saved(second, "Meera (example)")
+  second = open_in_new_tab("Meera (example)")
   open_list(second)
   second.click("Stop keeping: choice 6")
   wait(1s)

@@ -1,5 +1,8 @@
 import test_tabs { css, open_tab }
-import ./steps { open_list }
+import ./steps {
+  add_program, close_details, copied_choices, enter_student_with_a_near_miss_and_a_gap,
+  open_details, open_list,
+}
 
 with test_tabs
 
@@ -15,16 +18,15 @@ test "a likely program owns up to a miss in a missing year, wherever it's shown"
   tab.type("Search", "sohini computer")
   expect tab.texts(css("tbody td"))[1] == "Likely Cleared 3 of 3 years, 2 missing {missed}"
 
-  tab.click("List {title}")
-  tab.click("Cutoffs for {title}")
+  add_program(tab, title)
+  open_details(tab, title)
   expect tab.texts(css("dialog .uncounted")) == [missed]
-  tab.click("Close")
+  close_details(tab)
 
   open_list(tab)
   expect tab.texts(css(".choice-row .uncounted")) == [missed]
   expect tab.texts(css(".fate"))[4] == "No data"
-  expect steps.copied_choices(tab)[0]
-    == "1. {title}: Likely. Cleared 3 of 3 years, 2 missing. {missed}"
+  expect copied_choices(tab)[0] == "1. {title}: Likely. Cleared 3 of 3 years, 2 missing. {missed}"
 
   tab.set_printing(true)
   expect tab.is_visible(css(".choice-row .uncounted", text: missed))
@@ -32,6 +34,6 @@ test "a likely program owns up to a miss in a missing year, wherever it's shown"
 
 test "a program that's borderline with every year missing says why" {
   tab = open_tab("/")
-  steps.enter_student_with_a_near_miss_and_a_gap(tab)
+  enter_student_with_a_near_miss_and_a_gap(tab)
   expect tab.is_visible("Close in 2026 on the seats with data.")
 }

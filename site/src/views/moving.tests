@@ -1,9 +1,9 @@
 import test_tabs { BrowserTab, css, open_blank_tab, open_tab, role, wait }
-import ./steps { listed, names, number_field, open_list, order_advice, type_over }
+import ./steps {
+  add_all_nearby, handle, listed, names, number_field, open_list, order_advice, outlooks, type_over,
+}
 
 with test_tabs
-
-fn handle(number: Int) -> Text { css(".choices > li:nth-child({number}) > button") }
 
 // The whole row is in the window, and Undo isn't over it.
 fn is_in_view(tab: BrowserTab, number: Int, height: F64) -> Bool {
@@ -76,9 +76,7 @@ test "a choice that's moved far is in view and has the focus, however it was mov
   set_time_limit(2m)
   tab = open_tab("/")
   tab.resize(each(360, 1280), 700)
-  tab.type("Distance limit", "300")
-  tab.click(css(".all button:first-child"))
-  open_list(tab)
+  add_all_nearby(tab)
   last = listed(tab).size
   for (from, to) in [(1, last), (last, 1), (2, 20)] {
     type_over(tab, from, "{to}")
@@ -86,9 +84,8 @@ test "a choice that's moved far is in view and has the focus, however it was mov
   }
 
   tab.click(css(".choices > li:last-child .note button"))
-  first_likely = tab.texts(css(".choice-row .outlook"))
-      .find_where(said => said is "Likely" | "Safe")
-    else panic("one is likely")
+  first_likely =
+    outlooks(tab).find_where(said => said is "Likely" | "Safe") else panic("one is likely")
   expect tab.is_focused(handle(first_likely + 1)) and is_in_view(tab, first_likely + 1, 700.0)
 
   tab.press_in(handle(1), "space")

@@ -2,7 +2,7 @@
 import random { Rng }
 import test_tabs { BrowserTab, css, open_tab, wait }
 import ../rules/seats { Category }
-import ./steps
+import ./steps { rank_fields }
 
 with test_tabs
 
@@ -28,7 +28,7 @@ const entries: List<Text> = [
 fn take_step(tab: BrowserTab, step: Step, edit rng: Rng) {
   match step {
     :rank => {
-      fields = steps.rank_fields(tab)
+      fields = rank_fields(tab)
       tab.type(fields[rng.below(fields.size)], entries[rng.below(entries.size)])
     }
     :name => tab.type("Name", "Student {entries[rng.below(entries.size)].trim()}")

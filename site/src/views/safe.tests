@@ -1,5 +1,8 @@
 import test_tabs { BrowserTab, css, open_tab }
-import ./steps { open_finder, open_list, order_advice, remove_choice }
+import ./steps {
+  close_details, copied_choices, find_and_add, likely_count, open_details, open_list, order_advice,
+  outlooks, remove_choice,
+}
 
 with test_tabs
 
@@ -9,13 +12,6 @@ const warning = "A seat in all five years. But no choice is safe. Add one to fal
 // The second piece of advice, if it has this tone.
 fn seat_advice(tab: BrowserTab, tone: Str) -> Text? {
   tab.texts(css(".advice p:nth-child(2).{tone}")).first()
-}
-
-fn add(tab: BrowserTab, title: Str) {
-  open_finder(tab)
-  tab.type("Search", title)
-  tab.click("List {title}")
-  open_list(tab)
 }
 
 // The badges of the programs that this search finds.
@@ -28,32 +24,32 @@ test "a safe choice says so in the finder, its details, its row, the message and
   tab = open_tab("/")
   for title in ["Mechanical at Marwa Regional Institute", "Computer Science at Des State College"] {
     expect badges(tab, title) == ["Safe"]
-    tab.click("Cutoffs for {title}")
+    open_details(tab, title)
     expect tab.texts(css("dialog .outlook")) == ["Safe"]
-    tab.click(css("dialog [aria-label=Close]"))
+    close_details(tab)
   }
 
   open_list(tab)
   said: List<Text> = [
     "Distant", "Borderline", "Borderline", "Borderline", "Safe", "Borderline", "Safe",
   ]
-  expect tab.texts(css(".choice-row .outlook")) == said
+  expect outlooks(tab) == said
   expect order_advice(tab).starts_with("Check the order. Choice 6 is below a likely choice")
   expect seat_advice(tab, "success") == reassurance
-  expect steps.copied_choices(tab)[4]
+  expect copied_choices(tab)[4]
     .starts_with("5. Mechanical at Marwa Regional Institute: Safe. Cleared 5 of 5 years.")
 
   tab.set_printing(true)
-  expect tab.texts(css(".choice-row .outlook")) == said
+  expect outlooks(tab) == said
   expect tab.texts(css(".choice-row .safe")) == ["Safe", "Safe"]
 }
 
 test "safe programs are under the Likely tab and in its count, even with a year missing" {
   tab = open_tab("/")
   tab.click(css(".group.is-likely"))
-  expect tab.texts(css(".group.is-likely b")) == ["137"]
+  expect likely_count(tab) == "137"
   expect badges(tab, "jaipur") == ["Safe", "Safe", "Safe"]
-  expect tab.texts(css(".group.is-likely b")) == ["3"]
+  expect likely_count(tab) == "3"
   expect tab.texts(css("tbody .program strong")).sorted() == ["Civil", "Mechanical", "Metallurgy"]
   expect badges(tab, "jaipur metallurgy") == ["Safe"]
   expect tab.attribute(css(".year.is-missing"), "aria-label") == "2025: no data"
@@ -105,9 +101,9 @@ test "a list with a seat in every year is a warning until one of its choices is 
   expect seat_advice(tab, "warning") == warning
   tab.set_printing(false)
 
-  add(tab, "Electronics at Bihag Regional Institute")
+  find_and_add(tab, "Electronics at Bihag Regional Institute")
   expect seat_advice(tab, "warning") == warning
-  add(tab, "Civil at Marwa Regional Institute")
+  find_and_add(tab, "Civil at Marwa Regional Institute")
   expect seat_advice(tab, "success") == reassurance
 }
 
@@ -119,7 +115,7 @@ test "the advice on a year with no seat, or one that isn't known, says nothing o
     == "No seat in 2022, 2023 and 2024. Add a likely program at the end, to fall back on."
   expect not tab.has_text(css(".advice"), "safe")
 
-  add(tab, "Electronics at Jog Regional Institute")
+  find_and_add(tab, "Electronics at Jog Regional Institute")
   expect seat_advice(tab, "warning")
     == "Not known for 2024. Add a likely program that has all five years of data."
 }

@@ -10,7 +10,10 @@
 //   7 Des       1    1    1    1    1
 import random
 import test_tabs { css, open_tab, wait }
-import ./steps { listed, open_finder, open_list, remove_choice, verdicts }
+import ./steps {
+  add_program, enter_student_with_a_near_miss_and_a_gap, find_and_add, handle, list_badges, listed,
+  open_finder, open_list, remove_choice, verdicts,
+}
 
 with test_tabs
 
@@ -77,7 +80,7 @@ test "a year with a gap isn't called a year with no seat" {
 test "moving a choice changes the replay" {
   tab = open_tab("/")
   open_list(tab)
-  tab.press_in(css(".choices > li:nth-child(2) > button"), "space")
+  tab.press_in(handle(2), "space")
   for key in ["down", "down", "space"] { tab.press(key) }
   expect listed(tab) == ["Marwa", "Sarang", "Bihag", "Kedar", "Marwa", "Maand", "Des"]
   expect verdicts(tab) == ["Choice 2", "Choice 3", "Choice 3 or higher", "Choice 2", "Choice 2"]
@@ -94,7 +97,7 @@ test "a move that's given up changes nothing" {
   tab = open_tab("/")
   open_list(tab)
   before = listed(tab)
-  tab.press_in(css(".choices > li:nth-child(2) > button"), "space")
+  tab.press_in(handle(2), "space")
   for key in ["down", "escape"] { tab.press(key) }
   expect listed(tab) == before
 }
@@ -161,7 +164,7 @@ test "a program is added at the end, and a second press takes it off" {
   open_finder(tab)
   tab.click(button)
   expect tab.texts(css("tbody tr:first-child .choice")) == ["Add"]
-  expect tab.texts(css(".screens .badge"))[0] == "7"
+  expect list_badges(tab)[0] == "7"
 }
 
 test "the filters don't hide anything on the list" {
@@ -182,17 +185,15 @@ test "an empty list leads back to the programs" {
 
 test "a near miss is shown as close, under its own year" {
   tab = open_tab("/")
-  tab.type("Search", "kafi electronics")
-  tab.click("List Electronics at Kafi Regional Institute")
-  open_list(tab)
+  find_and_add(tab, "Electronics at Kafi Regional Institute")
   expect tab.texts(css("li:nth-child(8) .fate")) == ["Missed", "Close", "Close", "Close", "Close"]
   expect tab.attribute(css("li:nth-child(8) .fate:first-child"), "data-tip") == "2022: missed"
 }
 
 test "a year with a near miss on one seat and no data for another isn't shown as missed" {
   tab = open_tab("/")
-  steps.enter_student_with_a_near_miss_and_a_gap(tab)
-  tab.click("List AI and Data Science at Sarang Regional Institute")
+  enter_student_with_a_near_miss_and_a_gap(tab)
+  add_program(tab, "AI and Data Science at Sarang Regional Institute")
   open_list(tab)
   expect tab.texts(css(".fate.blank")) == List<Text>.filled(5, "No data")
   expect tab.attribute(css(".fate:last-child"), "data-tip")
@@ -204,9 +205,7 @@ test "a year with a near miss on one seat and no data for another isn't shown as
 // data, and another opened in round 4. In 2026 they all have data, and the first opened in round 2.
 test "a choice with a gap of its own isn't said to have stayed shut until a late round" {
   tab = open_tab("/")
-  tab.type("Search", "todi chemical")
-  tab.click("List Chemical at Todi Regional Institute")
-  open_list(tab)
+  find_and_add(tab, "Chemical at Todi Regional Institute")
   for _ in 1..=7 { remove_choice(tab, 1) }
   expect tab.texts(css(".fate")) == ["Seat, R1", "Seat, R1", "Seat, R1", "Seat", "Seat, R2"]
   expect tab.attribute(css(".fate:nth-child(4)"), "data-tip")
@@ -216,9 +215,7 @@ test "a choice with a gap of its own isn't said to have stayed shut until a late
 
 test "nor is one that was only held on the way up" {
   tab = open_tab("/")
-  tab.type("Search", "todi chemical")
-  tab.click("List Chemical at Todi Regional Institute")
-  open_list(tab)
+  find_and_add(tab, "Chemical at Todi Regional Institute")
   for number in [7, 6, 5, 4, 3, 1] { remove_choice(tab, number) }
   expect tab.texts(css("li:nth-child(2) .fate"))[3] == "Held"
   expect tab.attribute(css("li:nth-child(2) .fate:nth-child(4)"), "data-tip")

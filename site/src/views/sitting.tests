@@ -6,7 +6,7 @@ import ../rules/seats { Rank, RankList }
 import ../student_file
 import ./list_model { Rows, Shortlist }
 import ./model
-import ./steps { open_finder, open_list }
+import ./steps { open_finder, open_list, remove_choice, type_over }
 
 with test_tabs
 
@@ -59,12 +59,12 @@ fn change_list(
     :move => {
       if list.choices.is_empty() { return false }
       (from, to) = (rng.below(list.choices.size), rng.between(1, list.choices.size + 2))
-      steps.type_over(tab, from + 1, "{to}")
+      type_over(tab, from + 1, "{to}")
       list.move(from, to)
     }
     :remove => {
       program = pick(list.choices, edit rng) else return false
-      steps.remove_choice(tab, number_of(list, program))
+      remove_choice(tab, number_of(list, program))
       list.remove(program)
     }
     :keep => {

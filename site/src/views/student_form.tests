@@ -1,6 +1,6 @@
 import test_tabs { css, open_tab, role, wait }
 import ../numbers
-import ./steps
+import ./steps { enter_student_with_a_near_miss_and_a_gap, likely_count }
 
 with test_tabs
 
@@ -79,13 +79,13 @@ test "ranks that look swapped get a warning" {
 test "a category's PwD rank is checked against each wider list, and is still used" {
   warning = css(`.rank:has([aria-label="Main EWS PwD rank"]) [role=alert]`)
   tab = open_tab("/")
-  steps.enter_student_with_a_near_miss_and_a_gap(tab)
+  enter_student_with_a_near_miss_and_a_gap(tab)
   tab.type("Search", "")
-  expect tab.texts(css(".group.is-likely b")) == ["125"]
+  expect likely_count(tab) == "125"
   tab.type("Main EWS rank", "59")
   tab.type("Main EWS PwD rank", "2773")
   expect tab.texts(warning) == ["This is past the EWS rank. Are the two swapped?"]
-  expect tab.count(role(:alert)) == 1 and tab.texts(css(".group.is-likely b")) == ["150"]
+  expect tab.count(role(:alert)) == 1 and likely_count(tab) == "150"
 
   tab.type("Main EWS rank", "2773")
   tab.type("Main EWS PwD rank", "19457")

@@ -1,5 +1,8 @@
 import test_tabs { BrowserTab, css, open_tab, wait }
-import ./steps { listed, open_list, remove_choice, saved_names, undo_deletion }
+import ./steps {
+  add_first_program, add_program, delete_student, list_badges, listed, open_in_new_tab, open_key,
+  open_list, remove_choice, saved_names, undo_deletion, wait_and_reload,
+}
 
 with test_tabs
 
@@ -18,7 +21,7 @@ test "a new student has nothing of the last one's but the town" {
   tab.click("New student")
   expect tab.is_focused("Name") and tab.is_visible("Enter a rank to begin")
   expect tab.value("Main common rank") == "" and not tab.is_checked("Female")
-  expect tab.value("Home state") == "bihar" and tab.texts(css(".screens .badge")) == ["0"]
+  expect tab.value("Home state") == "bihar" and list_badges(tab) == ["0"]
   tab.type("Main common rank", "4200")
   expect tab.value("Search") == ""
 }
@@ -27,9 +30,8 @@ test "a student's ranks, filters and list outlast a reload" {
   tab = open_tab("/")
   enter_arjun(tab)
   tab.type("Search", "marwa civil")
-  tab.click("List Civil at Marwa Regional Institute")
-  wait(1s)
-  tab.reload()
+  add_program(tab, "Civil at Marwa Regional Institute")
+  wait_and_reload(tab)
   expect tab.value("Main common rank") == "4,200" and tab.value("Search") == "marwa civil"
   open_list(tab)
   expect listed(tab) == ["Marwa"]
@@ -53,9 +55,7 @@ test "an earlier student can be found and opened, and blank forms aren't kept" {
 test "deleting the open student clears the form, and can be undone" {
   tab = open_tab("/")
   enter_arjun(tab)
-  tab.click("Students")
-  tab.click("Delete Arjun")
-  tab.click("Close")
+  delete_student(tab, "Arjun")
   expect tab.value("Name") == "" and saved_names(tab).is_empty()
   undo_deletion(tab)
   expect saved_names(tab) == ["Arjun"]
@@ -64,8 +64,8 @@ test "deleting the open student clears the form, and can be undone" {
 test "undoing a deletion keeps a student who has since been typed over the example" {
   tab = open_tab("/")
   tab.type("Name", "Arjun")
+  delete_student(tab, "Arjun")
   tab.click("Students")
-  tab.click("Delete Arjun")
   tab.click("Open the example")
   tab.type("Name", "Zoya")
   undo_deletion(tab)
@@ -75,12 +75,8 @@ test "undoing a deletion keeps a student who has since been typed over the examp
 test "undoing a deletion keeps a student whom another tab has since entered on the cleared form" {
   first = open_tab("/")
   enter_arjun(first)
-  wait(1s)
-  second = open_tab("/")
-  steps.open_saved(second, "Arjun")
-  first.click("Students")
-  first.click("Delete Arjun")
-  first.click("Close")
+  second = open_in_new_tab("Arjun")
+  delete_student(first, "Arjun")
   wait(1s)
   second.type("Name", "Zoya")
   wait(1s)
@@ -93,7 +89,7 @@ test "a saved student who can't be read is pointed out, and isn't written over" 
   tab = open_tab("/")
   enter_arjun(tab)
   wait(1s)
-  (key, opened) = (steps.open_key(tab), tab.stored(:session, "open-student"))
+  (key, opened) = (open_key(tab), tab.stored(:session, "open-student"))
   damaged = (tab.stored_file(key)?.text() else "").replace("rajasthan", "a_newer_state")
   tab.store_file(key, damaged.bytes)
 
@@ -122,15 +118,13 @@ test "one student's removed choice can't be put on the next one's list" {
   tab.type("Search", "marwa civil")
   for _ in 1..=2 { tab.click("List Civil at Marwa Regional Institute") }
   for _ in 1..=2 { tab.click("Undo") }
-  expect tab.is_disabled("Undo") and tab.texts(css(".screens .badge")) == ["0"]
+  expect tab.is_disabled("Undo") and list_badges(tab) == ["0"]
 }
 
 test "two tabs can each work on their own student" {
   first = open_tab("/")
   enter_arjun(first)
-  wait(1s)
-  second = open_tab("/")
-  steps.open_saved(second, "Arjun")
+  second = open_in_new_tab("Arjun")
   expect second.value("Name") == "Arjun"
   second.click("New student")
   second.type("Name", "Zoya")
@@ -147,8 +141,7 @@ test "a form that's still blank has the same state and town after a reload" {
   tab = open_tab("/")
   tab.type("Home state", "bihar")
   tab.click("New student")
-  wait(1s)
-  tab.reload()
+  wait_and_reload(tab)
   expect (tab.value("Home state"), tab.value("Lives near")) == ("bihar", "patna")
 }
 
@@ -157,20 +150,20 @@ test "a new tab opens on a blank student once one is saved, and a reload stays o
   first.click("New student")
   first.type("Name", "Asha")
   first.type("Main common rank", "30,000")
-  first.click(css("tbody tr:first-child .choice"))
+  add_first_program(first)
   wait(1s)
 
   second = open_tab("/")
   expect second.value("Name") == "" and second.value("Main common rank") == ""
-  expect second.texts(css(".screens .badge")) == ["0"] and saved_names(second) == ["Asha"]
+  expect list_badges(second) == ["0"] and saved_names(second) == ["Asha"]
   second.type("Name", "Bharat")
   second.type("Main common rank", "90,000")
   wait(1s)
   for tab in [first, second] { tab.reload() }
   expect second.value("Name") == "Bharat" and second.value("Main common rank") == "90,000"
-  expect second.texts(css(".screens .badge")) == ["0"] and saved_names(second) == ["Bharat", "Asha"]
+  expect list_badges(second) == ["0"] and saved_names(second) == ["Bharat", "Asha"]
   expect first.value("Name") == "Asha" and first.value("Main common rank") == "30,000"
-  expect first.texts(css(".screens .badge")) == ["1"]
+  expect list_badges(first) == ["1"]
 }
 
 test "a new tab opens on the example only while no student is saved, even over the example" {
@@ -182,8 +175,7 @@ test "a new tab opens on the example only while no student is saved, even over t
   second = open_tab("/")
   expect second.value("Name") == "" and second.value("Home state") == "bihar"
 
-  second.click("Students")
-  second.click("Delete Asha")
+  delete_student(second, "Asha")
   wait(1s)
   expect open_tab("/").value("Name") == "Meera (example)"
 

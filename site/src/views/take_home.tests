@@ -1,5 +1,9 @@
 import test_tabs { css, open_tab }
-import ./steps { copied_message, open_list, remove_choice }
+import ./steps {
+  add_program, copied_choices, copied_lines, copied_message,
+  enter_student_with_a_near_miss_and_a_gap, enter_student_with_a_thin_backup, open_list, outlooks,
+  remove_choice,
+}
 
 with test_tabs
 
@@ -7,8 +11,7 @@ test "the copied text has the student, the choices in order and the warning" {
   tab = open_tab("/")
   open_list(tab)
   for number in [7, 4, 2, 1] { remove_choice(tab, number) }
-  tab.click("Copy as text")
-  expect tab.copied() == """
+  expect copied_message(tab) == """
     Preference list for Meera (example) (Rajasthan, OBC-NCL, female)
     Ranks: Main common 31,240; Main OBC-NCL 9,860; Advanced common 14,900; Advanced OBC-NCL 3,720
 
@@ -27,8 +30,7 @@ test "a rank from a category that the student has left isn't handed out" {
   tab = open_tab("/")
   tab.click("SC")
   open_list(tab)
-  tab.click("Copy as text")
-  expect (tab.copied() else "").lines()[1] == "Ranks: Main common 31,240; Advanced common 14,900"
+  expect copied_lines(tab)[1] == "Ranks: Main common 31,240; Advanced common 14,900"
 }
 
 test "a printout names the student, and leaves out the form and the buttons" {
@@ -43,11 +45,10 @@ test "a printout names the student, and leaves out the form and the buttons" {
 
 test "the copied text names each rank's list, and gives a missing year as missing" {
   tab = open_tab("/")
-  steps.enter_student_with_a_near_miss_and_a_gap(tab)
-  tab.click("List AI and Data Science at Sarang Regional Institute")
+  enter_student_with_a_near_miss_and_a_gap(tab)
+  add_program(tab, "AI and Data Science at Sarang Regional Institute")
   open_list(tab)
-  tab.click("Copy as text")
-  expect (tab.copied() else "").lines()[..7] == [
+  expect copied_lines(tab)[..7] == [
     "Preference list for Unnamed student (Ladakh, EWS, PwD)",
     "Ranks: Main common 19,456; Main EWS 2,773; Main PwD 512; Main EWS PwD 59",
     "",
@@ -61,11 +62,11 @@ test "the copied text names each rank's list, and gives a missing year as missin
 test "the copied text flags a choice that's blocked, even if it's likely or nothing above it is" {
   tab = open_tab("/")
   open_list(tab)
-  expect steps.copied_choices(tab)[6]
+  expect copied_choices(tab)[6]
     == "7. Computer Science at Des State College: Safe. Cleared 5 of 5 years. Choice 5 was cleared in all five years, so this would never have been the final seat. It's still a good backup."
 
   for number in [7, 5] { remove_choice(tab, number) }
-  expect steps.copied_choices(tab)[4]
+  expect copied_choices(tab)[4]
     == "5. Mathematics and Computing at Maand Institute of Technology: Borderline. Cleared 3 of 5 years. Each year a higher choice was cleared, so this would never have been the final seat."
 }
 
@@ -75,8 +76,8 @@ test "ranks that look swapped are named under the ranks, on paper and in the mes
   tab.type("Main common rank", "9,860")
   tab.type("Main OBC-NCL rank", "31,240")
   open_list(tab)
-  expect tab.texts(css(".choice-row .outlook"))[2..4] == ["Safe", "Safe"]
-  expect copied_message(tab).lines()[2..4] == [warning, ""]
+  expect outlooks(tab)[2..4] == ["Safe", "Safe"]
+  expect copied_lines(tab)[2..4] == [warning, ""]
   expect not tab.is_visible(warning)
   tab.set_printing(true)
   expect tab.texts(css(".letterhead > *"))[3] == warning
@@ -93,26 +94,26 @@ test "the message has the advice on order and on seats, and says that a choice h
   tab = open_tab("/")
   open_list(tab)
   for number in [7, 5] { remove_choice(tab, number) }
-  expect copied_message(tab).lines()[3..6] == [
+  expect copied_lines(tab)[3..6] == [
     "Check the backups. Choice 5 is flagged. It belongs there only if the student wants it less than those above it.",
     "A seat in all five years. But no choice is safe. Add one to fall back on.",
     "",
   ]
 
   for _ in 3..=5 { remove_choice(tab, 3) }
-  expect copied_message(tab).lines()[3..5] == [
+  expect copied_lines(tab)[3..5] == [
     "The order holds up. No borderline or distant choice is below a likely one.",
     "No seat in 2022, 2023 and 2024. Add a likely program at the end, to fall back on.",
   ]
 
   for list in ["common", "OBC-NCL"] { tab.type("Advanced {list} rank", "") }
-  expect copied_message(tab).lines()[7]
+  expect copied_lines(tab)[7]
     == "2. Electrical at Kedar Institute of Technology: No seat. Nothing to compare. There's no seat to compare here. It needs a rank that isn't entered, or another home state."
 }
 
 test "the message marks a thin record, after the outlook" {
   tab = open_tab("/")
-  steps.enter_student_with_a_thin_backup(tab)
+  enter_student_with_a_thin_backup(tab)
   expect copied_message(tab).contains(
     "\n2. Chemical at Lalit Regional Institute: Likely. Thin record. Cleared 2 of 2 years, 3 missing. "
   )

@@ -1,5 +1,8 @@
 import test_tabs { BrowserTab, css, open_tab, wait }
-import ./steps { listed, open_list, remove_choice }
+import ./steps {
+  add_first_program, add_program, delete_student, list_badges, listed, open_in_new_tab, open_list,
+  open_saved, remove_choice, wait_and_reload,
+}
 
 with test_tabs
 
@@ -8,9 +11,7 @@ fn two_tabs() -> (BrowserTab, BrowserTab) {
   first = open_tab("/")
   open_list(first)
   remove_choice(first, 1)
-  wait(1s)
-  second = open_tab("/")
-  steps.open_saved(second, "Meera (example)")
+  second = open_in_new_tab("Meera (example)")
   open_list(second)
   (first, second)
 }
@@ -18,7 +19,7 @@ fn two_tabs() -> (BrowserTab, BrowserTab) {
 test "Undo takes back each change, latest first, and says which" {
   tab = open_tab("/")
   expect tab.is_disabled("Undo")
-  tab.click("List Electronics at Jog Regional Institute")
+  add_program(tab, "Electronics at Jog Regional Institute")
   open_list(tab)
   tab.click("Move choice 6 above choice 5")
   remove_choice(tab, 1)
@@ -38,12 +39,12 @@ test "Undo takes back each change, latest first, and says which" {
 
 test "Undo leaves the name, the ranks and the filters as they are" {
   tab = open_tab("/")
-  tab.click("List Electronics at Jog Regional Institute")
+  add_program(tab, "Electronics at Jog Regional Institute")
   tab.type("Name", "Zoya")
   tab.type("Main OBC-NCL rank", "9000")
   tab.type("Search", "civil")
   tab.click("Undo")
-  expect tab.texts(css(".screens .badge"))[0] == "7" and tab.is_disabled("Undo")
+  expect list_badges(tab)[0] == "7" and tab.is_disabled("Undo")
   expect ["Name", "Main OBC-NCL rank", "Search"].map(field => tab.value(field))
     == ["Zoya", "9,000", "civil"]
 }
@@ -63,19 +64,17 @@ test "what's undone is saved, and a reload ends the history" {
   open_list(tab)
   for _ in 1..=2 { remove_choice(tab, 1) }
   tab.click("Undo")
-  wait(1s)
-  tab.reload()
+  wait_and_reload(tab)
   open_list(tab)
   expect listed(tab).size == 6 and tab.is_disabled("Undo")
 }
 
 test "coming back to a student doesn't bring back their history" {
   tab = open_tab("/")
-  tab.click("List Electronics at Jog Regional Institute")
+  add_program(tab, "Electronics at Jog Regional Institute")
   tab.click("New student")
-  tab.click("Students")
-  tab.click("Open Meera (example)")
-  expect tab.texts(css(".screens .badge"))[0] == "8" and tab.is_disabled("Undo")
+  open_saved(tab, "Meera (example)")
+  expect list_badges(tab)[0] == "8" and tab.is_disabled("Undo")
 }
 
 test "another tab's change to this list ends the history, even if that tab takes it back" {
@@ -100,7 +99,7 @@ test "another tab's change to a rank, or to another student's list, doesn't end 
   second.type("Main OBC-NCL rank", "9000")
   second.click("New student")
   second.type("Main common rank", "4200")
-  second.click(css("tbody tr:first-child .choice"))
+  add_first_program(second)
   wait(1s)
   first.click("Undo")
   expect listed(first).size == 7 and first.value("Main OBC-NCL rank") == "9,000"
@@ -113,8 +112,7 @@ test "a student whom another tab has deleted leaves no list to bring back" {
   for _ in 1..=2 { first.click(css("tbody tr:first-child .choice")) }
   wait(1s)
   second = open_tab("/")
-  second.click("Students")
-  second.click("Delete Unnamed student")
+  delete_student(second, "Unnamed student")
   wait(1s)
   expect first.is_disabled("Undo")
 }
@@ -123,7 +121,7 @@ test "Undo is in view at the top and the bottom of both screens, and isn't print
   set_time_limit(2m)
   tab = open_tab("/")
   tab.resize(each(360, 1280), 600)
-  tab.click("List Electronics at Jog Regional Institute")
+  add_program(tab, "Electronics at Jog Regional Institute")
   for screen in 1..=2 {
     tab.click(css(".screens [role=tab]:nth-child({screen})"))
     for end in [

@@ -1,12 +1,12 @@
 import test_tabs { BrowserTab, css, open_tab, role, wait }
-import ./steps { copied_message, open_finder, open_list }
+import ./steps {
+  add_first_program, copied_lines, copied_message, likely_count, open_finder, open_list, open_saved,
+}
 
 with test_tabs
 
 const field = "Advanced common rank"
 const warning = "Advanced common rank can't be read. Those seats aren't counted."
-
-fn likely(tab: BrowserTab) -> List<Text> { tab.texts(css(".group.is-likely b")) }
 
 fn open_arjun() -> BrowserTab {
   tab = open_tab("/")
@@ -14,8 +14,8 @@ fn open_arjun() -> BrowserTab {
   tab.type("Name", "Arjun")
   tab.type("Main common rank", "30,000")
   tab.type(field, "3,000")
-  expect likely(tab) == ["129"]
-  tab.click(css("tbody tr:first-child .choice"))
+  expect likely_count(tab) == "129"
+  add_first_program(tab)
   tab
 }
 
@@ -29,14 +29,14 @@ test "a stray key in a rank is saved, and is warned of everywhere until it's cor
     tab.click("Students")
     tab.click("Open the example")
     expect not tab.is_visible(warning)
-    steps.open_saved(tab, "Arjun")
+    open_saved(tab, "Arjun")
   }
 
-  expect tab.value(field) == "3,000." and likely(tab) == ["75"]
+  expect tab.value(field) == "3,000." and likely_count(tab) == "75"
   expect tab.texts(role(:alert)) == ["Enter a whole rank, such as 12,450."]
   expect tab.is_visible(warning)
   open_list(tab)
-  expect tab.is_visible(warning) and copied_message(tab).lines()[2] == warning
+  expect tab.is_visible(warning) and copied_lines(tab)[2] == warning
   tab.set_printing(true)
   expect tab.is_visible(warning)
   tab.set_printing(false)
@@ -46,16 +46,16 @@ test "a stray key in a rank is saved, and is warned of everywhere until it's cor
   expect tab.count(role(:alert)) == 0 and not tab.is_visible(warning)
   expect not copied_message(tab).contains("can't be read")
   open_finder(tab)
-  expect likely(tab) == ["129"]
+  expect likely_count(tab) == "129"
 }
 
 test "tabs and non-breaking spaces are ignored in a rank, and by themselves are a blank" {
   space = each("\t", "\u{a0}", "\u{202f}")
   tab = open_arjun()
   tab.type(field, space)
-  expect tab.count(role(:alert)) == 0 and likely(tab) == ["75"]
+  expect tab.count(role(:alert)) == 0 and likely_count(tab) == "75"
   tab.type(field, "{space}3{space}000{space}")
-  expect tab.count(role(:alert)) == 0 and likely(tab) == ["129"]
+  expect tab.count(role(:alert)) == 0 and likely_count(tab) == "129"
 }
 
 test "an unreadable rank is warned of just while the form has its field, and is still not entered" {

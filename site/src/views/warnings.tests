@@ -5,7 +5,10 @@ import random { Rng }
 import test_tabs { BrowserTab, css, open_tab }
 import ../rules/seats { Category }
 import ../rules/states { State }
-import ./steps { copied_message, open_finder, open_list }
+import ./steps {
+  copied_lines, enter_student_with_a_thin_backup, find_and_add, open_finder, open_list, rank_fields,
+  remove_choice, student_warnings,
+}
 
 with test_tabs
 
@@ -17,7 +20,7 @@ fn take_step(tab: BrowserTab, edit rng: Rng) {
   choices = tab.count(css(".choice-row"))
   match mix[rng.below(mix.size)] {
     :rank => {
-      fields = steps.rank_fields(tab)
+      fields = rank_fields(tab)
       entries = ["", "", "900", "9860", "60000", "400000", "98.7"]
       tab.type(fields[rng.below(fields.size)], entries[rng.below(entries.size)])
     }
@@ -30,7 +33,7 @@ fn take_step(tab: BrowserTab, edit rng: Rng) {
       if tab.is_visible(unlisted) { tab.click(unlisted) }
       open_list(tab)
     }
-    :remove => if choices > 1 { steps.remove_choice(tab, rng.between(1, choices)) }
+    :remove => if choices > 1 { remove_choice(tab, rng.between(1, choices)) }
     :keep => {
       button = css(".choices > li:nth-child({rng.between(1, choices)}) .keep")
       if tab.is_visible(button) { tab.click(button) }
@@ -41,7 +44,7 @@ fn take_step(tab: BrowserTab, edit rng: Rng) {
 // Away from the form, each of its warnings has to name its field.
 fn form_warnings(tab: BrowserTab) -> List<Text> {
   var sentences = List<Text>(), blank = List<Text>(), known = 0
-  for field in steps.rank_fields(tab) {
+  for field in rank_fields(tab) {
     input = `[aria-label="` + field + `"]`
     is_not_entered = tab.is_visible(css(".not-entered {input}"))
     if is_not_entered { blank.push(field) }
@@ -90,14 +93,14 @@ test "whatever the form or the list warns of is on paper and in the message" {
   seed = each(0..4)
   var rng = random.new(seed)
   tab = open_tab("/")
-  if seed % 2 == 0 { open_list(tab) } else { steps.enter_student_with_a_thin_backup(tab) }
+  if seed % 2 == 0 { open_list(tab) } else { enter_student_with_a_thin_backup(tab) }
   for _ in 0..25 {
     take_step(tab, edit rng)
     (from_form, from_list, rows) = (form_warnings(tab), alerts(tab), remarks(tab))
     warnings = Set.of(from_form + from_list)
 
     // Between the ranks and the choices, the message has those warnings and no others.
-    lines = copied_message(tab).lines().filter(line => line != "").map(line => copy line)
+    lines = copied_lines(tab).filter(line => line != "")
     first_choice = lines.size - 1 - rows.size
     expect lines[2..first_choice].sorted() == warnings.keys().sorted()
     for at, row in rows {
@@ -128,10 +131,8 @@ test "the message has a student's warnings in order, and the screens have all bu
   tab.type("Main OBC-NCL rank", "31,240")
   tab.type("Advanced common rank", "3,000.")
   tab.type("Advanced OBC-NCL rank", "900")
-  tab.type("Search", "des civil")
-  tab.click("List Civil at Des State College")
-  expect tab.texts(css(".student-warning")) == warnings[1..]
-  open_list(tab)
-  expect tab.texts(css(".student-warning")) == warnings[1..]
-  expect copied_message(tab).lines()[2..7].map(line => copy line) == warnings + [""]
+  expect student_warnings(tab) == warnings[1..]
+  find_and_add(tab, "Civil at Des State College")
+  expect student_warnings(tab) == warnings[1..]
+  expect copied_lines(tab)[2..7] == warnings + [""]
 }

@@ -1,6 +1,6 @@
 // The years above the list's cells, far down a long list.
 import test_tabs { BrowserTab, css, open_tab, wait }
-import ./steps { number_field, open_list, type_over }
+import ./steps { add_all_nearby, number_field, open_list, type_over }
 
 with test_tabs
 
@@ -32,9 +32,7 @@ fn check_moved_row(tab: BrowserTab) {
 fn open_long_list(width: Int) -> BrowserTab {
   tab = open_tab("/")
   tab.resize(width, height)
-  tab.type("Distance limit", "300")
-  tab.click(css(".all button:first-child"))
-  open_list(tab)
+  add_all_nearby(tab)
   type_over(tab, 1, "99")
   type_over(tab, tab.count(css(".choice-row")), "20")
   tab
