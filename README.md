@@ -108,7 +108,7 @@ A saved student is checked as it's read. One with a program listed twice, a keep
 - **That the page gives the rules the open student,** with their list, keeps and town, and applies their filters. That's in desk.stet. The finder picks the programs for Add all and Remove all.
 - Reading a typed rank or number, where the focus goes, that the years stay in view, what Fix the order reports, the order in which a warning names its ranks, years or choices, the search, distances, the order of the finder's rows and of a program's seats, the "Thin record" mark, whether a home state is confirmed, saving, what a new tab opens on, Undo and the made-up data.
 
-The page tests read back counts, rows, charts and replays, and compare them with answers that were worked out separately. One enters ten students, of every category with and without a disability, and compares the page with a plain model that calls none of the rules (views/model.tests). Between them they reach every verdict and flag, and every kind of cell but "No seat" and those that a choice's own gap leaves without a round, which have tests of their own. Another has two tabs enter, delete and restore students at random, types into new tabs, and checks that none is lost (views/keeping.tests). A third builds lists at random with every kind of change, new ranks and Undo, and compares each step with a plain model (views/sitting.tests). A fourth changes a student and their list at random, and looks for each warning that's drawn on paper and in the message (views/warnings.tests). A fifth fills in the form at random, and expects the same page after a reload, or on opening the student again (views/reopening.tests).
+The page tests read back counts, rows, charts and replays, and compare them with answers that were worked out separately. One enters ten students, of every category with and without a disability, and compares the page with a plain model that calls none of the rules (views/model.tests). Between them they reach every verdict and flag, and every kind of cell but "No seat" and those that a choice's own gap leaves without a round, which have tests of their own. Another has two tabs enter, delete and restore students at random, types into new tabs, and checks that none is lost (views/no_student_lost.tests). A third builds lists at random with every kind of change, new ranks and Undo, and compares each step with a plain model (views/random_lists.tests). A fourth changes a student and their list at random, and looks for each warning that's drawn on paper and in the message (views/warnings.tests). A fifth fills in the form at random, and expects the same page after a reload, or on opening the student again (views/reopening.tests).
 
 ## The code
 

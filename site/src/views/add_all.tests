@@ -1,3 +1,4 @@
+// The finder's Add all and Remove all.
 import test_tabs { BrowserTab, css, open_tab }
 import ./steps { listed, names, open_finder, open_list, order_advice, remove_choice }
 

@@ -1,3 +1,4 @@
+// The "Not entered" warning, and when it isn't given.
 import test_tabs { css, open_tab }
 import ./steps {
   add_first_program, copied_lines, likely_count, open_finder, open_list, remove_choice,

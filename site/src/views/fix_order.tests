@@ -1,3 +1,4 @@
+// Fix the order, and what it reports.
 import test_tabs { css, open_tab }
 import ./steps {
   add_three_at_bhairavi, kept, listed, names, open_list, order_advice, remove_choice, type_over,

@@ -1,3 +1,4 @@
+// A home state that nobody has chosen or confirmed.
 import random
 import test_tabs { BrowserTab, css, open_tab, wait }
 import ../rules/states { State }

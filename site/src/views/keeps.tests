@@ -1,3 +1,4 @@
+// Keep here and Stop keeping.
 import test_tabs { BrowserTab, css, open_tab, wait }
 import ./steps {
   copied_choices, kept, listed, open_finder, open_in_new_tab, open_list, order_advice,

@@ -69,7 +69,7 @@ pub fn Row.outlook(self) -> Text {
   if @missing() == 5 { "No data" } else { "Distant" }
 }
 
-// What the ticket asks of a safe program.
+// All that a safe program needs, apart from the rule about missing years, which `badge` adds.
 pub fn Row.has_room_to_spare(self) -> Bool {
   @outlook() == "Likely"
     and @cleared() >= 3

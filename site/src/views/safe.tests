@@ -1,3 +1,4 @@
+// Which programs say "Safe", and the advice about having none.
 import test_tabs { BrowserTab, css, open_tab }
 import ./steps {
   close_details, copied_choices, find_and_add, likely_count, open_details, open_list, order_advice,

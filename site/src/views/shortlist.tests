@@ -8,8 +8,7 @@
 //   5 Marwa     1    1    1    1    1
 //   6 Maand     x    4    4    x    3
 //   7 Des       1    1    1    1    1
-import random
-import test_tabs { css, open_tab, wait }
+import test_tabs { css, open_tab }
 import ./steps {
   add_program, enter_student_with_a_near_miss_and_a_gap, find_and_add, handle, list_badges, listed,
   open_finder, open_list, remove_choice, verdicts,
@@ -100,58 +99,6 @@ test "a move that's given up changes nothing" {
   tab.press_in(handle(2), "space")
   for key in ["down", "escape"] { tab.press(key) }
   expect listed(tab) == before
-}
-
-test "a removed choice can be put back in its place" {
-  tab = open_tab("/")
-  open_list(tab)
-  before = listed(tab)
-  remove_choice(tab, 3)
-  expect listed(tab) == ["Marwa", "Kedar", "Bihag", "Marwa", "Maand", "Des"]
-  tab.click("Undo")
-  expect listed(tab) == before
-}
-
-test "removing a second choice doesn't take away the first one's Undo" {
-  tab = open_tab("/")
-  open_list(tab)
-  before = listed(tab)
-  for number in [2, 3] { remove_choice(tab, number) }
-  tab.click("Undo")
-  expect listed(tab) == ["Marwa", "Sarang", "Bihag", "Marwa", "Maand", "Des"]
-  tab.click("Undo")
-  expect tab.is_visible("Undid removing Electrical at Kedar Institute of Technology.")
-  expect listed(tab) == before and tab.is_disabled("Undo")
-}
-
-test "each Undo brings back the list as it was before the latest removal that still stands" {
-  var rng = random.new(each(0..3)), earlier = List<List<Text>>()
-  tab = open_tab("/")
-  open_list(tab)
-  for step in 0..12 {
-    wait(1s)
-    before = listed(tab)
-    if earlier.is_empty() or (step < 6 and rng.chance(0.8)) {
-      remove_choice(tab, rng.between(1, before.size))
-      earlier.push(before)
-    } else {
-      tab.click("Undo")
-      expect listed(tab) == earlier.pop()
-    }
-
-    expect tab.is_disabled("Undo") == earlier.is_empty()
-  }
-}
-
-test "a removal can still be undone once its toast has gone" {
-  tab = open_tab("/")
-  open_list(tab)
-  remove_choice(tab, 2)
-  expect tab.is_visible("Removed Electrical at Kedar Institute of Technology.")
-  wait(11s)
-  expect tab.count(css(".toast")) == 0
-  tab.click("Undo")
-  expect listed(tab).size == 7
 }
 
 test "a program is added at the end, and a second press takes it off" {

@@ -1,3 +1,4 @@
+import random
 import test_tabs { BrowserTab, css, open_tab, wait }
 import ./steps {
   add_first_program, add_program, delete_student, list_badges, listed, open_in_new_tab, open_list,
@@ -35,6 +36,50 @@ test "Undo takes back each change, latest first, and says which" {
   tab.click("Undo")
   expect listed(tab).size == 7 and tab.is_disabled("Undo") and tab.is_focused(css("#undo"))
   expect tab.is_visible("Undid adding Electronics at Jog Regional Institute.")
+}
+
+test "each removed choice goes back in its own place, even once the toasts have gone" {
+  tab = open_tab("/")
+  open_list(tab)
+  before = listed(tab)
+  remove_choice(tab, 3)
+  expect listed(tab) == ["Marwa", "Kedar", "Bihag", "Marwa", "Maand", "Des"]
+  tab.click("Undo")
+  expect listed(tab) == before
+
+  remove_choice(tab, 2)
+  expect tab.is_visible("Removed Electrical at Kedar Institute of Technology.")
+  remove_choice(tab, 3)
+  if each(false, true) {
+    wait(11s)
+    expect tab.count(css(".toast")) == 0
+  }
+
+  tab.click("Undo")
+  expect listed(tab) == ["Marwa", "Sarang", "Bihag", "Marwa", "Maand", "Des"]
+  tab.click("Undo")
+  expect tab.is_visible("Undid removing Electrical at Kedar Institute of Technology.")
+  expect listed(tab) == before and tab.is_disabled("Undo")
+}
+
+// random_lists.tests undoes every kind of change, but never waits for a save between them.
+test "Undo retraces changes that have each been saved before the next" {
+  var rng = random.new(each(0..3)), earlier = List<List<Text>>()
+  tab = open_tab("/")
+  open_list(tab)
+  for step in 0..12 {
+    wait(1s)
+    before = listed(tab)
+    if earlier.is_empty() or (step < 6 and rng.chance(0.8)) {
+      remove_choice(tab, rng.between(1, before.size))
+      earlier.push(before)
+    } else {
+      tab.click("Undo")
+      expect listed(tab) == earlier.pop()
+    }
+
+    expect tab.is_disabled("Undo") == earlier.is_empty()
+  }
 }
 
 test "Undo leaves the name, the ranks and the filters as they are" {

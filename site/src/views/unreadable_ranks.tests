@@ -1,3 +1,4 @@
+// A rank that can't be read, and how it's saved and warned of.
 import test_tabs { BrowserTab, css, open_tab, role, wait }
 import ./steps {
   add_first_program, copied_lines, copied_message, likely_count, open_finder, open_list, open_saved,

@@ -1,6 +1,5 @@
-// Changes a student and their list at random, and looks for all that the screen warns of in what
-// the family takes home. It goes by what's drawn, so a warning that's added later is looked for
-// too.
+// The warnings that go home with a family. The random test looks there for all that the screen
+// warns of. It goes by what's drawn, so a warning that's added later is looked for too.
 import random { Rng }
 import test_tabs { BrowserTab, css, open_tab }
 import ../rules/seats { Category }
