@@ -14,7 +14,7 @@ pub data Dot { key program: Program, outlook: Outlook, x: F64, y: F64 }
 // is widest near the middle, where the differences matter, and never runs off either end.
 pub fn x_of(room: F64) -> F64 { width / 2.0 * (1.0 - room / (room.abs() + 1.5)) }
 
-// A program with no data has no place on the scale, and gets no dot.
+// A program whose years are all missing has no place on the scale, and gets no dot.
 pub fn lay_out(listings: [Listing]) -> List<Dot> {
   var stacks = Map<Int, List<Listing>>()
   for listing in listings {

@@ -151,7 +151,7 @@ pub proof fn no_miss_on_record_is_hidden(
   claim said.missed.has(year) == (is_due and not outcome.is_near())
   claim said.close.has(year) == (is_due and outcome.is_near())
 
-  // A family who are given any hope hear of each year whose figures all went against them.
+  // A family who are given any hope hear of each year whose data all went against them.
   claim if listing.outlook != :distant
       and has_data
       and not cutoffs.is_admitted_by(student, histories, year, 5) {
@@ -178,7 +178,7 @@ pub fn Listing.is_good_backup(self) -> Bool {
 }
 
 // A program is recommended exactly when it's likely, and admitted the student in every year that
-// has figures for any of their seats.
+// has data for any of their seats.
 pub proof fn a_good_backup_was_never_missed(
   listing: Listing,
   histories: [History],
@@ -201,7 +201,7 @@ pub fn Listing.latest(self) -> Comparison? {
   @past.filter_map(year => year.best).last()
 }
 
-// The average of `Comparison.room` over the years that have data.
+// The average of `Comparison.room` over the years that aren't missing.
 pub fn Listing.usual_room(self) -> F64? {
   rooms = @past.filter_map(year => year.best?.room())
   if rooms.is_empty() { none } else { rooms.sum() / F64(rooms.size) }

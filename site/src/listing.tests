@@ -10,7 +10,7 @@ fn listed(closing_by_year: [Int]) -> Listing {
 
 fn closing_at(closing: Int) -> List<History> { [history(common, [closing])] }
 
-test "a listing's figures skip the years without data" {
+test "a listing's figures skip the missing years" {
   listing = listed([2000, 0, 8000, 0, 0])
   expect listing.usual_room() == 2.0
   expect listing.latest()?.year == 2024

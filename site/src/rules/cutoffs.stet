@@ -1,9 +1,15 @@
 // Past closing ranks, and how a student's ranks would have fared against them in one year.
+//
+// "The student's seats" are those that they qualify for and have a rank for. A year "has data" if
+// one of those has closing ranks for it, and "has a gap" if one has none. It's "missing" if it has
+// a gap and no seat was cleared, so a missing year may still have data.
 import ./seats { Rank, Seat, Student }
 
-pub const first_year = 2022
-pub const last_year = 2026
+// Claims write out 2022 and 5 in place of these constants, so that a slip in one fails a proof. A
+// claim that used the constant would agree with the slip.
 pub const years: List<Int> = [2022, 2023, 2024, 2025, 2026]
+pub const first_year = years[0]
+pub const last_year = years[years.size - 1]
 pub const round_count = 5
 
 // A rank that's at most this many percent past a closing rank is a near miss.
@@ -54,7 +60,7 @@ pub fn has_gap(student: Student, histories: [History], year: Int) -> Bool {
   histories.any(history => is_gap(student, history, year))
 }
 
-// Whether one of the student's seats has data that year.
+// Whether one of the student's seats has data that year, which may be missing all the same.
 pub spec fn has_data(student: Student, histories: [History], year: Int) -> Bool {
   any history in histories {
     student.qualifies_for(history.seat)

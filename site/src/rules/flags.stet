@@ -3,14 +3,14 @@ import ./cutoffs { Outcome }
 import ./outlook
 import ./replay
 
-// A choice's outcome in each of the five years.
+// A choice's outcome in each of the five years. Here `at` is a position in one, from 0.
 pub type Record = List<Outcome> where it.size == cutoffs.years.size
 
 // A blocker is the position of the higher choice.
 pub type Flag =
   | behind(blocker: Size)  // The blocker was cleared in all five years.
   | behind_several  // No one choice was, but each year had a higher choice that was cleared.
-  | perhaps_behind(blocker: Size)  // The blocker was cleared whenever it has data, but it has gaps.
+  | perhaps_behind(blocker: Size)  // The blocker is likely, but some of its years are missing.
 
 pub fn Flag.is_certain(self) -> Bool { self is not :perhaps_behind(_) }
 
@@ -19,8 +19,8 @@ pub fn is_always_cleared(record: [Outcome]) -> Bool { record.all(outcome => outc
 // `above` has the records of the choices that come before the one in question.
 pub fn flag(above: [Record]) -> Flag? {
   spec always_cleared = above.find_where(record => outlook.cleared_years(record) == 5)
-  spec is_covered = every year in 0..5 {
-    any record in above { record[year] == :cleared }
+  spec is_covered = every at in 0..5 {
+    any record in above { record[at] == :cleared }
   }
 
   claim if always_cleared is some(blocker) { result == :behind(blocker) }
@@ -43,17 +43,17 @@ pub fn flag(above: [Record]) -> Flag? {
 }
 
 fn covers_every_year(records: [Record]) -> Bool {
-  for year in 0..cutoffs.years.size {
-    if not records.any(record => record[year] == :cleared) { return false }
+  for at in 0..cutoffs.years.size {
+    if not records.any(record => record[at] == :cleared) { return false }
   }
 
   true
 }
 
 // A family is never told that a choice is out of play, if some year's replay ends with that choice.
-pub proof fn a_flagged_choice_is_never_the_seat(records: [Record], position: Size, year: Size) {
-  require position < records.size and year < cutoffs.years.size
+pub proof fn a_flagged_choice_is_never_the_seat(records: [Record], position: Size, at: Size) {
+  require position < records.size and at < cutoffs.years.size
   require flag(records[..position]) is some(found) and found.is_certain()
-  claim replay.verdict(records.map(record => record[year])).position() is some(seat)
+  claim replay.verdict(records.map(record => record[at])).position() is some(seat)
     and seat < position
 }

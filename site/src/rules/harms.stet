@@ -69,7 +69,7 @@ pub proof fn better_rank_never_worsens_a_replay(
 }
 
 // A family who count on a safe program have three years or more to go on. In every year with
-// figures they'd have got in, even with a rank that was a fifth worse.
+// data they'd have got in, even with a rank that was a fifth worse.
 pub proof fn a_safe_program_was_never_narrow(student: Student, histories: [History], year: Int) {
   require safety.is_safe(student, histories) and 2022 <= year <= 2026
 

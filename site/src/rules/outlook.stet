@@ -2,7 +2,8 @@
 import ./cutoffs { History, Outcome }
 import ./seats { Student }
 
-// With data for fewer years than this, the page warns that an outlook rests on little.
+// A program needs this many years that aren't missing to be "Safe". With fewer, its outlook is
+// marked "Thin record".
 pub const solid_years = 3
 
 // From worst to best. `unknown` is for a program with no year that's a success or a failure.
@@ -27,11 +28,12 @@ pub fn outcomes(student: Student, histories: [History]) -> List<Outcome> {
 
 pub fn cleared_years(record: [Outcome]) -> Size { record.count(outcome => outcome == :cleared) }
 
+// How many years were a success or a failure, which a missing year never is.
 pub fn known_years(record: [Outcome]) -> Size {
   record.count(outcome => outcome == :cleared or outcome.is_failure())
 }
 
-// Likely is cleared in every year with data, and distant is never cleared or even close.
+// Likely is cleared in every year that isn't missing, and distant is never cleared or even close.
 pub fn judge(record: [Outcome]) -> Outlook {
   spec came_within_reach = record.any(outcome => outcome == :cleared or outcome.is_near())
   claim (result == :likely) == (0 < cleared_years(record) == known_years(record))
@@ -56,7 +58,7 @@ pub fn judge(record: [Outcome]) -> Outlook {
   if record.has(:no_seat) { :no_seat } else { :unknown }
 }
 
-// Putting a year without data anywhere in a record leaves its outlook and its tally as they were.
+// Putting a missing year anywhere in a record leaves its outlook and its tally as they were.
 pub proof fn missing_years_never_count(before: [Outcome], after: [Outcome]) {
   require before.size + after.size < Size.max_items()
 

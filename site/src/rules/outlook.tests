@@ -16,7 +16,7 @@ test "any round counts, even if a later one closed earlier" {
   expect cutoffs.outcome(obc_student(1000), [seat], 2024) == :cleared
 }
 
-test "a program is likely, borderline or distant by the years that have data" {
+test "a program is likely, borderline or distant by the years that aren't missing" {
   closings = [1000, 0, 1200, 0, 1100]
   expect outlook_at(1000, closings) == :likely
   expect outlook_at(1001, closings) == :borderline

@@ -9,7 +9,7 @@ part proofs/safety
 // A closing rank that's at least this many percent past the student's leaves room to spare.
 pub const spare_percent = 20
 
-// A missing year counts too, if it has figures for some seats. A better rank could clear it
+// A missing year counts too, if it has data for some seats. A better rank could clear it
 // narrowly, and would then have a worse outlook than this one.
 pub fn is_safe(student: Student, histories: [History]) -> Bool {
   spec record = outlook.outcomes(student, histories)
@@ -20,7 +20,7 @@ pub fn is_safe(student: Student, histories: [History]) -> Bool {
     }
   }
 
-  spec a_missing_year_has_figures = any at in 0..5 {
+  spec a_missing_year_is_recorded = any at in 0..5 {
     record[at].is_missing() and any history in histories {
       student.qualifies_for(history.seat) and history.closings.has(2022 + at)
     }
@@ -30,24 +30,25 @@ pub fn is_safe(student: Student, histories: [History]) -> Bool {
     == (outlook.judge(record) == :likely
       and outlook.cleared_years(record) >= 3
       and always_had_room
-      and not a_missing_year_has_figures)
+      and not a_missing_year_is_recorded)
 
-  proof the_years_with_figures_settle_it(student, histories)
+  proof the_recorded_years_settle_it(student, histories)
   prove always_had_room == every at in 0..5 {
     if record[at] == :cleared { has_room_to_spare(student, histories, 2022 + at) }
   }
 
-  prove a_missing_year_has_figures == any at in 0..5 {
-    record[at].is_missing() and has_figures(student, histories, 2022 + at)
+  prove a_missing_year_is_recorded == any at in 0..5 {
+    record[at].is_missing() and has_data_ranked_or_not(student, histories, 2022 + at)
   }
 
-  recorded = cutoffs.years.filter(year => has_figures(student, histories, year))
+  recorded = cutoffs.years.filter(year => has_data_ranked_or_not(student, histories, year))
   recorded.size >= outlook.solid_years
     and recorded.all(year => has_room_to_spare(student, histories, year))
 }
 
-// The student needn't have a rank for the seat, since entering one mustn't worsen an outlook.
-fn has_figures(student: Student, histories: [History], year: Int) -> Bool {
+// Unlike `cutoffs.has_data`, this counts a seat that the student qualifies for but has no rank for,
+// since entering that rank mustn't worsen an outlook.
+fn has_data_ranked_or_not(student: Student, histories: [History], year: Int) -> Bool {
   histories.any(history => student.qualifies_for(history.seat) and history.closings.has(year))
 }
 
@@ -73,7 +74,8 @@ pub proof fn better_rank_never_loses_safe(better: Student, student: Student, his
   claim if is_safe(student, histories) { is_safe(better, histories) }
 
   prove every year in cutoffs.years {
-    has_figures(better, histories, year) == has_figures(student, histories, year)
+    has_data_ranked_or_not(better, histories, year)
+      == has_data_ranked_or_not(student, histories, year)
   }
 
   prove every year in cutoffs.years {

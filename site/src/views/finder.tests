@@ -150,6 +150,10 @@ test "adding a program keeps the page that it was on" {
   expect tab.texts(css("tbody .program")) == before
 }
 
+test "the bars' column is headed by their years" {
+  expect open_tab("/").texts(css("thead th"))[2] == "2022 to 2026"
+}
+
 test "a header sorts by its figures" {
   tab = open_tab("/")
   tab.click("Distance")

@@ -3,6 +3,7 @@ import extra/data_table { Query }
 import ../desk
 import ../listing { Listing }
 import ../numbers
+import ../rules/cutoffs
 import ../wording/words
 import ./marks { ChoiceButton, OutlookBadge, ProgramName, UncountedMisses, YearBars }
 
@@ -14,7 +15,7 @@ pub view Results(listings: List<Listing>) {
   live columns = [
     data_table.column("title", "Program", cell_class: "wrap card-top"),
     data_table.column("outlook", "Outlook", cell_class: "wrap"),
-    data_table.column("years", "2022 to 2026", has_data: false),
+    data_table.column("years", "{cutoffs.first_year} to {cutoffs.last_year}", has_data: false),
     data_table.column(
       "latest",
       "Latest closing rank",
