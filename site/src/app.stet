@@ -5,6 +5,7 @@ import widgets/toasts
 import widgets/tooltips
 import ./cabinet
 import ./desk
+import ./inspector
 import ./views/advice { Warnings }
 import ./views/details { Details }
 import ./views/finder { Finder }
@@ -34,7 +35,7 @@ view Page() {
       <StudentForm key={desk.file.id}/>
       <Screens key={desk.file.id}/>
     }
-    if desk.inspected is some(program) { <Details key={program.id()} program={program}/> }
+    if inspector.program is some(program) { <Details key={program.id()} program={program}/> }
     <tooltips.Tooltips/>
     <toasts.ToastList/>
   </div>

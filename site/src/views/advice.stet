@@ -1,6 +1,7 @@
 // What the counselor should say about the student, and about a list as a whole and row by row.
 import icons { Icon }
 import ../desk
+import ../list_changes
 import ../review { Choice }
 import ../wording/advice
 import ./moving
@@ -72,7 +73,11 @@ view KeepButton(choice: Choice) {
     class="link keep screen-only"
     aria-label="{@label}: choice {choice.position + 1}"
     on.click={
-      if choice.is_kept() { desk.stop_keeping(@program) } else { desk.keep_choice(@program) }
+      if choice.is_kept() {
+        list_changes.stop_keeping(@program)
+      } else {
+        list_changes.keep_choice(@program)
+      }
     }
   >
     {@label}

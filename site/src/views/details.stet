@@ -4,6 +4,7 @@ import widgets/dialog
 import widgets/tabs
 import ../catalog/programs { Program }
 import ../desk
+import ../inspector
 import ../numbers
 import ../rules/cutoffs { History }
 import ../rules/margins
@@ -21,7 +22,7 @@ pub view Details(program: Program) {
     side={:right}
     class="details"
     aria-label={program.label()}
-    on.close={desk.inspect(none)}
+    on.close={inspector.close()}
   >
     <div class="body">
       <header>
@@ -30,7 +31,7 @@ pub view Details(program: Program) {
           <p>"{program.college.label()}, {program.college.town.label}"</p>
         </hgroup>
         <ChoiceButton program={program}/>
-        <button class="icon ghost" aria-label="Close" autofocus on.click={desk.inspect(none)}>
+        <button class="icon ghost" aria-label="Close" autofocus on.click={inspector.close()}>
           <Icon name={icons.x}/>
         </button>
       </header>

@@ -3,6 +3,7 @@ import icons { Icon }
 import widgets/tabs
 import ../desk
 import ../filters { Filters }
+import ../list_changes
 import ../listing { Listing }
 import ../rules/outlook { Outlook }
 import ./filter_bar { FilterBar }
@@ -94,7 +95,7 @@ view AllButtons(listings: List<Listing>) {
       class="small"
       disabled={@unlisted.is_empty()}
       on.click={
-        desk.add_choices(@unlisted)
+        list_changes.add_choices(@unlisted)
         Window.focus("all")
       }
     >
@@ -105,7 +106,7 @@ view AllButtons(listings: List<Listing>) {
       class="small"
       disabled={@listed.is_empty()}
       on.click={
-        desk.remove_choices(@listed)
+        list_changes.remove_choices(@listed)
         Window.focus("all")
       }
     >

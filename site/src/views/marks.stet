@@ -2,6 +2,8 @@
 import icons { Icon }
 import ../catalog/programs { Program }
 import ../desk
+import ../inspector
+import ../list_changes
 import ../listing { Listing, PastYear }
 import ../numbers
 import ../wording/advice
@@ -11,7 +13,7 @@ pub view ProgramName(program: Program) {
   <button
     class="plain program"
     aria-label="Cutoffs for {program.label()}"
-    on.click={desk.inspect(program)}
+    on.click={inspector.open(program)}
   >
     <strong>{program.subject.label}</strong>
     <small>"{program.college.label()}, {program.college.town.label}"</small>
@@ -27,7 +29,11 @@ pub view ChoiceButton(program: Program) {
     aria-label="List {program.label()}"
     aria-pressed={@position is not none}
     on.click={
-      if @position is none { desk.add_choice(program) } else { desk.remove_choice(program) }
+      if @position is none {
+        list_changes.add_choice(program)
+      } else {
+        list_changes.remove_choice(program)
+      }
     }
   >
     if @position is some(at) {

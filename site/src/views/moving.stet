@@ -2,11 +2,12 @@
 import browser
 import ../catalog/programs { Program }
 import ../desk
+import ../list_changes
 import ../numbers
 import ./undo_button
 
 pub fn move_choice(program: Program, position: Size) {
-  desk.place_choice(program, position)
+  list_changes.place_choice(program, position)
   show_choice(program)
 }
 
@@ -14,7 +15,7 @@ pub fn move_choice(program: Program, position: Size) {
 pub fn fix_order() {
   first = desk.reviewed.out_of_order().first() else return
   program = desk.choices[first - 1]
-  desk.fix_order()
+  list_changes.fix_order()
   show_choice(program)
 }
 
@@ -31,7 +32,7 @@ pub fn show_row_after_tab(key: KeyEvent, program: Program) {
 
 pub fn remove_choice(program: Program) {
   position = desk.choices.find(program) else return
-  desk.remove_choice(program)
+  list_changes.remove_choice(program)
   neighbor = desk.choices.get(position) else desk.choices.last()
   Window.focus(if neighbor is some(next) { "remove-{next.id()}" } else { "look-for-programs" })
 }
@@ -54,7 +55,7 @@ pub view NumberField(program: Program, position: Size) {
   fn move() {
     if numbers.read_position(@typed else return) is some(to) {
       set_typed(none)
-      desk.place_choice(program, to)
+      list_changes.place_choice(program, to)
       Window.scroll_into_view("choice-{program.id()}")
     } else {
       @is_refused = true

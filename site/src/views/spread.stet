@@ -1,6 +1,7 @@
 // Every program at a glance, as dots on either side of the student's rank.
 import ../desk
 import ../dots
+import ../inspector
 import ../listing { Listing }
 import ../rules/outlook { Outlook }
 
@@ -30,7 +31,7 @@ pub view Spread(listings: List<Listing>, highlighted: Outlook?) {
           r="4.5"
           style.translate="{dot.x}px {dot.y}px"
           data-tip={dot.program.label()}
-          on.click={desk.inspect(dot.program)}
+          on.click={inspector.open(dot.program)}
         />
       }
     </svg>

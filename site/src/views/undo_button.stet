@@ -1,17 +1,21 @@
 // The one Undo for the list, which stays in view on both screens.
 import icons { Icon }
 import widgets/shortcuts
-import ../desk
+import ../list_history
 
 pub view UndoButton() {
   // A disabled button can't hold the focus, so the last press leaves it just outside.
   fn press() {
-    desk.undo_change()
-    if not desk.can_undo { Window.focus("undo") }
+    list_history.undo_latest()
+    if not list_history.can_undo { Window.focus("undo") }
   }
 
   <div id="undo" class="undo screen-only" tabindex="-1">
-    <button aria-keyshortcuts="Control+Z Meta+Z" disabled={not desk.can_undo} on.click={press()}>
+    <button
+      aria-keyshortcuts="Control+Z Meta+Z"
+      disabled={not list_history.can_undo}
+      on.click={press()}
+    >
       <Icon name={icons.undo_2}/>
       "Undo"
     </button>
@@ -22,5 +26,5 @@ pub view UndoButton() {
 pub fn undo_on_shortcut(key: KeyEvent) {
   if shortcuts.keys_of(key) != "mod+z" { return }
   key.prevent_default()
-  desk.undo_change()
+  list_history.undo_latest()
 }
