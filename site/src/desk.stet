@@ -4,7 +4,7 @@ import ./cabinet
 import ./catalog/archive
 import ./catalog/programs { Program }
 import ./listing { Listing }
-import ./numbers { Entry }
+import ./rank_entry { Entry }
 import ./review { Review }
 import ./rules/cutoffs { History }
 import ./rules/seats { RankList }
@@ -16,9 +16,9 @@ live histories = Map.of(programs.all(), program => (program, archive.histories(p
 pub live file = cabinet.open_file
 pub live student = @file.student
 pub live student_warnings = warnings.about(@file)
-live home = @file.town
+live town = @file.town
 
-pub live listings = listing.all(@histories, @student, @home)
+pub live listings = listing.all(@histories, @student, @town)
 pub live outlooks = listing.outlooks(@listings)
 
 // The programs at which the student has a seat to compare, and those of them that the filters
@@ -33,11 +33,11 @@ pub fn set_entry(list: RankList, entry: Entry) { change(it => it.set_entry(list,
 pub fn histories_of(program: Program) -> List<History> { listing.seats_of(@histories, program) }
 
 pub fn listing_of(program: Program) -> Listing {
-  Listing(program, histories_of(program), @student, @home)
+  Listing(program, histories_of(program), @student, @town)
 }
 
 pub live choices = @file.preferences.choices
 
 live keeps = @file.preferences.keeps
 
-pub live reviewed = Review(@choices, @keeps, @histories, @student, @home)
+pub live reviewed = Review(@choices, @keeps, @histories, @student, @town)

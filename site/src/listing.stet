@@ -26,14 +26,15 @@ pub data Listing {
 
 pub Listing is fields.Fields
 
+// Its distance is measured from `town`.
 pub fn Listing.new(
   program: Program,
   histories: [History],
   student: Student,
-  home: Town,
+  town: Town,
 ) -> Listing {
   claim result.describes(program, histories, student)
-  claim result.km == home.km_to(program.college.town)
+  claim result.km == town.km_to(program.college.town)
 
   record = outlook.outcomes(student, histories)
   var past = List<PastYear>()
@@ -47,7 +48,7 @@ pub fn Listing.new(
     program,
     title: program.label(),
     fee: program.college.fee,
-    km: home.km_to(program.college.town),
+    km: town.km_to(program.college.town),
     outlook: outlook.judge(record),
     is_safe: safety.is_safe(student, histories),
     past,
@@ -93,7 +94,7 @@ pub fn seats_of(archive: Archive, program: Program) -> List<History> {
 }
 
 // A listing for each program, in the order that the finder shows them.
-pub fn all(archive: Archive, student: Student, home: Town) -> List<Listing> {
+pub fn all(archive: Archive, student: Student, town: Town) -> List<Listing> {
   claim result.size == archive.size
   claim every program, _ in archive { result.any(listing => listing.program == program) }
   claim every listing in result {
@@ -101,7 +102,7 @@ pub fn all(archive: Archive, student: Student, home: Town) -> List<Listing> {
       and listing.describes(listing.program, histories, student)
   }
 
-  in_order(archive.map((program, histories) => Listing(program, histories, student, home)))
+  in_order(archive.map((program, histories) => Listing(program, histories, student, town)))
 }
 
 pub fn Listing.outlook_label(self) -> Text {

@@ -58,7 +58,7 @@ pub fn Review.new(
   keeps: Keeps,
   archive: Archive,
   student: Student,
-  home: Town,
+  town: Town,
 ) -> Review {
   claim result.years.size == 5 and result.choices.size == programs.size
   claim every at, past in result.years {
@@ -131,7 +131,7 @@ pub fn Review.new(
   }
 
   seats = programs.map(program => listing.seats_of(archive, program))
-  listings = List.filled_by(programs.size, at => Listing(programs[at], seats[at], student, home))
+  listings = List.filled_by(programs.size, at => Listing(programs[at], seats[at], student, town))
   records =
     listings.map(listing => Record.of(listing.record()) else panic("a listing has every year"))
   years = cutoffs.years.map(year => YearReplay(year, student, seats))

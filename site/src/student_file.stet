@@ -3,7 +3,7 @@ import json { Json }
 import ./catalog/programs { Program }
 import ./catalog/towns { Town }
 import ./filters { Filters }
-import ./numbers { Entry }
+import ./rank_entry { Entry }
 import ./rules/preferences { Preferences }
 import ./rules/seats { RankList, Student }
 import ./rules/states { State }

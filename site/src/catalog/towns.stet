@@ -1,4 +1,4 @@
-// Real towns, for measuring how far a college is from home.
+// Real towns, for measuring how far a college is from where a student lives.
 import json { Json }
 import ../rules/states { State }
 

@@ -6,20 +6,20 @@ pub proof fn changes_go_by_what_is_shown(
   list: Preferences,
   archive: Archive,
   student: Student,
-  home: Town,
+  town: Town,
   position: Size,
 ) {
   require position < list.choices.size
 
-  claim if listing.all(archive, student, home) returns listings {
-    if Review.new(list.choices, list.keeps, archive, student, home) returns shown {
+  claim if listing.all(archive, student, town) returns listings {
+    if Review.new(list.choices, list.keeps, archive, student, town) returns shown {
       shown.choices[position].is_out_of_order()
         == list.is_out_of_order(list.choices[position], listing.outlooks(listings))
     }
   }
 
-  if listing.all(archive, student, home) returns listings {
-    if Review.new(list.choices, list.keeps, archive, student, home) returns shown {
+  if listing.all(archive, student, town) returns listings {
+    if Review.new(list.choices, list.keeps, archive, student, town) returns shown {
       spec outlooks = listing.outlooks(listings)
       prove every program in list.choices {
         (outlooks.get(program) else :no_seat)
@@ -46,10 +46,10 @@ pub proof fn a_keep_changes_no_flag_outlook_or_replay(
   other_keeps: Keeps,
   archive: Archive,
   student: Student,
-  home: Town,
+  town: Town,
 ) {
-  claim if Review.new(programs, keeps, archive, student, home) returns one {
-    if Review.new(programs, other_keeps, archive, student, home) returns other {
+  claim if Review.new(programs, keeps, archive, student, town) returns one {
+    if Review.new(programs, other_keeps, archive, student, town) returns other {
       one.years == other.years and every position, choice in one.choices {
         choice.flag == other.choices[position].flag
           and choice.listing.outlook == other.choices[position].listing.outlook
@@ -59,8 +59,8 @@ pub proof fn a_keep_changes_no_flag_outlook_or_replay(
   }
 
   spec seats = seats_of_each(programs, archive)
-  if Review.new(programs, keeps, archive, student, home) returns one {
-    if Review.new(programs, other_keeps, archive, student, home) returns other {
+  if Review.new(programs, keeps, archive, student, town) returns one {
+    if Review.new(programs, other_keeps, archive, student, town) returns other {
       prove every position, choice in one.choices {
         choice.flag == other.choices[position].flag
           and choice.fates == other.choices[position].fates
@@ -77,9 +77,9 @@ pub proof fn no_safe_choice_is_overlooked_or_made_up(
   keeps: Keeps,
   archive: Archive,
   student: Student,
-  home: Town,
+  town: Town,
 ) {
-  claim if Review.new(programs, keeps, archive, student, home) returns shown {
+  claim if Review.new(programs, keeps, archive, student, town) returns shown {
     shown.has_safe_choice()
       == any program in programs { safety.is_safe(student, listing.seats_of(archive, program)) }
   }
@@ -92,7 +92,7 @@ pub proof fn found_data_never_overturns_a_round(
   fuller: Archive,
   archive: Archive,
   student: Student,
-  home: Town,
+  town: Town,
   position: Size,
   at: Size,
 ) {
@@ -101,16 +101,16 @@ pub proof fn found_data_never_overturns_a_round(
     harms.fills_gaps(listing.seats_of(fuller, program), listing.seats_of(archive, program))
   }
 
-  claim if Review.new(programs, keeps, archive, student, home) returns said {
-    if Review.new(programs, keeps, fuller, student, home) returns truth {
+  claim if Review.new(programs, keeps, archive, student, town) returns said {
+    if Review.new(programs, keeps, fuller, student, town) returns truth {
       if said.choices[position].fates[at] is :seat(:exactly(_)) | :held(:exactly(_)) {
         truth.choices[position].fates[at] == said.choices[position].fates[at]
       }
     }
   }
 
-  if Review.new(programs, keeps, archive, student, home) returns said {
-    if Review.new(programs, keeps, fuller, student, home) returns truth {
+  if Review.new(programs, keeps, archive, student, town) returns said {
+    if Review.new(programs, keeps, fuller, student, town) returns truth {
       an_exact_round_stands(
         said.choices[position].fates[at],
         truth.choices[position].fates[at],

@@ -3,7 +3,6 @@ import browser
 import ../catalog/programs { Program }
 import ../desk
 import ../list_changes
-import ../numbers
 import ./undo_button
 
 pub fn move_choice(program: Program, position: Size) {
@@ -53,7 +52,7 @@ pub view NumberField(program: Program, position: Size) {
   }
 
   fn move() {
-    if numbers.read_position(@typed else return) is some(to) {
+    if read_position(@typed else return) is some(to) {
       set_typed(none)
       list_changes.place_choice(program, to)
       Window.scroll_into_view("choice-{program.id()}")
@@ -95,3 +94,14 @@ pub view NumberField(program: Program, position: Size) {
     }
   </form>
 }
+
+// The position that a choice's number stands for. One that's too large to hold is still past the
+// end of any list.
+fn read_position(typed: Str) -> Size? { Size.of((try typed.trim().parse_size_clamped()) - 1) }
+
+expect read_position("1") == 0 and read_position(" 07 ") == 6
+expect read_position("9".repeat(30)) == Size.largest() - 1
+
+expect ["", "0", "-1", "+1", "2.5", "2,5", "1 2", "1e1", "x"].all(
+  typed => read_position(typed) is none
+)

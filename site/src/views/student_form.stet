@@ -1,7 +1,7 @@
 // The student's details and ranks. Each entry takes effect as it's typed.
 import ../catalog/towns { Town }
 import ../desk
-import ../numbers
+import ../rank_entry
 import ../rules/seats { Category, Exam, RankList }
 import ../rules/states { State }
 import ../wording/words
@@ -118,7 +118,7 @@ view RankField(list: RankList) {
   live entry = desk.file.entry(list)
 
   // Another tab may have changed the entry since.
-  live shown = if @typed is some(text) and numbers.read_entry(text) == @entry {
+  live shown = if @typed is some(text) and rank_entry.read_entry(text) == @entry {
     text
   } else {
     @entry.written()
@@ -129,7 +129,7 @@ view RankField(list: RankList) {
 
   fn enter(text: Str) {
     @typed = text
-    desk.set_entry(list, numbers.read_entry(text))
+    desk.set_entry(list, rank_entry.read_entry(text))
   }
 
   <label class="rank" class.not-entered={@is_not_entered}>

@@ -1,5 +1,5 @@
 import test_tabs { css, open_tab, role, wait }
-import ../numbers
+import ../rank_entry
 import ./steps { enter_student_with_a_near_miss_and_a_gap, likely_count }
 
 with test_tabs
@@ -64,7 +64,7 @@ test "in both tabs, a field reads as the last rank that was entered in either" {
   tabs[1].type(field, last)
   wait(1s)
   for tab in tabs {
-    expect numbers.read_entry(tab.value(field)) == numbers.read_entry(last)
+    expect rank_entry.read_entry(tab.value(field)) == rank_entry.read_entry(last)
   }
 }
 
