@@ -11,6 +11,7 @@ import ./rules/replay { Step, Verdict }
 import ./rules/safety
 import ./rules/seats { Student }
 
+// Nothing in these parts runs. They have the spec functions, the lemmas and the proofs.
 part proofs/review_spec, proofs/review, proofs/whole_reviews
 
 // `gaps` says of each choice whether one of the student's seats there has no data.
